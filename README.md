@@ -1,0 +1,3 @@
+# Send the Party Down
+
+A dungeon game, played over HTTP, in which adventurers explore on their own under your standing orders.
