@@ -1,0 +1,98 @@
+// Lays out a floor from the dungeon's seed.
+import random { Rng }
+import ./grid { camp, deepest_floor, Floor, Passage, passage, room_at, RoomId, side }
+
+pub data Room {
+  name: Text,
+  exits: List<RoomId> = [],  // Stairs are listed even while the floor below is sealed.
+}
+
+pub data Layout { rooms: Map<RoomId, Room>, locked: List<Passage> }
+
+const moods: List<Text> = [
+  "Flooded", "Whispering", "Collapsed", "Mossy", "Scorched", "Frozen", "Gilded", "Silent",
+  "Crooked", "Dripping", "Forgotten", "Webbed",
+]
+
+const halls: List<Text> = [
+  "Crypt", "Gallery", "Cistern", "Chapel", "Armory", "Library", "Kitchen", "Vault", "Barracks",
+  "Forge", "Cellar", "Ossuary",
+]
+
+const percent_of_walls_breached = 20
+const percent_of_doors_locked = 18
+
+// The stairs wind around the middle of the dungeon, so that a party that knows the way can go down
+// a floor in three moves.
+const stairwell: [(Int, Int); 8] = [(2, 2), (2, 3), (2, 4), (3, 4), (4, 4), (4, 3), (4, 2), (3, 2)]
+
+// Step 0 is the foot of the stairs from above, and step 2 is the head of the stairs down.
+fn stairwell_room(floor: Floor, step: Int) -> RoomId {
+  (row, column) = stairwell[(2 * (floor - 1) + step) % stairwell.size]
+  room_at(floor, row, column)
+}
+
+pub fn landing(floor: Floor) -> RoomId { stairwell_room(floor, 0) }
+
+pub fn lay_out(seed: Int, floor: Floor) -> Layout {
+  var rng = random.stream(seed, floor)
+  var layout = Layout { rooms: name_rooms(edit rng, floor), locked: [] }
+  corridor =
+    [0, 1].map(step => passage(stairwell_room(floor, step), stairwell_room(floor, step + 1)))
+  for (a, b) in dig(edit rng, floor, corridor) {
+    layout.rooms[a].exits.push(b)
+    layout.rooms[b].exits.push(a)
+    if not corridor.has((a, b)) and rng.below(100) < percent_of_doors_locked {
+      layout.locked.push((a, b))
+    }
+  }
+
+  above = if floor == 1 { camp } else { stairwell_room(floor - 1, 2) }
+  layout.rooms[landing(floor)].exits.push(above)
+  if floor < deepest_floor {
+    layout.rooms[stairwell_room(floor, 2)].exits.push(landing(floor + 1))
+  }
+
+  layout
+}
+
+fn name_rooms(edit rng: Rng, floor: Floor) -> Map<RoomId, Room> {
+  var names = moods.flat_map(mood => halls.map(hall => "the {mood} {hall}"))
+  rng.shuffle(edit names)
+  var rooms = Map<RoomId, Room>()
+  for row in 0..side {
+    for column in 0..side {
+      rooms[room_at(floor, row, column)] = Room { name: names[row * side + column] }
+    }
+  }
+
+  rooms
+}
+
+// Returns a maze that joins every room, by Kruskal's algorithm, with some loops added. It includes
+// the corridor.
+fn dig(edit rng: Rng, floor: Floor, corridor: [Passage]) -> List<Passage> {
+  var walls = List<Passage>(), regions = Map<RoomId, RoomId>()
+  for row in 0..side {
+    for column in 0..side {
+      room = room_at(floor, row, column)
+      regions[room] = room
+      if row > 0 { walls.push(passage(room, room_at(floor, row - 1, column))) }
+      if column > 0 { walls.push(passage(room, room_at(floor, row, column - 1))) }
+    }
+  }
+
+  rng.shuffle(edit walls)
+  walls.sort_by(wall => not corridor.has(wall))
+  var dug = List<Passage>()
+  for (a, b) in walls {
+    (kept, merged) = (regions[a], regions[b])
+    if kept == merged and rng.below(100) >= percent_of_walls_breached { continue }
+    dug.push((a, b))
+    for _, edit region in regions {
+      if region == merged { region = kept }
+    }
+  }
+
+  dug
+}
