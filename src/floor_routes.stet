@@ -1,18 +1,37 @@
 // The routes for the dungeon's floors.
+import error
 import json { Json }
-import server/http { Request, SignedIn }
+import server/http { Request, Response, SignedIn, Staff }
 import server/verbs { Verbs }
-import ./state { database }
+import ./grid { Floor }
+import ./state { database, State }
 
-pub fn add_routes(edit router: http.Router<Text>) { router.read("GET /floors", list) }
+pub fn add_routes(edit router: http.Router<Text>) {
+  router.read("GET /floors", list)
+  router.write("PUT /floors/:floor", open)
+}
 
 data FloorView is Json { floor: Int, opened_at: Moment }
 data FloorList is Json { floors: List<FloorView> }
 
-fn list(_: SignedIn<Text>, request: Request) -> FloorList {
-  database.read(request, state => {
-    FloorList {
-      floors: state.floors.all().map(row => FloorView { floor: row.key(), opened_at: row.value() }),
+fn floor_list(state: State) -> FloorList {
+  FloorList {
+    floors: state.dungeon.floors.all()
+      .map(row => FloorView { floor: row.key(), opened_at: row.value() }),
+  }
+}
+
+fn list(_: SignedIn<Text>, request: Request) -> FloorList { database.read(request, floor_list) }
+
+// The warden names the floor, so a request that's sent twice doesn't open two.
+fn open(warden: Staff<Text>, request: Request, floor: Floor) -> Response {
+  database.write(request, warden, (state, tx) => {
+    next = state.dungeon.open_floors() + 1
+    if floor > next {
+      fail error.conflict("the floor above is still sealed", code: "too_deep")
     }
+
+    if floor == next { state.open_floor(floor, tx.now) }
+    http.json_of(200, floor_list(state))
   })
 }

@@ -12,7 +12,7 @@ import server/rules
 import server/saved_state
 import ./accounts
 import ./floor_routes
-import ./state { database }
+import ./state { database, warden_role }
 
 fn add_routes(edit router: http.Router<Text>) {
   accounts.add_routes(edit router)
@@ -24,23 +24,34 @@ fn sign_in(request: http.SignInRequest) -> auth.SignIn<Text> {
   members.identify_caller(request, database.members())
 }
 
-// Opens the first floor, if this is the server's first start.
-fn found_dungeon() {
-  database.change(rules.no_caller(), (state, tx) => {
-    if not state.floors.has(1) { state.floors.insert(1, tx.now) }
+// Makes the dungeon, if this is the server's first start.
+fn found_dungeon(seed: Int?) {
+  saved_seed = database.change(rules.no_caller(), (state, tx) => {
+    if state.dungeon.open_floors() == 0 { state.found(seed else Random.below(1 << 53), tx.now) }
+    state.dungeon.seed
   })
+
+  if seed is some(wanted) and wanted != saved_seed {
+    fail settings.invalid("SEED", "the saved dungeon was made from another seed")
+  }
 }
 
 fn main() {
   system.private_file_modes()  // so that this machine's other users can't read what it saves
   host = settings.host("HOST") else "127.0.0.1"
   port = settings.port("PORT") else 8080
-  http_config = http.Config { max_body: 65_536, logged_params: ["id"] }
+  seed = settings.int("SEED", min: 0)
+  http_config = http.Config {
+    max_body: 65_536,
+    staff_role: warden_role,
+    logged_params: ["id", "floor"],
+  }
 
   // Check the settings first, since opening the data may upgrade it, and that can't be undone.
   http_config.validate(host)
   with saved_state.Store = database.open() {
-    found_dungeon()
+    found_dungeon(seed)
+    members.add_admin_from_env("WARDEN_NAME", "WARDEN_PASSWORD", database, role: warden_role)
     cores.each(config.core_count(port), _ => {
       http.serve(
         host,

@@ -1,7 +1,18 @@
 // These tests run the real server on a simulated network, disk and clock.
 import server/scenarios { TestClient, anonymous, as_user, kill, start, wait }
 
-fn with_server(scene: fn()) { scenarios.run(main, scene) }
+fn with_server(scene: fn()) {
+  scenarios.run(
+    main,
+    settings: ["SEED=7", "WARDEN_NAME=wanda", "WARDEN_PASSWORD=wanda password"],
+    scene,
+  )
+}
+
+fn log_in(name: Str) -> TestClient {
+  as_user(name)
+    .with_login(anonymous().post("/login", "name={name}&password={name}+password", :form))
+}
 
 fn sign_up(name: Str) -> TestClient {
   as_user(name).with_login(anonymous().post("/join", "name={name}&password={name}+password", :form))
@@ -18,5 +29,20 @@ test "the first floor is opened once, when the server first starts" with scenari
     start([])
     expect ann.get("/floors").body == floors.body
     expect anonymous().get("/floors").status() == 401
+  })
+}
+
+test "only the warden opens floors, and in order" with scenarios {
+  with_server(() => {
+    (ann, warden) = (sign_up("ann"), log_in("wanda"))
+    expect ann.put("/floors/2", "").status() == 403
+    expect warden.put("/floors/3", "").status() == 409
+    for _ in 0..2 {
+      expect warden.put("/floors/2", "").int_at("floors.size") == 2
+    }
+
+    for floor in 3..=10 { expect warden.put("/floors/{floor}", "").status() == 200 }
+    expect warden.put("/floors/11", "").status() == 404
+    expect ann.get("/floors").int_at("floors.size") == 10
   })
 }

@@ -1,22 +1,35 @@
 // The stored data, and the rules that every change to it has to follow.
 import server/saved_state { Tx }
 import server/store
+import ./dungeon { Dungeon }
+import ./grid { Floor }
 
-pub type State {
-  pub floors: store.Table<Int, Moment> = store.Table(),  // when each was opened
-}
+pub const warden_role = 1
 
+pub type State { pub dungeon: Dungeon = Dungeon {} }
 pub State is store.Tables
 
 pub const database = saved_state.Database<State>.new()
+
+// Makes a new dungeon, whose first floor is open.
+pub fn State.found(edit self, seed: Int, now: Moment) {
+  @dungeon.pitch_camp(seed)
+  @open_floor(1, now)
+}
+
+pub fn State.open_floor(edit self, floor: Floor, now: Moment) { @dungeon.open_floor(floor, now) }
 
 pub State is saved_state.Stored {
   keeps_members = true
 
   fn rules(before: State, after: State, edit tx: Tx) {
     // A new table won't compile until it's listed here.
-    State { floors } = after
+    State { dungeon } = after
 
-    tx.guard_rule("an open floor stays open", floors.all_old_rows(before.floors, _ => false))
+    opened_by_warden = dungeon.floors.all_changes(before.dungeon.floors, (floor, was, _) => {
+      was is none and (floor == 1 or tx.role >= warden_role)
+    })
+
+    tx.guard_rule("only the warden opens a deeper floor, and it stays open", opened_by_warden)
   }
 }
