@@ -36,6 +36,11 @@ pub spec fn Chart.extends(self, earlier: Chart) -> Bool {
   }
 }
 
+pub proof fn route_is_kept(earlier: Chart, later: Chart, route: [RoomId], from: RoomId, to: RoomId) {
+  require later.extends(earlier) and earlier.is_route(route, from, to)
+  claim later.is_route(route, from, to)
+}
+
 // Notes what the party sees in a room.
 pub fn Chart.record(edit self, room: RoomId, take seen: Sketch) {
   claim @extends(old self) and @knows(room)

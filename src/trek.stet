@@ -1,0 +1,87 @@
+// Where a party is, what it knows, and how many torches it has. Every turn burns one torch. Only
+// this module can move a party or use up its torches, so no other can strand it.
+import server/store
+import ./chart { Chart, Route, route_is_kept, Sketch }
+import ./grid { camp, RoomId }
+
+pub type Trek {
+  pub readonly chart: Chart,
+  pub readonly here: RoomId,
+  pub readonly way_home: Route,
+  pub readonly torches: Size,
+}
+  // The party knows a way home, and has a torch for each step of it.
+  claim @chart.is_route(@way_home, @here, camp)
+  claim @torches >= @way_home.size - 1
+
+pub Trek is store.Row, Equal
+
+// Whatever changes the chart or moves the party claims this, so it never turns back too soon.
+spec fn Trek.has_shortest_way(self) -> Bool {
+  every other: List<RoomId> {
+    if @chart.is_route(other, @here, camp) { @way_home.size <= other.size }
+  }
+}
+
+pub fn Trek.set_out(take chart: Chart, camp_sketch: Sketch, torches: Size) -> Trek {
+  claim result.here == camp and result.torches == torches and result.has_shortest_way()
+
+  chart.record(camp, camp_sketch)
+  Trek { chart, here: camp, way_home: [camp], torches }
+}
+
+// The torches that the way home doesn't need.
+pub fn Trek.spare_torches(self) -> Size { @torches - (@way_home.size - 1) }
+
+// One more step takes a torch to go and a torch to come back.
+pub fn Trek.must_turn_back(self) -> Bool { @spare_torches() < 2 }
+
+pub fn Trek.is_next_on_way_home(self, room: RoomId) -> Bool { @way_home.get(1) == some(room) }
+
+// Steps into a neighboring room, which looks like `seen`.
+pub fn Trek.walk(edit self, to: RoomId, seen: Sketch) {
+  require seen.open.has(@here)
+  proved require @is_next_on_way_home(to) or not @must_turn_back()
+  claim @here == to and @torches == old @torches - 1 and @has_shortest_way()
+
+  spec way_back = if @is_next_on_way_home(to) { @way_home[1..] } else { [to] + @way_home }
+  var chart = copy @chart
+  chart.record(to, seen)
+  proof route_is_kept(@chart, chart, @way_home, @here, camp)
+  prove chart.is_route(way_back, to, camp)
+  self = Trek { way_home: plot_way_home(chart, to), chart, here: to, torches: @torches - 1 }
+}
+
+// Spends a turn without going anywhere.
+pub fn Trek.linger(edit self) {
+  proved require not @must_turn_back()
+  claim @here == old @here and @torches == old @torches - 1
+
+  @torches -= 1
+}
+
+// Notes what the party sees of this room, or of the next one through its doorway.
+pub fn Trek.look_at(edit self, room: RoomId, seen: Sketch) {
+  claim @here == old @here and @torches == old @torches and @way_home.size <= (old @way_home).size
+  claim @has_shortest_way()
+
+  var chart = copy @chart
+  chart.record(room, seen)
+  proof route_is_kept(@chart, chart, @way_home, @here, camp)
+  self = Trek { way_home: plot_way_home(chart, @here), chart, here: @here, torches: @torches }
+}
+
+pub fn Trek.gain_torches(edit self, count: Size) { @torches += count }
+
+// Gives up half of the spare torches, and returns how many that is.
+pub fn Trek.shed_torches(edit self) -> Size {
+  claim @torches + result == old @torches
+
+  shed = @spare_torches() / 2
+  @torches -= shed
+  shed
+}
+
+fn plot_way_home(chart: Chart, from: RoomId) -> Route {
+  chart.shortest_route(from, camp) else panic("a chart never forgets a way that it had")
+}
