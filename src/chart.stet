@@ -36,7 +36,13 @@ pub spec fn Chart.extends(self, earlier: Chart) -> Bool {
   }
 }
 
-pub proof fn route_is_kept(earlier: Chart, later: Chart, route: [RoomId], from: RoomId, to: RoomId) {
+pub proof fn route_is_kept(
+  earlier: Chart,
+  later: Chart,
+  route: [RoomId],
+  from: RoomId,
+  to: RoomId,
+) {
   require later.extends(earlier) and earlier.is_route(route, from, to)
   claim later.is_route(route, from, to)
 }

@@ -46,3 +46,12 @@ test "only the warden opens floors, and in order" with scenarios {
     expect ann.get("/floors").int_at("floors.size") == 10
   })
 }
+
+test "a new player has eight adventurers to pick from" with scenarios {
+  with_server(() => {
+    company = sign_up("ann").get("/adventurers")
+    expect company.int_at("adventurers.size") == 8
+    expect company.text_at("adventurers.4.adventurer") == "wren"
+    expect company.text_at("adventurers.4.knack") == "locks"
+  })
+}
