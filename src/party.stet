@@ -1,0 +1,57 @@
+// A party that's out in the dungeon. Its members pool what's in their bags.
+import ./chart { Chart, Sketch }
+import ./grid { camp, floor_of, RoomId }
+import ./heroes { Bag, Knack, Member }
+import ./orders { Orders, Situation }
+import ./trek { Trek }
+
+pub data Party {
+  player_name: Text,
+  members: List<Member>,
+  orders: Orders,
+  trek: Trek,
+  rations: Size,
+  lockpicks: Size,
+  visited: List<RoomId> = [camp],  // on this expedition
+  is_homeward: Bool = false,  // Once it has turned back, nothing tempts it out again.
+}
+
+// `level_of` gives the level of a bag's owner.
+pub fn Party.new(
+  player_name: Str,
+  bags: [Bag],
+  orders: Orders,
+  chart: Chart,
+  camp_sketch: Sketch,
+  level_of: fn(Bag) -> Int,
+) -> Party {
+  Party {
+    player_name,
+    members: bags.map(bag => Member(bag.adventurer, level_of(bag))),
+    orders,
+    trek: Trek.set_out(chart, camp_sketch, bags.sum(bag => bag.torches)),
+    rations: bags.sum(bag => bag.rations),
+    lockpicks: bags.sum(bag => bag.lockpicks),
+  }
+}
+
+pub fn Party.health(self) -> Int { @members.sum(member => member.health) }
+
+// This rounds down, so it's only 100 if nobody is hurt.
+pub fn Party.health_percent(self) -> Int {
+  100 * @health() / @members.sum(member => member.full_health())
+}
+
+// The camp counts as part of floor 1, which a party needs no order to enter.
+pub fn Party.deepest_floor(self) -> Int {
+  max(floor_of(@visited.max() else panic("every party has been in the camp")), 1)
+}
+
+// Returns a member who has this knack and is fit to use it.
+pub fn Party.expert(self, knack: Knack) -> Member? {
+  @members.first_where(member => member.hero.knack == knack and member.is_standing())
+}
+
+pub fn Party.situation(self, loot: Int) -> Situation {
+  Situation { health_percent: @health_percent(), loot, deepest_floor: @deepest_floor() }
+}

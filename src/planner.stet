@@ -1,0 +1,113 @@
+// Decides where a party goes next. It's given the party and its chart, and never the dungeon.
+import ./chart { Route }
+import ./grid { camp, floor_of, RoomId }
+import ./orders { Action, first_to_follow }
+import ./party { Party }
+
+// What the party will do at the end of its route. The rooms here lie beyond a door or stairs.
+pub type Goal =
+  | enter(RoomId)
+  | pick_lock(RoomId)
+  | force_lock(RoomId)
+  | search
+  | rest
+  | go_home(Reason)
+
+pub type Reason = low_on_torches | ordered | nothing_in_reach | already_homeward
+
+// `order` is the position of the order that the plan follows, if it follows one.
+pub data Plan { route: Route, goal: Goal, order: Size? = none }
+
+// What a party knows besides its chart.
+pub data Outlook { open_floors: Int, loot: Int = 0 }
+
+// A party plans afresh on every turn, and takes the plan's first step.
+pub fn plan(party: Party, outlook: Outlook) -> Plan {
+  claim is_charted(party, result)
+  claim if party.trek.must_turn_back() { result.goal is :go_home(_) }
+  claim if result.goal is :go_home(_) { result.route == party.trek.way_home }
+
+  if party.is_homeward { return home_plan(party, :already_homeward) }
+  if party.trek.must_turn_back() { return home_plan(party, :low_on_torches) }
+
+  routes = party.trek.chart.routes_from(party.trek.here, [])
+  options = find_options(party, routes, outlook)
+  possible = options.filter_map(option => option.action)
+  order = first_to_follow(party.orders, party.situation(outlook.loot), possible)
+
+  // With no order to follow, it looks for new rooms, and then for what's new in old ones.
+  action: Action = if order is some(at) { party.orders[at].action } else { :explore }
+  chosen = options.first_where(option => option.action == action)
+    else options.first_where(option => option.goal is :search)
+    else return home_plan(party, :nothing_in_reach)
+
+  route = if chosen.goal is :go_home(_) { party.trek.way_home } else { routes[chosen.room] }
+  Plan { route, goal: chosen.goal, order }
+}
+
+// The plan's route starts where the party is, and has only known rooms and known passages.
+pub spec fn is_charted(party: Party, planned: Plan) -> Bool {
+  planned.route.last() is some(end)
+    and party.trek.chart.is_route(planned.route, party.trek.here, end)
+}
+
+fn home_plan(party: Party, reason: Reason) -> Plan {
+  Plan { route: party.trek.way_home, goal: :go_home(reason) }
+}
+
+// Something that the party could do, where, and the order that would ask for it.
+data Option { action: Action?, room: RoomId, goal: Goal }
+
+// Returns all that the party could do and still get home. Of those for one action, the best is
+// first.
+fn find_options(party: Party, routes: Map<RoomId, Route>, outlook: Outlook) -> List<Option> {
+  trek = party.trek
+  var options = List<Option>()
+  if trek.here != camp {
+    options.push(Option { action: :go_home, room: camp, goal: :go_home(:ordered) })
+  }
+
+  if party.rations > 0 and party.health_percent() < 100 {
+    options.push(Option { action: :rest, room: trek.here, goal: :rest })
+  }
+
+  from_camp = trek.chart.routes_from(camp, [])
+  deepest = party.deepest_floor()
+  for room, route in routes {
+    spare_torches = trek.torches - (route.size - 1) - (from_camp[room].size - 1)
+    if spare_torches < 0 or floor_of(room) > deepest { continue }
+    if not party.visited.has(room) { options.push(Option { action: none, room, goal: :search }) }
+
+    // Going through a door takes a torch, and so does coming back.
+    if spare_torches >= 2 { options += ways_on(party, room, deepest, outlook) }
+  }
+
+  // The routes came nearest first, and that order is kept within each floor.
+  options.sort_by(option => -floor_of(option.room))
+  options
+}
+
+// Returns the ways from this room into an unknown one, or down to a deeper floor.
+fn ways_on(party: Party, room: RoomId, deepest: Int, outlook: Outlook) -> List<Option> {
+  chart = party.trek.chart
+  var options = List<Option>()
+  for exit in chart.rooms[room].open {
+    if floor_of(exit) <= deepest {
+      if not chart.knows(exit) {
+        options.push(Option { action: :explore, room, goal: :enter(exit) })
+      }
+    } else if floor_of(exit) <= outlook.open_floors {
+      options.push(Option { action: :descend, room, goal: :enter(exit) })
+    }
+  }
+
+  for door in chart.rooms[room].locked.filter(door => not chart.knows(door)) {
+    if party.lockpicks > 0 {
+      options.push(Option { action: :pick_lock, room, goal: :pick_lock(door) })
+    }
+
+    options.push(Option { action: :force_lock, room, goal: :force_lock(door) })
+  }
+
+  options
+}

@@ -1,0 +1,64 @@
+import json
+import ./chart { Chart, Sketch }
+import ./heroes { Bag }
+import ./orders { Orders }
+
+// The camp leads to 100, and then to 101 and 102. Nobody has been beyond those.
+//
+//     camp - 100 - 101 - 102 - 103?
+//             #     |
+//           110?   200? (stairs)
+fn sketch_of(room: RoomId) -> Sketch {
+  match room {
+    0 => Sketch { name: "camp", open: [100] }
+    100 => Sketch { name: "hall", open: [camp, 101], locked: [110] }
+    101 => Sketch { name: "stairs", open: [100, 102, 200] }
+    else => Sketch { name: "end", open: [101, 103] }
+  }
+}
+
+// Returns a party that's in room 100, with this many torches left.
+fn party_with(orders: Str, torches: Int = 20) -> Party {
+  var chart = Chart()
+  for room in 100..=102 { chart.record(room, sketch_of(room)) }
+  bags = [Bag { adventurer: :tam, torches: torches + 1, rations: 1, lockpicks: 1 }]
+  var party = Party("ann", bags, json.decode<Orders>(orders), chart, sketch_of(camp), _ => 1)
+  party.trek.walk(100, sketch_of(100))
+  party.visited.push(100)
+  party
+}
+
+const two_floors = Outlook { open_floors: 2 }
+
+test "with no orders, a party heads for an open doorway" {
+  expect plan(party_with("[]"), two_floors) == Plan { route: [100, 101, 102], goal: :enter(103) }
+}
+
+test "the ranking decides between a lock, the stairs and a doorway" {
+  (pick, descend, explore) = (`{"do":"pick_lock"}`, `{"do":"descend"}`, `{"do":"explore"}`)
+  expect plan(party_with("[{pick},{descend}]"), two_floors).goal == :pick_lock(110)
+  expect plan(party_with("[{descend},{pick}]"), two_floors).goal == :enter(200)
+  expect plan(party_with("[{explore},{pick}]"), two_floors).goal == :enter(103)
+}
+
+test "an order that can't be carried out gives way to the next" {
+  var party = party_with(`[{"do":"rest"},{"do":"descend"},{"do":"pick_lock"},{"do":"force_lock"}]`)
+  party.lockpicks = 0
+  expect plan(party, Outlook { open_floors: 1 })
+    == Plan { route: [100], goal: :force_lock(110), order: 3 }
+
+  party.members[0].hurt(1)
+  expect plan(party, two_floors).goal == :rest
+}
+
+test "a party doesn't set off for a place that it couldn't get home from" {
+  expect plan(party_with("[]", torches: 7), two_floors).goal == :enter(103)
+  expect plan(party_with("[]", torches: 6), two_floors) == Plan { route: [100, 101], goal: :search }
+}
+
+test "no order keeps a party out once its torches barely cover the way home" {
+  orders = `[{"do":"force_lock"}]`
+  expect plan(party_with(orders, torches: 3), two_floors).goal == :force_lock(110)
+  expect plan(party_with(orders, torches: 2), two_floors)
+    == Plan { route: [100, camp], goal: :go_home(:low_on_torches) }
+}
