@@ -1,6 +1,7 @@
 // The dungeon that all players share: its open floors, and the marks that parties leave on them.
 import server/store
-import ./grid { camp, Floor, Passage, RoomId }
+import ./chart { Sketch }
+import ./grid { camp, Floor, passage, RoomId }
 import ./layout { Room }
 
 pub type Lock = locked | opened_by(Text)  // a player's name
@@ -33,4 +34,30 @@ pub fn Dungeon.open_floor(edit self, floor: Floor, now: Moment) {
   @floors.insert(floor, now)
   for id, room in laid_out.rooms { @rooms.insert(id, room) }
   for door in laid_out.locked { @locks.insert(door, :locked) }
+}
+
+pub fn Dungeon.is_locked(self, from: RoomId, to: RoomId) -> Bool {
+  @locks.get(passage(from, to)) is some(:locked)
+}
+
+// Returns the player whose party opened this door, if it was ever locked.
+pub fn Dungeon.opener(self, from: RoomId, to: RoomId) -> Text? {
+  :opened_by(player) = try @locks.get(passage(from, to)) else return none
+  player
+}
+
+pub fn Dungeon.unlock(edit self, from: RoomId, to: RoomId, player_name: Str) {
+  require @is_locked(from, to)
+
+  @locks.put(passage(from, to), :opened_by(player_name))
+}
+
+// What a party sees of a room.
+pub fn Dungeon.sketch(self, id: RoomId) -> Sketch {
+  room = @room(id)
+  Sketch {
+    name: room.name,
+    open: room.exits.filter(exit => not @is_locked(id, exit)),
+    locked: room.exits.filter(exit => @is_locked(id, exit)),
+  }
 }

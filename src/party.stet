@@ -13,7 +13,7 @@ pub data Party {
   rations: Size,
   lockpicks: Size,
   visited: List<RoomId> = [camp],  // on this expedition
-  is_homeward: Bool = false,  // Once it has turned back, nothing tempts it out again.
+  is_homeward: Bool = false,       // Once it has turned back, nothing tempts it out again.
 }
 
 // `level_of` gives the level of a bag's owner.
@@ -50,6 +50,10 @@ pub fn Party.deepest_floor(self) -> Int {
 // Returns a member who has this knack and is fit to use it.
 pub fn Party.expert(self, knack: Knack) -> Member? {
   @members.first_where(member => member.hero.knack == knack and member.is_standing())
+}
+
+pub fn Party.fittest(self) -> Member {
+  @members.max_by(member => member.health) else panic("a party has members")
 }
 
 pub fn Party.situation(self, loot: Int) -> Situation {

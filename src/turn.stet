@@ -1,0 +1,138 @@
+// Plays one turn of a party in the dungeon. A turn burns one torch, and is a step into the next
+// room, a try at a lock, or a rest.
+import ./dungeon { Dungeon }
+import ./grid { camp, floor_of, RoomId }
+import ./party { Party }
+import ./planner { Outlook, Plan, Reason }
+import ./scene { by_order, Scene }
+
+pub fn play(edit party: Party, edit dungeon: Dungeon, edit scene: Scene) {
+  // Another party may have been through since the last turn.
+  party.trek.look_at(party.trek.here, dungeon.sketch(party.trek.here))
+
+  plan = planner.plan(party, Outlook { open_floors: dungeon.open_floors() })
+  if plan.goal is :go_home(reason) {
+    announce_return(party, edit scene, reason, plan)
+    party.is_homeward = true
+    return enter(edit party, edit dungeon, edit scene, plan.route[1])
+  }
+
+  if plan.route.get(1) is some(next) { return enter(edit party, edit dungeon, edit scene, next) }
+  match plan.goal {
+    :enter(room) => enter(edit party, edit dungeon, edit scene, room)
+    :pick_lock(room) | :force_lock(room) => {
+      is_open = if plan.goal is :pick_lock(_) {
+        pick_lock(edit party, edit scene, plan)
+      } else {
+        force_lock(edit party, edit scene, plan)
+      }
+
+      if not is_open { return party.trek.linger() }
+
+      // allow(slow-guard): It looks up one row.
+      dungeon.unlock(party.trek.here, room, party.player_name)
+      enter(edit party, edit dungeon, edit scene, room)
+    }
+    :rest => {
+      party.trek.linger()
+      rest(edit party, edit scene, plan)
+    }
+    :search | :go_home(_) => panic("these goals are in other rooms")
+  }
+}
+
+fn announce_return(party: Party, edit scene: Scene, reason: Reason, plan: Plan) {
+  torches = party.trek.torches.with_noun("torch", "torches")
+  steps = (plan.route.size - 1).with_noun("step", "steps")
+  match reason {
+    :low_on_torches => scene.tell("We have {torches} and camp is {steps} away, so we turn back.")
+    :ordered => scene.tell("We turn for home{by_order(plan.order)}.")
+    :nothing_in_reach => scene.tell("There's nothing more that we can reach, so we turn back.")
+    :already_homeward => {}
+  }
+}
+
+fn enter(edit party: Party, edit dungeon: Dungeon, edit scene: Scene, room: RoomId) {
+  proved require party.trek.is_next_on_way_home(room) or not party.trek.must_turn_back()
+
+  announce_arrival(party, dungeon, edit scene, room)
+
+  // allow(slow-guard): A room has five exits at most.
+  party.trek.walk(room, dungeon.sketch(room))
+  party.visited.push_unique(room)
+}
+
+fn announce_arrival(party: Party, dungeon: Dungeon, edit scene: Scene, room: RoomId) {
+  (from, name) = (party.trek.here, dungeon.room(room).name)
+  is_new = not party.trek.chart.knows(room)
+  if not party.visited.has(room)
+      and dungeon.opener(from, room) is some(player)
+      and player != party.player_name {
+    scene.tell("A door hangs open, chalked with the mark of {player}'s party.")
+  }
+
+  scene.tell(
+    if room == camp {
+      "We climb out into daylight, and the camp."
+    } else if floor_of(room) != floor_of(from) {
+      "We take the stairs {if room > from { "down" } else { "up" }} to {name}, on floor {floor_of(room)}."
+    } else if is_new {
+      "We find {name}, and add it to the map."
+    } else if party.visited.has(room) {
+      "We go back through {name}."
+    } else {
+      "We follow the map to {name}."
+    }
+  )
+
+  if is_new and dungeon.room(room).exits.any(exit => floor_of(exit) > floor_of(room)) {
+    is_sealed = floor_of(room) == dungeon.open_floors()
+    scene.tell(
+      if is_sealed {
+        "The stairs down bear the warden's seal."
+      } else {
+        "Stairs lead down from here."
+      }
+    )
+  }
+}
+
+// Returns whether the door opened.
+fn pick_lock(edit party: Party, edit scene: Scene, plan: Plan) -> Bool {
+  expert = party.expert(:locks)
+  picker = (expert else party.fittest()).hero.title
+  if scene.succeeds(if expert is none { 40 } else { 85 }) {
+    scene.tell("{picker} picks a lock{by_order(plan.order)}.")
+    return true
+  }
+
+  party.lockpicks -= 1
+  scene.tell("{picker} snaps a lockpick in a door{by_order(plan.order)}.")
+  false
+}
+
+// Returns whether the door opened. It hurts either way, but never knocks anyone down.
+fn force_lock(edit party: Party, edit scene: Scene, plan: Plan) -> Bool {
+  expert = party.expert(:brawn)
+  hero = (expert else party.fittest()).hero
+  bruise = scene.dice.between(1, 2 + floor_of(party.trek.here))
+  for edit member in party.members {
+    if member.hero == hero { member.hurt(min(bruise, member.health - 1)) }
+  }
+
+  is_open = scene.succeeds(if expert is none { 35 } else { 70 })
+  deed = if is_open { "shoulders a locked door open" } else { "bounces off a locked door" }
+  scene.tell("{hero.title} {deed}{by_order(plan.order)}.")
+  is_open
+}
+
+fn rest(edit party: Party, edit scene: Scene, plan: Plan) {
+  healer = party.expert(:healing)
+  party.rations -= 1
+  for edit member in party.members {
+    member.heal(member.full_health().ceil_div(if healer is none { 4 } else { 2 }))
+  }
+
+  scene.tell("We rest and share a ration{by_order(plan.order)}.")
+  if healer is some(member) { scene.tell("{member.hero.title} dresses our wounds.") }
+}

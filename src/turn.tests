@@ -1,0 +1,91 @@
+import json
+import random
+import ./chart { Chart }
+import ./heroes { Bag, Hero }
+import ./layout { Room }
+import ./orders { Orders }
+
+const dawn = Moment.epoch()
+
+// A hall, with a locked door to a vault.
+const hall = 122
+const vault = 123
+
+fn small_dungeon() -> Dungeon {
+  var dungeon = Dungeon {}
+  dungeon.pitch_camp(0)
+  dungeon.floors.insert(1, dawn)
+  dungeon.rooms.insert(hall, Room { name: "the hall", exits: [camp, vault] })
+  dungeon.rooms.insert(vault, Room { name: "the vault", exits: [hall] })
+  dungeon.locks.insert((hall, vault), :locked)
+  dungeon
+}
+
+fn party_of(name: Str, dungeon: Dungeon, orders: Str) -> Party {
+  heroes: List<Hero> = [:brakka, :gorm, :wren, :maud]
+  bags = heroes.map(adventurer => Bag { adventurer, torches: 5, rations: 1, lockpicks: 1 })
+  Party(name, bags, json.decode<Orders>(orders), Chart(), dungeon.sketch(camp), _ => 1)
+}
+
+// Plays one turn, and returns its story.
+fn step(edit party: Party, edit dungeon: Dungeon, seed: Int = 0) -> Text {
+  var scene = Scene(random.stream(seed, party.trek.torches), dawn)
+  play(edit party, edit dungeon, edit scene)
+  scene.story()
+}
+
+// Plays turns until the expedition is over, and returns their stories.
+fn play_out(edit party: Party, edit dungeon: Dungeon, seed: Int = 0) -> Text {
+  var stories = [step(edit party, edit dungeon, seed)].map(story => story)
+  while party.trek.here != camp { stories.push(step(edit party, edit dungeon, seed)) }
+  stories.join("\n")
+}
+
+test "without an order, a party leaves a lock alone" {
+  var dungeon = small_dungeon(), party = party_of("ann", dungeon, "[]")
+  expect play_out(edit party, edit dungeon) == """
+    We take the stairs down to the hall, on floor 1.
+    There's nothing more that we can reach, so we turn back. We climb out into daylight, and the camp.
+    """
+  expect party.trek.torches == 18 and not party.trek.chart.knows(vault)
+}
+
+test "a door that one party opens is open for the next" {
+  var dungeon = small_dungeon()
+  var ann = party_of("ann", dungeon, each(`[{"do":"pick_lock"}]`, `[{"do":"force_lock"}]`))
+  var bo = party_of("bo", dungeon, "[]")
+  _ = step(edit bo, edit dungeon)  // Bo's party sees the door while it's still locked.
+  _ = play_out(edit ann, edit dungeon)
+
+  expect play_out(edit bo, edit dungeon).contains("the mark of ann's party")
+  expect ann.visited.has(vault) and bo.visited.has(vault)
+}
+
+test "a failed try at a lock costs a lockpick and a torch" (seed: Int) {
+  var dungeon = small_dungeon(), party = party_of("ann", dungeon, `[{"do":"pick_lock"}]`)
+  _ = step(edit party, edit dungeon, seed)
+  _ = step(edit party, edit dungeon, seed)
+  expect party.trek.torches == 18
+  expect party.lockpicks == if party.trek.here == vault { 4 } else { 3 }
+}
+
+test "forcing a door hurts, but knocks nobody down" (seed: Int) {
+  var dungeon = small_dungeon(), party = party_of("ann", dungeon, `[{"do":"force_lock"}]`)
+  party.members[1].health = 2
+  _ = play_out(edit party, edit dungeon, seed)
+  expect party.members[1].health == 1
+}
+
+test "a rest takes a ration, and heals twice as much if the healer is standing" {
+  var dungeon = small_dungeon(), party = party_of("ann", dungeon, `[{"do":"rest"}]`)
+  _ = step(edit party, edit dungeon)
+  for edit member in party.members {
+    member.health = if member.hero == :gorm { 1 } else { 0 }
+  }
+
+  _ = step(edit party, edit dungeon)
+  expect party.members.map(member => member.health) == [6, 6, 3, 3]
+  _ = step(edit party, edit dungeon)
+  expect party.members.map(member => member.health) == [17, 15, 8, 9]
+  expect party.rations == 2 and party.trek.torches == 17
+}
