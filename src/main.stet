@@ -12,12 +12,14 @@ import server/rules
 import server/saved_state
 import ./accounts
 import ./company_routes
+import ./expedition_routes
 import ./floor_routes
 import ./state { database, warden_role }
 
 fn add_routes(edit router: http.Router<Text>) {
   accounts.add_routes(edit router)
   company_routes.add_routes(edit router)
+  expedition_routes.add_routes(edit router)
   floor_routes.add_routes(edit router)
   router.health("/healthz", () => true)
 }

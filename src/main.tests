@@ -1,5 +1,8 @@
 // These tests run the real server on a simulated network, disk and clock.
-import server/scenarios { TestClient, anonymous, as_user, kill, start, wait }
+import tasks
+import server/access_test { Customer }
+import server/request_search
+import server/scenarios { Reply, TestClient, anonymous, as_user, kill, start, wait }
 
 fn with_server(scene: fn()) {
   scenarios.run(
@@ -54,4 +57,84 @@ test "a new player has eight adventurers to pick from" with scenarios {
     expect company.text_at("adventurers.4.adventurer") == "wren"
     expect company.text_at("adventurers.4.knack") == "locks"
   })
+}
+
+const bags = `[{"adventurer":"brakka","torches":12,"rations":2},{"adventurer":"osric","torches":10,"rations":2},{"adventurer":"wren","torches":10,"lockpicks":4},{"adventurer":"maud","torches":14,"rations":2}]`
+
+const careful_orders = `[{"do":"flee","health_below":35},{"do":"rest","health_below":60},{"do":"go_home","health_below":50},{"do":"pick_lock"}]`
+
+fn send_down(player: TestClient, orders: Str = careful_orders) -> Reply {
+  player.post("/expeditions", "\{\"bags\":{bags},\"orders\":{orders}}")
+}
+
+test "a party sets out from the camp with what was packed" with scenarios {
+  with_server(() => {
+    (ann, bo) = (sign_up("ann"), sign_up("bo"))
+    sent = send_down(ann)
+    expect sent.status() == 201 and sent.text_at("status") == "exploring"
+    expect sent.int_at("party.room") == 0 and sent.int_at("party.torches") == 46
+    expect sent.int_at("party.rations") == 6 and sent.int_at("party.lockpicks") == 4
+
+    id = sent.text_at("id")
+    expect ann.get("/expeditions/{id}").body == sent.body
+    expect ann.get("/expeditions").text_at("expeditions.0.id") == id
+    expect bo.get("/expeditions/{id}").status() == 404
+    expect bo.get("/expeditions").int_at("expeditions.size") == 0
+  })
+}
+
+test "bad bags and bad orders are refused" with scenarios {
+  with_server(() => {
+    ann = sign_up("ann")
+    for (from, to) in [
+      ("osric", "wren"),
+      ("osric", "zed"),
+      ("12", "13"),
+      ("12", "-1"),
+      ("12", "9223372036854775807"),
+    ] {
+      expect ann.post("/expeditions", "\{\"bags\":{bags.replace(from, to)},\"orders\":[]}").status()
+        == 400
+    }
+
+    for order in [
+      `{"do":"dance"}`,
+      `{"do":"rest","health_below":101}`,
+      `{"do":"rest","helth_below":50}`,
+    ] {
+      expect send_down(ann, "[{order}]").status() == 400
+    }
+
+    expect ann.get("/expeditions").int_at("expeditions.size") == 0
+  })
+}
+
+test "when a player sends two parties at once, only one goes" with scenarios {
+  with_server(() => {
+    ann = sign_up("ann")
+    statuses = simulate(only: [], () => tasks.map_index(2, _ => send_down(ann).status()))
+    expect statuses.sorted() == [201, 409]
+  })
+}
+
+// The next two tests find each route by themselves. If they can't make a request work, send that
+// route one here.
+fn set_up_player(name: Str) -> Customer {
+  (player, spare) = (sign_up(name), log_in(name))
+  _ = send_down(player)
+  Customer {
+    people: [player],
+    staff: [log_in("wanda")],
+    staff_only: ["/floors/:floor"],
+    leavers: [(spare, spare.new_request("POST", "/logout", ""))],
+  }
+}
+
+test "each route keeps players apart" with scenarios {
+  set_time_limit(5m)
+  access_test.run(with_server, set_up_player)
+}
+
+test "no sequence of requests breaks a rule" (seed: request_search.Seed) with scenarios {
+  request_search.run(with_server, seed, set_up_player)
 }

@@ -1,5 +1,8 @@
 // These tests break each rule in `State.rules` on purpose. The routes never do, so nothing else
 // would notice if a rule were weakened or removed.
+import json
+import ./heroes { Bag, Hero }
+import ./orders { Orders }
 
 const dawn = Moment.epoch()
 
@@ -21,4 +24,18 @@ test "only the warden opens a deeper floor, and it stays open" {
   expect is_allowed(new_state(), "wanda", warden_role, state => state.open_floor(2, dawn))
   expect not is_allowed(new_state(), "ann", state => state.open_floor(2, dawn))
   expect not is_allowed(new_state(), "wanda", warden_role, state => state.dungeon = Dungeon {})
+}
+
+fn send_down(edit state: State, player: Str, orders: Str = "[]", at: Moment = dawn) -> Text {
+  var tx = saved_state.fake_tx(player, at)
+  four: List<Hero> = [:brakka, :osric, :gorm, :wren]
+  bags = four.map(adventurer => Bag { adventurer, torches: 10, rations: 1, lockpicks: 1 })
+  expeditions.depart(edit state, edit tx, player, bags, json.decode<Orders>(orders)) catch e {
+    panic("{e}")
+  }
+}
+
+test "only its player sends a party down" {
+  expect is_allowed(new_state(), "ann", state => { _ = send_down(edit state, "ann") })
+  expect not is_allowed(new_state(), "bo", state => { _ = send_down(edit state, "ann") })
 }
