@@ -1,26 +1,37 @@
 // The routes for a player's own expeditions. Someone else's gets 404, as if it didn't exist.
 import error
 import json { Json }
+import settings
 import server/http { Created, Reply, Request, Response, SignedIn }
 import server/verbs { Verbs }
-import ./expeditions { Expedition, Status }
+import ./expeditions { Expedition, Pace, Status }
 import ./heroes { Bag, Hero }
 import ./orders { Orders }
 import ./party { Party }
+import ./schedule { Entry }
 import ./state { database, State }
 
 pub fn add_routes(edit router: http.Router<Text>) {
   router.write("POST /expeditions", send_down)
   router.read("GET /expeditions", list)
   router.read("GET /expeditions/:id", show)
+  router.read("GET /expeditions/:id/journal", read_journal)
 }
 
 data Departure is Json { bags: List<Bag>, orders: Orders }
 
 fn send_down(caller: SignedIn<Text>, request: Request, departure: Departure) -> Response {
+  pace = copy settings.Given<Pace>.get()
   database.write(request, caller, (state, tx) => {
     player = tx.members.get(tx.user_id) else panic("a caller is a member")
-    id = expeditions.depart(edit state, edit tx, player.name, departure.bags, departure.orders)
+    id = expeditions.depart(
+      edit state,
+      edit tx,
+      player.name,
+      departure.bags,
+      departure.orders,
+      pace,
+    )
     Created(find_view(state, tx.user_id, id)).respond()
   })
 }
@@ -48,12 +59,28 @@ fn show(caller: SignedIn<Text>, request: Request, id: Str) -> ExpeditionView {
   database.read(request, state => find_view(state, caller.id, id))
 }
 
+fn read_journal(caller: SignedIn<Text>, request: Request, id: Str) -> Journal {
+  database.read(request, state => {
+    expedition = error.found(state.expeditions.get((caller.id, id)))
+    entries = state.journals.all().under((caller.id, id)).values().map(entry => {
+      Entry { at, room, torches, health_percent, text } = entry
+      EntryView { at, room, torches, health_percent, text }
+    })
+
+    Journal { status: expedition.status, entries }
+  })
+}
+
 // ## Views
+
+data Journal is Json { status: Status, entries: List<EntryView> }
+data EntryView is Json { at: Moment, room: Int, torches: Int, health_percent: Int, text: Text }
 
 data ExpeditionView is Json {
   id: Text,
   status: Status,
   left_at: Moment,
+  ended_at: Moment?,
   bags: List<Bag>,
   orders: Orders,
   party: PartyView?,  // while it's out
@@ -80,6 +107,7 @@ fn view(state: State, player: Str, id: Str, expedition: Expedition) -> Expeditio
     id,
     status: expedition.status,
     left_at: expedition.left_at,
+    ended_at: expedition.ended_at,
     bags: expedition.bags,
     orders: expedition.orders,
     party: outing.map(out => party_view(out.party)),

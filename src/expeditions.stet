@@ -1,4 +1,4 @@
-// An expedition, from the morning that it sets out.
+// How an expedition begins and ends. schedule.stet plays the turns in between.
 import error
 import server/saved_state { Tx }
 import ./chart { Chart }
@@ -6,6 +6,7 @@ import ./grid { camp }
 import ./heroes { Bag }
 import ./orders { Orders }
 import ./party { Party }
+import ./schedule
 import ./state { State }
 
 pub type Status = exploring | home
@@ -16,10 +17,20 @@ pub data Expedition {
   orders: Orders,
   left_at: Moment,
   status: Status = :exploring,
+  ended_at: Moment? = none,
 }
 
 // An expedition that's under way.
-pub data Outing { expedition_id: Text, party: Party }
+pub data Outing {
+  expedition_id: Text,
+  party: Party,
+  turn_length: Duration,
+  next_turn_at: Moment,
+  turns: Int = 0,  // played so far
+}
+
+// How long a turn takes on this server.
+pub data Pace { turn_length: Duration }
 
 // Sends the caller's party down, and returns the expedition's id.
 pub fn depart(
@@ -28,6 +39,7 @@ pub fn depart(
   player_name: Str,
   bags: [Bag],
   orders: Orders,
+  pace: Pace,
 ) -> Text {
   check_packing(bags)
   player = tx.user_id
@@ -39,8 +51,27 @@ pub fn depart(
   party = Party(player_name, bags, orders, chart, state.dungeon.sketch(camp), _ => 1)
   id = tx.new_id()
   state.expeditions.insert((player, id), Expedition { bags, orders, left_at: tx.now })
-  state.outings.insert(player, Outing { expedition_id: id, party })
+  turn_length = pace.turn_length
+  state.outings.insert(player, Outing {
+    expedition_id: id,
+    party,
+    turn_length,
+    next_turn_at: tx.now + turn_length,
+  })
+
+  schedule.cue_next_turn(edit state)
   id
+}
+
+// The player keeps the party's chart, for the next one.
+pub fn finish(edit state: State, player: Str, outing: Outing, status: Status, now: Moment) {
+  var expedition = state.expeditions.get((player, outing.expedition_id))
+    else panic("every outing has an expedition")
+  expedition.status = status
+  expedition.ended_at = now
+  state.expeditions.put((player, outing.expedition_id), expedition)
+  state.charts.put(player, outing.party.trek.chart)
+  state.outings.remove(player)
 }
 
 fn check_packing(bags: [Bag]) {

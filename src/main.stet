@@ -10,10 +10,13 @@ import server/http
 import server/members
 import server/rules
 import server/saved_state
+import server/saved_state_disk
 import ./accounts
 import ./company_routes
 import ./expedition_routes
+import ./expeditions { Pace }
 import ./floor_routes
+import ./schedule
 import ./state { database, warden_role }
 
 fn add_routes(edit router: http.Router<Text>) {
@@ -21,6 +24,7 @@ fn add_routes(edit router: http.Router<Text>) {
   company_routes.add_routes(edit router)
   expedition_routes.add_routes(edit router)
   floor_routes.add_routes(edit router)
+  schedule.run_in_background(edit router)
   router.health("/healthz", () => true)
 }
 
@@ -40,11 +44,19 @@ fn found_dungeon(seed: Int?) {
   }
 }
 
+// At ten minutes a turn, 50 torches last a working day.
+fn read_pace() -> Pace {
+  turn_length = settings.duration("TURN") else 10m
+  if not (1ms <= turn_length <= 24h) { fail settings.invalid("TURN", "it must be from 1ms to 24h") }
+  Pace { turn_length }
+}
+
 fn main() {
   system.private_file_modes()  // so that this machine's other users can't read what it saves
   host = settings.host("HOST") else "127.0.0.1"
   port = settings.port("PORT") else 8080
   seed = settings.int("SEED", min: 0)
+  pace = read_pace()
   http_config = http.Config {
     max_body: 65_536,
     staff_role: warden_role,
@@ -53,7 +65,7 @@ fn main() {
 
   // Check the settings first, since opening the data may upgrade it, and that can't be undone.
   http_config.validate(host)
-  with saved_state.Store = database.open() {
+  with saved_state.Store = saved_state_disk.open(database), settings.Given = settings.give(pace) {
     found_dungeon(seed)
     members.add_admin_from_env("WARDEN_NAME", "WARDEN_PASSWORD", database, role: warden_role)
     cores.each(config.core_count(port), _ => {

@@ -2,7 +2,7 @@
 import tasks
 import server/access_test { Customer }
 import server/request_search
-import server/scenarios { Reply, TestClient, anonymous, as_user, kill, start, wait }
+import server/scenarios { Reply, TestClient, anonymous, as_user, kill, power_loss, start, wait }
 
 fn with_server(scene: fn()) {
   scenarios.run(
@@ -117,11 +117,69 @@ test "when a player sends two parties at once, only one goes" with scenarios {
   })
 }
 
+fn journal(player: TestClient, id: Str) -> Reply { player.get("/expeditions/{id}/journal") }
+
+test "a party takes a turn every ten minutes, and is home by the evening" with scenarios {
+  with_server(() => {
+    ann = sign_up("ann")
+    id = send_down(ann).text_at("id")
+    wait(25m)
+    expect journal(ann, id).int_at("entries.size") == 2
+    expect ann.get("/expeditions/{id}").int_at("party.torches") == 44
+
+    wait(8h)
+    expect journal(ann, id).text_at("status") == "home"
+    expect journal(ann, id).contains("daylight")
+    expect journal(sign_up("bo"), id).status() == 404
+
+    // The next party has the first one's map.
+    next_id = send_down(ann).text_at("id")
+    wait(8h)
+    expect not journal(ann, id).contains("follow the map")
+    expect journal(ann, next_id).contains("follow the map")
+  })
+}
+
+// Three parties set out a few minutes apart. Returns what their journals say once `day` is over.
+fn race(day: fn()) -> List<Text> {
+  var stories = List<Text>()
+  with_server(() => {
+    parties = ["ann", "bo", "cy"].map(name => {
+      player = sign_up(name)
+      wait(3m)
+      (player, send_down(player).text_at("id"))
+    })
+
+    day()
+    for (player, id) in parties {
+      read = journal(player, id)
+      expect read.text_at("status") != "exploring"
+      for at in 0..read.int_at("entries.size") { stories.push(read.text_at("entries.{at}.text")) }
+    }
+  })
+
+  stories
+}
+
+test "a day goes the same way if the server is down for most of it" with scenarios {
+  usual = race(() => wait(12h))
+  interrupted = race(() => {
+    wait(35m)
+    power_loss()
+    wait(12h)
+    start([])
+    wait(1m)
+  })
+
+  expect interrupted == usual
+}
+
 // The next two tests find each route by themselves. If they can't make a request work, send that
 // route one here.
 fn set_up_player(name: Str) -> Customer {
   (player, spare) = (sign_up(name), log_in(name))
-  _ = send_down(player)
+  _ = send_down(player, `[{"do":"go_home"}]`)
+  wait(21m)
   Customer {
     people: [player],
     staff: [log_in("wanda")],

@@ -5,6 +5,7 @@ import ./chart { Chart }
 import ./dungeon { Dungeon }
 import ./expeditions { Expedition, Outing }
 import ./grid { Floor }
+import ./schedule { CueIndexes, Entry, OutingIndexes }
 
 pub const warden_role = 1
 
@@ -12,7 +13,11 @@ pub const warden_role = 1
 pub data State {
   dungeon: Dungeon = Dungeon {},
   expeditions: store.Table<(Text, Text), Expedition> = store.Table(),
-  outings: store.Table<Text, Outing> = store.Table(),
+  outings: store.Table<Text, Outing, store.InMemory, OutingIndexes> = store.Table(),
+  // the next turn of all
+  cue: store.Table<Text, Moment, store.InMemory, CueIndexes> = store.Table(),
+  turns_played: Int = 0,
+  journals: store.Table<(Text, Text, Int), Entry, store.OnDisk> = store.Table(),  // by turn
   charts: store.Table<Text, Chart> = store.Table(),  // as the player's last party left it
 }
 
@@ -33,7 +38,7 @@ pub State is saved_state.Stored {
 
   fn rules(before: State, after: State, edit tx: Tx) {
     // A new table won't compile until it's listed here.
-    State { dungeon, expeditions, outings, charts: _ } = after
+    State { dungeon, expeditions, outings, cue, turns_played: _, journals, charts: _ } = after
 
     opened_by_warden = dungeon.floors.all_changes(before.dungeon.floors, (floor, was, _) => {
       was is none and (floor == 1 or tx.role >= warden_role)
@@ -50,5 +55,17 @@ pub State is saved_state.Stored {
         ((player, _), was, _) => was is not none or player == tx.user_id,
       )
     tx.guard_rule("only its player sends a party down", sent_by_player)
+
+    due = schedule.next_turn(before)
+    in_turn = outings.all_changes(before.outings, (player, was, _) => {
+      was is none or (due is some((next, at)) and next == player and at <= tx.now)
+    })
+
+    tx.guard_rule("a party only acts when its turn is due, and all earlier turns are over", in_turn)
+    tx.guard_rule("the next turn is cued", cue.all().to_list().first() == schedule.next_turn(after))
+    tx.guard_rule("a journal is only added to", journals.all_old_rows(before.journals, _ => false))
+
+    doors_stay_open = dungeon.locks.all_old_rows(before.dungeon.locks, lock => lock is :locked)
+    tx.guard_rule("a door that's been opened stays open", doors_stay_open)
   }
 }

@@ -1,10 +1,12 @@
 // These tests break each rule in `State.rules` on purpose. The routes never do, so nothing else
 // would notice if a rule were weakened or removed.
 import json
+import ./expeditions { Pace }
 import ./heroes { Bag, Hero }
 import ./orders { Orders }
 
 const dawn = Moment.epoch()
+const noon = dawn + 6h
 
 fn new_state() -> State {
   var state = State {}
@@ -14,7 +16,7 @@ fn new_state() -> State {
 
 // Returns whether the rules let this user make this edit. The user is "" for a party's turn.
 fn is_allowed(before: State, user: Str, role: Int = 0, make_edit: fn(edit State)) -> Bool {
-  var after = copy before, tx = saved_state.fake_tx(user, dawn, role)
+  var after = copy before, tx = saved_state.fake_tx(user, noon, role)
   make_edit(edit after)
   saved_state.run_rules(before, after, edit tx)
   tx.broken_rule is none
@@ -30,7 +32,9 @@ fn send_down(edit state: State, player: Str, orders: Str = "[]", at: Moment = da
   var tx = saved_state.fake_tx(player, at)
   four: List<Hero> = [:brakka, :osric, :gorm, :wren]
   bags = four.map(adventurer => Bag { adventurer, torches: 10, rations: 1, lockpicks: 1 })
-  expeditions.depart(edit state, edit tx, player, bags, json.decode<Orders>(orders)) catch e {
+  expeditions.depart(edit state, edit tx, player, bags, json.decode<Orders>(orders), Pace {
+    turn_length: 10m,
+  }) catch e {
     panic("{e}")
   }
 }
@@ -38,4 +42,32 @@ fn send_down(edit state: State, player: Str, orders: Str = "[]", at: Moment = da
 test "only its player sends a party down" {
   expect is_allowed(new_state(), "ann", state => { _ = send_down(edit state, "ann") })
   expect not is_allowed(new_state(), "bo", state => { _ = send_down(edit state, "ann") })
+}
+
+test "a party only acts when its turn is due, and all earlier turns are over" {
+  var before = new_state()
+  _ = send_down(edit before, "bo")
+  _ = send_down(edit before, "ann", at: dawn + 1m)
+  expect is_allowed(before, "", state => schedule.play_turn(edit state, "bo"))
+  expect not is_allowed(before, "", state => schedule.play_turn(edit state, "ann"))
+
+  before = new_state()
+  _ = send_down(edit before, "ann", at: noon)
+  expect not is_allowed(before, "", state => schedule.play_turn(edit state, "ann"))
+}
+
+test "the next turn is cued, and a journal is only added to" {
+  var before = new_state()
+  id = send_down(edit before, "ann")
+  schedule.play_turn(edit before, "ann")
+  expect not is_allowed(before, "", state => state.cue.remove("ann"))
+  expect not is_allowed(before, "", state => state.journals.remove(("ann", id, 1)))
+}
+
+test "a door that's been opened stays open" {
+  var before = new_state()
+  door = before.dungeon.locks.all().keys()[0]
+  expect is_allowed(before, "", state => state.dungeon.locks.put(door, :opened_by("ann")))
+  before.dungeon.locks.put(door, :opened_by("ann"))
+  expect not is_allowed(before, "", state => state.dungeon.locks.put(door, :locked))
 }

@@ -1,0 +1,80 @@
+// Plays the turns of all the parties that are out, one at a time, in the order that they fall due.
+// That order decides who reaches a room first. It's kept after the server has been down, when the
+// missed turns are played as if it hadn't.
+import random
+import server/http
+import server/jobs
+import server/saved_state { Tx }
+import server/store
+import ./expeditions { Outing }
+import ./grid { camp, deepest_floor }
+import ./scene { Scene }
+import ./state { database, State }
+import ./turn
+
+// If two turns are due together, the party that set out first has its turn first.
+pub data OutingIndexes { queue: store.Index<(Moment, Text)> }
+
+pub OutingIndexes is store.Indexes<Text, Outing> {
+  fn add_keys(edit self, _player: Text, outing: Outing) {
+    @queue.add((outing.next_turn_at, outing.expedition_id))
+  }
+}
+
+// jobs.when_due may take its rows out of order, so it's only ever shown the head of the queue.
+pub data CueIndexes { due: store.Due }
+
+pub CueIndexes is store.Indexes<Text, Moment> {
+  fn add_keys(edit self, _player: Text, at: Moment) { @due.add(at) }
+}
+
+// What a party wrote about one turn, and how it stood afterward.
+pub data Entry { at: Moment, room: Int, torches: Int, health_percent: Int, text: Text }
+
+pub fn run_in_background(edit router: http.Router<Text>) {
+  router.background(() => jobs.when_due(database, state => state.cue.times(it => it.due), on_cue))
+}
+
+fn on_cue(edit state: State, edit _tx: Tx, player: Str) { play_turn(edit state, player) }
+
+// Returns the player whose party has the next turn, and when that's due.
+pub fn next_turn(state: State) -> (Text, Moment)? {
+  (player, outing) = try state.outings.all_by(it => it.queue).limit(1).to_list().first()
+  (player, outing.next_turn_at)
+}
+
+// Call this after any change to the outings.
+pub fn cue_next_turn(edit state: State) {
+  for player in state.cue.all().keys() { state.cue.remove(player) }
+  if next_turn(state) is some((player, at)) { state.cue.insert(player, at) }
+}
+
+pub fn play_turn(edit state: State, player: Str) {
+  var outing = state.outings.get(player) else panic("a party that's cued is out")
+  (id, now) = (copy outing.expedition_id, outing.next_turn_at)
+
+  // The seed's first streams lay out the floors, and each turn has one of the rest.
+  state.turns_played += 1
+  var scene = Scene(random.stream(state.dungeon.seed, deepest_floor + state.turns_played), now)
+  turn.play(edit outing.party, edit state.dungeon, edit scene)
+
+  outing.turns += 1
+  outing.next_turn_at += outing.turn_length
+  trek = outing.party.trek
+  entry = Entry {
+    at: now,
+    room: trek.here,
+    torches: trek.torches,
+    health_percent: outing.party.health_percent(),
+    text: scene.story(),
+  }
+
+  state.journals.insert((player, id, outing.turns), entry)
+  if trek.here == camp {
+    expeditions.finish(edit state, player, outing, :home, now)
+  } else {
+    state.outings.put(player, outing)
+  }
+
+  cue_next_turn(edit state)
+}
