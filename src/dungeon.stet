@@ -3,6 +3,7 @@ import server/store
 import ./chart { Sketch }
 import ./grid { camp, Floor, passage, RoomId }
 import ./layout { Room }
+import ./monsters { Monster }
 
 pub type Lock = locked | opened_by(Text)  // a player's name
 
@@ -11,6 +12,7 @@ pub data Dungeon {
   floors: store.Table<Int, Moment> = store.Table(),  // when each was opened
   rooms: store.Table<Int, Room> = store.Table(),
   locks: store.Table<(Int, Int), Lock> = store.Table(),  // by passage
+  monsters: store.Table<Int, Monster> = store.Table(),   // by room
 }
 
 pub Dungeon is store.Tables
@@ -34,6 +36,7 @@ pub fn Dungeon.open_floor(edit self, floor: Floor, now: Moment) {
   @floors.insert(floor, now)
   for id, room in laid_out.rooms { @rooms.insert(id, room) }
   for door in laid_out.locked { @locks.insert(door, :locked) }
+  for id, monster in laid_out.monsters { @monsters.insert(id, monster) }
 }
 
 pub fn Dungeon.is_locked(self, from: RoomId, to: RoomId) -> Bool {
@@ -50,6 +53,11 @@ pub fn Dungeon.unlock(edit self, from: RoomId, to: RoomId, player_name: Str) {
   require @is_locked(from, to)
 
   @locks.put(passage(from, to), :opened_by(player_name))
+}
+
+pub fn Dungeon.live_monster(self, room: RoomId, now: Moment) -> Monster? {
+  monster = try @monsters.get(room)
+  if monster.is_alive(now) { monster } else { none }
 }
 
 // What a party sees of a room.

@@ -9,7 +9,7 @@ import ./party { Party }
 import ./schedule
 import ./state { State }
 
-pub type Status = exploring | home
+pub type Status = exploring | home | beaten
 
 // The lasting record of an expedition.
 pub data Expedition {

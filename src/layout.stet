@@ -1,13 +1,18 @@
 // Lays out a floor from the dungeon's seed.
 import random { Rng }
 import ./grid { camp, deepest_floor, Floor, Passage, passage, room_at, RoomId, side }
+import ./monsters { Kind, Monster }
 
 pub data Room {
   name: Text,
   exits: List<RoomId> = [],  // Stairs are listed even while the floor below is sealed.
 }
 
-pub data Layout { rooms: Map<RoomId, Room>, locked: List<Passage> }
+pub data Layout {
+  rooms: Map<RoomId, Room>,
+  locked: List<Passage> = [],
+  monsters: Map<RoomId, Monster> = Map(),
+}
 
 const moods: List<Text> = [
   "Flooded", "Whispering", "Collapsed", "Mossy", "Scorched", "Frozen", "Gilded", "Silent",
@@ -21,6 +26,7 @@ const halls: List<Text> = [
 
 const percent_of_walls_breached = 20
 const percent_of_doors_locked = 18
+const percent_of_rooms_with_monsters = 28
 
 // The stairs wind around the middle of the dungeon, so that a party that knows the way can go down
 // a floor in three moves.
@@ -36,7 +42,7 @@ pub fn landing(floor: Floor) -> RoomId { stairwell_room(floor, 0) }
 
 pub fn lay_out(seed: Int, floor: Floor) -> Layout {
   var rng = random.stream(seed, floor)
-  var layout = Layout { rooms: name_rooms(edit rng, floor), locked: [] }
+  var layout = Layout { rooms: name_rooms(edit rng, floor) }
   corridor =
     [0, 1].map(step => passage(stairwell_room(floor, step), stairwell_room(floor, step + 1)))
   for (a, b) in dig(edit rng, floor, corridor) {
@@ -53,7 +59,18 @@ pub fn lay_out(seed: Int, floor: Floor) -> Layout {
     layout.rooms[stairwell_room(floor, 2)].exits.push(landing(floor + 1))
   }
 
+  stock(edit layout, edit rng, floor)
   layout
+}
+
+// The foot of the stairs is always safe, so every party can at least get in.
+fn stock(edit layout: Layout, edit rng: Rng, floor: Floor) {
+  for room in layout.rooms.keys() {
+    if room == landing(floor) { continue }
+    if rng.below(100) < percent_of_rooms_with_monsters {
+      layout.monsters[room] = Monster { kind: Kind.all[rng.below(Kind.all.size)], floor }
+    }
+  }
 }
 
 fn name_rooms(edit rng: Rng, floor: Floor) -> Map<RoomId, Room> {

@@ -1,7 +1,7 @@
 // A party that's out in the dungeon. Its members pool what's in their bags.
 import ./chart { Chart, Sketch }
 import ./grid { camp, floor_of, RoomId }
-import ./heroes { Bag, Knack, Member }
+import ./heroes { Bag, Hero, Knack, Member }
 import ./orders { Orders, Situation }
 import ./trek { Trek }
 
@@ -13,6 +13,7 @@ pub data Party {
   rations: Size,
   lockpicks: Size,
   visited: List<RoomId> = [camp],  // on this expedition
+  shunned: List<RoomId> = [],      // It has fled from these, and only goes back in to get home.
   is_homeward: Bool = false,       // Once it has turned back, nothing tempts it out again.
 }
 
@@ -37,6 +38,8 @@ pub fn Party.new(
 
 pub fn Party.health(self) -> Int { @members.sum(member => member.health) }
 
+pub fn Party.is_beaten(self) -> Bool { @health() == 0 }
+
 // This rounds down, so it's only 100 if nobody is hurt.
 pub fn Party.health_percent(self) -> Int {
   100 * @health() / @members.sum(member => member.full_health())
@@ -50,6 +53,10 @@ pub fn Party.deepest_floor(self) -> Int {
 // Returns a member who has this knack and is fit to use it.
 pub fn Party.expert(self, knack: Knack) -> Member? {
   @members.first_where(member => member.hero.knack == knack and member.is_standing())
+}
+
+pub fn Party.member(self, hero: Hero) -> edit Member {
+  @members.first_where(member => member.hero == hero) else panic("they're in this party")
 }
 
 pub fn Party.fittest(self) -> Member {

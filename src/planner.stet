@@ -19,7 +19,7 @@ pub type Reason = low_on_torches | ordered | nothing_in_reach | already_homeward
 pub data Plan { route: Route, goal: Goal, order: Size? = none }
 
 // What a party knows besides its chart.
-pub data Outlook { open_floors: Int, loot: Int = 0 }
+pub data Outlook { open_floors: Int, loot: Int = 0, is_monster_here: Bool = false }
 
 // A party plans afresh on every turn, and takes the plan's first step.
 pub fn plan(party: Party, outlook: Outlook) -> Plan {
@@ -30,7 +30,7 @@ pub fn plan(party: Party, outlook: Outlook) -> Plan {
   if party.is_homeward { return home_plan(party, :already_homeward) }
   if party.trek.must_turn_back() { return home_plan(party, :low_on_torches) }
 
-  routes = party.trek.chart.routes_from(party.trek.here, [])
+  routes = party.trek.chart.routes_from(party.trek.here, party.shunned)
   options = find_options(party, routes, outlook)
   possible = options.filter_map(option => option.action)
   order = first_to_follow(party.orders, party.situation(outlook.loot), possible)
@@ -67,7 +67,7 @@ fn find_options(party: Party, routes: Map<RoomId, Route>, outlook: Outlook) -> L
     options.push(Option { action: :go_home, room: camp, goal: :go_home(:ordered) })
   }
 
-  if party.rations > 0 and party.health_percent() < 100 {
+  if party.rations > 0 and party.health_percent() < 100 and not outlook.is_monster_here {
     options.push(Option { action: :rest, room: trek.here, goal: :rest })
   }
 

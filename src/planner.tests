@@ -62,3 +62,11 @@ test "no order keeps a party out once its torches barely cover the way home" {
   expect plan(party_with(orders, torches: 2), two_floors)
     == Plan { route: [100, camp], goal: :go_home(:low_on_torches) }
 }
+
+test "a party doesn't rest beside a monster, or plan a way through one that it fled from" {
+  var party = party_with(`[{"do":"rest"}]`)
+  party.members[0].hurt(1)
+  party.shunned.push(101)
+  expect plan(party, Outlook { ..two_floors, is_monster_here: true }).goal
+    == :go_home(:nothing_in_reach)
+}

@@ -70,7 +70,9 @@ pub fn play_turn(edit state: State, player: Str) {
   }
 
   state.journals.insert((player, id, outing.turns), entry)
-  if trek.here == camp {
+  if outing.party.is_beaten() {
+    expeditions.finish(edit state, player, outing, :beaten, now)
+  } else if trek.here == camp {
     expeditions.finish(edit state, player, outing, :home, now)
   } else {
     state.outings.put(player, outing)

@@ -1,6 +1,7 @@
 // Plays one turn of a party in the dungeon. A turn burns one torch, and is a step into the next
 // room, a try at a lock, or a rest.
 import ./dungeon { Dungeon }
+import ./encounter { Outcome }
 import ./grid { camp, floor_of, RoomId }
 import ./party { Party }
 import ./planner { Outlook, Plan, Reason }
@@ -10,7 +11,11 @@ pub fn play(edit party: Party, edit dungeon: Dungeon, edit scene: Scene) {
   // Another party may have been through since the last turn.
   party.trek.look_at(party.trek.here, dungeon.sketch(party.trek.here))
 
-  plan = planner.plan(party, Outlook { open_floors: dungeon.open_floors() })
+  plan = planner.plan(party, Outlook {
+    open_floors: dungeon.open_floors(),
+    is_monster_here: dungeon.live_monster(party.trek.here, scene.now) is not none,
+  })
+
   if plan.goal is :go_home(reason) {
     announce_return(party, edit scene, reason, plan)
     party.is_homeward = true
@@ -53,13 +58,51 @@ fn announce_return(party: Party, edit scene: Scene, reason: Reason, plan: Plan) 
 }
 
 fn enter(edit party: Party, edit dungeon: Dungeon, edit scene: Scene, room: RoomId) {
-  proved require party.trek.is_next_on_way_home(room) or not party.trek.must_turn_back()
+  proved require not party.trek.must_turn_back()
+    or (party.is_homeward and party.trek.is_next_on_way_home(room))
 
   announce_arrival(party, dungeon, edit scene, room)
+  outcome = face_monster(edit party, edit dungeon, edit scene, room)
+  if outcome is some(:backed_out | :routed) {
+    party.trek.linger()
+    party.trek.look_at(room, dungeon.sketch(room))
+    party.shunned.push(room)
+    return
+  }
 
   // allow(slow-guard): A room has five exits at most.
   party.trek.walk(room, dungeon.sketch(room))
   party.visited.push_unique(room)
+  if outcome is some(:beaten) {
+    scene.tell("Everything goes dark. The warden's porters carry us out, with nothing but our map.")
+  }
+}
+
+// Returns none if the room has no live monster.
+fn face_monster(
+  edit party: Party,
+  edit dungeon: Dungeon,
+  edit scene: Scene,
+  room: RoomId,
+) -> Outcome? {
+  var monster = try dungeon.monsters.get(room)
+  if monster.is_alive(scene.now) {
+    outcome = encounter.meet(edit party, edit monster, edit scene, 0)
+    dungeon.monsters.put(room, monster)
+    return outcome
+  }
+
+  if not party.visited.has(room) and monster.last_kill is some(kill) {
+    killer = if kill.player_name == party.player_name {
+      "an earlier party of ours"
+    } else {
+      "{kill.player_name}'s party"
+    }
+
+    scene.tell("We step over {monster.kind.remains}, the work of {killer}.")
+  }
+
+  none
 }
 
 fn announce_arrival(party: Party, dungeon: Dungeon, edit scene: Scene, room: RoomId) {
@@ -116,9 +159,8 @@ fn force_lock(edit party: Party, edit scene: Scene, plan: Plan) -> Bool {
   expert = party.expert(:brawn)
   hero = (expert else party.fittest()).hero
   bruise = scene.dice.between(1, 2 + floor_of(party.trek.here))
-  for edit member in party.members {
-    if member.hero == hero { member.hurt(min(bruise, member.health - 1)) }
-  }
+  edit member = party.member(hero)
+  member.hurt(min(bruise, member.health - 1))
 
   is_open = scene.succeeds(if expert is none { 35 } else { 70 })
   deed = if is_open { "shoulders a locked door open" } else { "bounces off a locked door" }

@@ -3,6 +3,7 @@ import random
 import ./chart { Chart }
 import ./heroes { Bag, Hero }
 import ./layout { Room }
+import ./monsters { Monster }
 import ./orders { Orders }
 
 const dawn = Moment.epoch()
@@ -37,7 +38,10 @@ fn step(edit party: Party, edit dungeon: Dungeon, seed: Int = 0) -> Text {
 // Plays turns until the expedition is over, and returns their stories.
 fn play_out(edit party: Party, edit dungeon: Dungeon, seed: Int = 0) -> Text {
   var stories = [step(edit party, edit dungeon, seed)].map(story => story)
-  while party.trek.here != camp { stories.push(step(edit party, edit dungeon, seed)) }
+  while party.trek.here != camp and not party.is_beaten() {
+    stories.push(step(edit party, edit dungeon, seed))
+  }
+
   stories.join("\n")
 }
 
@@ -88,4 +92,28 @@ test "a rest takes a ration, and heals twice as much if the healer is standing" 
   _ = step(edit party, edit dungeon)
   expect party.members.map(member => member.health) == [17, 15, 8, 9]
   expect party.rations == 2 and party.trek.torches == 17
+}
+
+// The vault is unlocked, and has this monster in it.
+fn dungeon_with(monster: Monster) -> Dungeon {
+  var dungeon = small_dungeon()
+  dungeon.locks.remove((hall, vault))
+  dungeon.monsters.insert(vault, monster)
+  dungeon
+}
+
+test "a party that flees stays where it was, maps the room, and doesn't try it again" {
+  var dungeon = dungeon_with(Monster { kind: :ogre, floor: 1 })
+  var party = party_of("ann", dungeon, `[{"do":"flee"}]`)
+  expect play_out(edit party, edit dungeon).count("We back out (order 1).") == 1
+  expect party.trek.chart.knows(vault) and not party.visited.has(vault)
+  expect party.trek.torches == 17
+}
+
+test "a monster that one party kills is dead for the next" {
+  var dungeon = dungeon_with(Monster { kind: :rat, floor: 1 })
+  var ann = party_of("ann", dungeon, "[]"), bo = party_of("bo", dungeon, "[]")
+  expect play_out(edit ann, edit dungeon).contains("kills it")
+  expect play_out(edit bo, edit dungeon).contains("a dead rat, the work of ann's party")
+  expect bo.health_percent() == 100
 }
