@@ -4,6 +4,7 @@ import ./chart { Sketch }
 import ./grid { camp, Floor, passage, RoomId }
 import ./layout { Room }
 import ./monsters { Monster }
+import ./treasure { Treasures }
 
 pub type Lock = locked | opened_by(Text)  // a player's name
 
@@ -13,6 +14,7 @@ pub data Dungeon {
   rooms: store.Table<Int, Room> = store.Table(),
   locks: store.Table<(Int, Int), Lock> = store.Table(),  // by passage
   monsters: store.Table<Int, Monster> = store.Table(),   // by room
+  treasures: Treasures = store.Table(),
 }
 
 pub Dungeon is store.Tables
@@ -37,6 +39,7 @@ pub fn Dungeon.open_floor(edit self, floor: Floor, now: Moment) {
   for id, room in laid_out.rooms { @rooms.insert(id, room) }
   for door in laid_out.locked { @locks.insert(door, :locked) }
   for id, monster in laid_out.monsters { @monsters.insert(id, monster) }
+  for id, hidden in laid_out.treasures { @treasures.insert(id, hidden) }
 }
 
 pub fn Dungeon.is_locked(self, from: RoomId, to: RoomId) -> Bool {

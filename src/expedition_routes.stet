@@ -10,6 +10,7 @@ import ./orders { Orders }
 import ./party { Party }
 import ./schedule { Entry }
 import ./state { database, State }
+import ./treasure
 
 pub fn add_routes(edit router: http.Router<Text>) {
   router.write("POST /expeditions", send_down)
@@ -83,8 +84,11 @@ data ExpeditionView is Json {
   ended_at: Moment?,
   bags: List<Bag>,
   orders: Orders,
+  loot: List<TreasureView>,
   party: PartyView?,  // while it's out
 }
+
+data TreasureView is Json { id: Int, name: Text, gold: Int }
 
 data PartyView is Json {
   room: Int,
@@ -110,6 +114,9 @@ fn view(state: State, player: Str, id: Str, expedition: Expedition) -> Expeditio
     ended_at: expedition.ended_at,
     bags: expedition.bags,
     orders: expedition.orders,
+    loot: treasure.carried_by(state.dungeon.treasures, id).map(((treasure_id, found)) => {
+      TreasureView { id: treasure_id, name: found.name, gold: found.gold }
+    }),
     party: outing.map(out => party_view(out.party)),
   }
 }

@@ -22,7 +22,6 @@ pub data Expedition {
 
 // An expedition that's under way.
 pub data Outing {
-  expedition_id: Text,
   party: Party,
   turn_length: Duration,
   next_turn_at: Moment,
@@ -48,16 +47,11 @@ pub fn depart(
   }
 
   chart = state.charts.get(player) else Chart()
-  party = Party(player_name, bags, orders, chart, state.dungeon.sketch(camp), _ => 1)
   id = tx.new_id()
+  party = Party(id, player_name, bags, orders, chart, state.dungeon.sketch(camp), _ => 1)
   state.expeditions.insert((player, id), Expedition { bags, orders, left_at: tx.now })
   turn_length = pace.turn_length
-  state.outings.insert(player, Outing {
-    expedition_id: id,
-    party,
-    turn_length,
-    next_turn_at: tx.now + turn_length,
-  })
+  state.outings.insert(player, Outing { party, turn_length, next_turn_at: tx.now + turn_length })
 
   schedule.cue_next_turn(edit state)
   id
@@ -65,11 +59,11 @@ pub fn depart(
 
 // The player keeps the party's chart, for the next one.
 pub fn finish(edit state: State, player: Str, outing: Outing, status: Status, now: Moment) {
-  var expedition = state.expeditions.get((player, outing.expedition_id))
+  var expedition = state.expeditions.get((player, outing.party.expedition_id))
     else panic("every outing has an expedition")
   expedition.status = status
   expedition.ended_at = now
-  state.expeditions.put((player, outing.expedition_id), expedition)
+  state.expeditions.put((player, outing.party.expedition_id), expedition)
   state.charts.put(player, outing.party.trek.chart)
   state.outings.remove(player)
 }

@@ -3,7 +3,7 @@ import error
 import json { Json }
 import server/http { Request, Response, SignedIn, Staff }
 import server/verbs { Verbs }
-import ./grid { Floor }
+import ./grid { Floor, floor_of }
 import ./state { database, State }
 
 pub fn add_routes(edit router: http.Router<Text>) {
@@ -11,14 +11,19 @@ pub fn add_routes(edit router: http.Router<Text>) {
   router.write("PUT /floors/:floor", open)
 }
 
-data FloorView is Json { floor: Int, opened_at: Moment }
+// `treasures_left` tells the warden when a floor has been picked clean.
+data FloorView is Json { floor: Int, opened_at: Moment, treasures_left: Int }
 data FloorList is Json { floors: List<FloorView> }
 
 fn floor_list(state: State) -> FloorList {
-  FloorList {
-    floors: state.dungeon.floors.all()
-      .map(row => FloorView { floor: row.key(), opened_at: row.value() }),
-  }
+  lying = state.dungeon.treasures.all_by(it => it.room).values()
+  floors = state.dungeon.floors.all().to_list().map(((floor, opened_at)) => {
+    treasures_left =
+      lying.count(found => found.place is :lying_in(room) and floor_of(room) == floor)
+    FloorView { floor, opened_at, treasures_left }
+  })
+
+  FloorList { floors }
 }
 
 fn list(_: SignedIn<Text>, request: Request) -> FloorList { database.read(request, floor_list) }

@@ -2,6 +2,7 @@
 import random { Rng }
 import ./grid { camp, deepest_floor, Floor, Passage, passage, room_at, RoomId, side }
 import ./monsters { Kind, Monster }
+import ./treasure { Treasure }
 
 pub data Room {
   name: Text,
@@ -12,6 +13,7 @@ pub data Layout {
   rooms: Map<RoomId, Room>,
   locked: List<Passage> = [],
   monsters: Map<RoomId, Monster> = Map(),
+  treasures: Map<RoomId, Treasure> = Map(),
 }
 
 const moods: List<Text> = [
@@ -23,6 +25,9 @@ const halls: List<Text> = [
   "Crypt", "Gallery", "Cistern", "Chapel", "Armory", "Library", "Kitchen", "Vault", "Barracks",
   "Forge", "Cellar", "Ossuary",
 ]
+
+const materials: List<Text> = ["silver", "jade", "bronze", "pearl", "golden", "garnet", "crystal"]
+const trinkets: List<Text> = ["chalice", "crown", "idol", "ring", "mask", "key", "comb", "bell"]
 
 const percent_of_walls_breached = 20
 const percent_of_doors_locked = 18
@@ -67,8 +72,20 @@ pub fn lay_out(seed: Int, floor: Floor) -> Layout {
 fn stock(edit layout: Layout, edit rng: Rng, floor: Floor) {
   for room in layout.rooms.keys() {
     if room == landing(floor) { continue }
-    if rng.below(100) < percent_of_rooms_with_monsters {
+    is_lair = rng.below(100) < percent_of_rooms_with_monsters
+    if is_lair {
       layout.monsters[room] = Monster { kind: Kind.all[rng.below(Kind.all.size)], floor }
+    }
+
+    // Most treasure is in lairs and dead ends, and the toughest monsters have the best.
+    is_dead_end = layout.rooms[room].exits.size == 1
+    if rng.below(100) < (if is_lair or is_dead_end { 75 } else { 12 }) {
+      guard_health = layout.monsters.get(room)?.kind.health else 0
+      layout.treasures[room] = Treasure {
+        name: "a {materials[rng.below(materials.size)]} {trinkets[rng.below(trinkets.size)]}",
+        gold: floor * (rng.between(5, 25) + 2 * guard_health),
+        place: :lying_in(room),
+      }
     }
   }
 }

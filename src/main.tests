@@ -140,6 +140,24 @@ test "a party takes a turn every ten minutes, and is home by the evening" with s
   })
 }
 
+// The two parties are alike, so the one that sets out first reaches each room first.
+test "a treasure goes to the party that reaches it first, however close the race" with scenarios {
+  with_server(() => {
+    (ann, bo) = (sign_up("ann"), sign_up("bo"))
+    at_dawn = ann.get("/floors").int_at("floors.0.treasures_left")
+    orders = `[{"do":"go_home","loot_at_least":1},{"do":"flee"}]`
+    (first, second) = (send_down(bo, orders), send_down(ann, orders))
+    wait(12h)
+
+    first_loot = bo.get("/expeditions/{first.text_at("id")}")
+    second_loot = ann.get("/expeditions/{second.text_at("id")}")
+    expect first_loot.int_at("loot.size") == 1 and second_loot.int_at("loot.size") == 1
+    expect first_loot.int_at("loot.0.id") != second_loot.int_at("loot.0.id")
+    expect first_loot.text_at("ended_at") < second_loot.text_at("ended_at")
+    expect ann.get("/floors").int_at("floors.0.treasures_left") == at_dawn - 2
+  })
+}
+
 // Three parties set out a few minutes apart. Returns what their journals say once `day` is over.
 fn race(day: fn()) -> List<Text> {
   var stories = List<Text>()

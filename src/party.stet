@@ -6,6 +6,7 @@ import ./orders { Orders, Situation }
 import ./trek { Trek }
 
 pub data Party {
+  expedition_id: Text,
   player_name: Text,
   members: List<Member>,
   orders: Orders,
@@ -19,6 +20,7 @@ pub data Party {
 
 // `level_of` gives the level of a bag's owner.
 pub fn Party.new(
+  expedition_id: Str,
   player_name: Str,
   bags: [Bag],
   orders: Orders,
@@ -27,6 +29,7 @@ pub fn Party.new(
   level_of: fn(Bag) -> Int,
 ) -> Party {
   Party {
+    expedition_id,
     player_name,
     members: bags.map(bag => Member(bag.adventurer, level_of(bag))),
     orders,

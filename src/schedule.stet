@@ -17,7 +17,7 @@ pub data OutingIndexes { queue: store.Index<(Moment, Text)> }
 
 pub OutingIndexes is store.Indexes<Text, Outing> {
   fn add_keys(edit self, _player: Text, outing: Outing) {
-    @queue.add((outing.next_turn_at, outing.expedition_id))
+    @queue.add((outing.next_turn_at, outing.party.expedition_id))
   }
 }
 
@@ -51,7 +51,7 @@ pub fn cue_next_turn(edit state: State) {
 
 pub fn play_turn(edit state: State, player: Str) {
   var outing = state.outings.get(player) else panic("a party that's cued is out")
-  (id, now) = (copy outing.expedition_id, outing.next_turn_at)
+  (id, now) = (copy outing.party.expedition_id, outing.next_turn_at)
 
   // The seed's first streams lay out the floors, and each turn has one of the rest.
   state.turns_played += 1

@@ -4,8 +4,10 @@ import server/store
 import ./chart { Chart }
 import ./dungeon { Dungeon }
 import ./expeditions { Expedition, Outing }
-import ./grid { Floor }
+import ./grid { Floor, RoomId }
+import ./party { Party }
 import ./schedule { CueIndexes, Entry, OutingIndexes }
+import ./treasure { Place }
 
 pub const warden_role = 1
 
@@ -67,5 +69,55 @@ pub State is saved_state.Stored {
 
     doors_stay_open = dungeon.locks.all_old_rows(before.dungeon.locks, lock => lock is :locked)
     tx.guard_rule("a door that's been opened stays open", doors_stay_open)
+
+    none_is_lost = dungeon.treasures.all_changes(before.dungeon.treasures, (_, was, now) => {
+      was is not some(earlier)
+        or (now is some(later) and later.name == earlier.name and later.gold == earlier.gold)
+    })
+
+    tx.guard_rule("no treasure is lost or altered", none_is_lost)
+
+    moves_fairly = dungeon.treasures.all_changes(before.dungeon.treasures, (_, was, now) => {
+      was is not some(earlier)
+        or now is not some(later)
+        or may_move(before, after, earlier.place, later.place)
+    })
+
+    tx.guard_rule("a treasure is only moved by a party that's there", moves_fairly)
+
+    none_is_missed = outings.all_changes(before.outings, (_, was, now) => {
+      was is not some(earlier)
+        or now is not some(later)
+        or later.party.trek.here == earlier.party.trek.here
+        or not has_treasure_to_take(dungeon, later.party.trek.here, earlier.next_turn_at)
+    })
+
+    tx.guard_rule("a party takes the treasure that it reaches", none_is_missed)
   }
+}
+
+fn may_move(before: State, after: State, from: Place, to: Place) -> Bool {
+  match (from, to) {
+    (:lying_in(room), :carried_by(id)) => {
+      mover(before) is some((player, party))
+        and party.expedition_id == id
+        and after.outings.get(player)?.party.trek.here == room
+    }
+    (:carried_by(id), :lying_in(room)) => {
+      mover(before) is some((_, party))
+        and party.expedition_id == id
+        and before.dungeon.room(party.trek.here).exits.has(room)
+    }
+    else => false
+  }
+}
+
+// The party whose turn is next, and its player.
+fn mover(state: State) -> (Text, Party)? {
+  (player, _) = try schedule.next_turn(state)
+  (player, (try state.outings.get(player)).party)
+}
+
+fn has_treasure_to_take(dungeon: Dungeon, room: RoomId, at: Moment) -> Bool {
+  dungeon.live_monster(room, at) is none and dungeon.treasures.count_by(it => it.room, room) > 0
 }

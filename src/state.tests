@@ -3,7 +3,9 @@
 import json
 import ./expeditions { Pace }
 import ./heroes { Bag, Hero }
+import ./layout
 import ./orders { Orders }
+import ./treasure
 
 const dawn = Moment.epoch()
 const noon = dawn + 6h
@@ -70,4 +72,39 @@ test "a door that's been opened stays open" {
   expect is_allowed(before, "", state => state.dungeon.locks.put(door, :opened_by("ann")))
   before.dungeon.locks.put(door, :opened_by("ann"))
   expect not is_allowed(before, "", state => state.dungeon.locks.put(door, :locked))
+}
+
+// Ann's party is about to step into the first room, where a treasure has been left. Returns the
+// treasure's id, and the expedition's.
+fn approach_treasure(edit state: State) -> (Int, Text) {
+  id = state.dungeon.treasures.all().keys()[0]
+  treasure.move(edit state.dungeon.treasures, id, :lying_in(layout.landing(1)))
+  (id, send_down(edit state, "ann"))
+}
+
+test "no treasure is lost or altered" {
+  var before = new_state()
+  (id, _) = approach_treasure(edit before)
+  expect not is_allowed(before, "", state => state.dungeon.treasures.remove(id))
+  expect not is_allowed(before, "", state => {
+    schedule.play_turn(edit state, "ann")
+    _ = state.dungeon.treasures.update(id, found => { found.gold += 1 })
+  })
+}
+
+test "a party takes the treasure that it reaches, and no other" {
+  var before = new_state()
+  (near, expedition) = approach_treasure(edit before)
+  far = before.dungeon.treasures.all().keys()[1]
+  expect is_allowed(before, "", state => schedule.play_turn(edit state, "ann"))
+
+  (id, place): (Int, Place) = each(
+    (near, :lying_in(layout.landing(1))),
+    (near, :carried_by("another")),
+    (far, :carried_by(expedition)),
+  )
+  expect not is_allowed(before, "", state => {
+    schedule.play_turn(edit state, "ann")
+    treasure.move(edit state.dungeon.treasures, id, place)
+  })
 }

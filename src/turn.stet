@@ -3,6 +3,7 @@
 import ./dungeon { Dungeon }
 import ./encounter { Outcome }
 import ./grid { camp, floor_of, RoomId }
+import ./loot
 import ./party { Party }
 import ./planner { Outlook, Plan, Reason }
 import ./scene { by_order, Scene }
@@ -13,6 +14,7 @@ pub fn play(edit party: Party, edit dungeon: Dungeon, edit scene: Scene) {
 
   plan = planner.plan(party, Outlook {
     open_floors: dungeon.open_floors(),
+    loot: loot.carried_gold(party, dungeon),
     is_monster_here: dungeon.live_monster(party.trek.here, scene.now) is not none,
   })
 
@@ -75,6 +77,9 @@ fn enter(edit party: Party, edit dungeon: Dungeon, edit scene: Scene, room: Room
   party.visited.push_unique(room)
   if outcome is some(:beaten) {
     scene.tell("Everything goes dark. The warden's porters carry us out, with nothing but our map.")
+    loot.abandon(party, edit dungeon)
+  } else if outcome is not some(:ran_past) {
+    loot.gather(party, edit dungeon, edit scene)
   }
 }
 
@@ -87,7 +92,8 @@ fn face_monster(
 ) -> Outcome? {
   var monster = try dungeon.monsters.get(room)
   if monster.is_alive(scene.now) {
-    outcome = encounter.meet(edit party, edit monster, edit scene, 0)
+    outcome =
+      encounter.meet(edit party, edit monster, edit scene, loot.carried_gold(party, dungeon))
     dungeon.monsters.put(room, monster)
     return outcome
   }

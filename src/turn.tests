@@ -5,6 +5,7 @@ import ./heroes { Bag, Hero }
 import ./layout { Room }
 import ./monsters { Monster }
 import ./orders { Orders }
+import ./treasure { Treasure }
 
 const dawn = Moment.epoch()
 
@@ -25,7 +26,7 @@ fn small_dungeon() -> Dungeon {
 fn party_of(name: Str, dungeon: Dungeon, orders: Str) -> Party {
   heroes: List<Hero> = [:brakka, :gorm, :wren, :maud]
   bags = heroes.map(adventurer => Bag { adventurer, torches: 5, rations: 1, lockpicks: 1 })
-  Party(name, bags, json.decode<Orders>(orders), Chart(), dungeon.sketch(camp), _ => 1)
+  Party("{name}-1", name, bags, json.decode<Orders>(orders), Chart(), dungeon.sketch(camp), _ => 1)
 }
 
 // Plays one turn, and returns its story.
@@ -116,4 +117,36 @@ test "a monster that one party kills is dead for the next" {
   expect play_out(edit ann, edit dungeon).contains("kills it")
   expect play_out(edit bo, edit dungeon).contains("a dead rat, the work of ann's party")
   expect bo.health_percent() == 100
+}
+
+fn hide(edit dungeon: Dungeon, room: RoomId, gold: Size) {
+  dungeon.treasures.insert(room, Treasure { name: "a ring", gold, place: :lying_in(room) })
+}
+
+test "a guarded treasure waits for a party that gets past its guard" {
+  var dungeon = dungeon_with(Monster { kind: :rat, floor: 1 })
+  hide(edit dungeon, vault, 30)
+  var timid = party_of("ann", dungeon, `[{"do":"flee"}]`)
+  var bold = party_of("bo", dungeon, each("[]", `[{"do":"sneak"}]`))
+  var late = party_of("cy", dungeon, "[]")
+  _ = play_out(edit timid, edit dungeon)
+  _ = play_out(edit bold, edit dungeon)
+  _ = play_out(edit late, edit dungeon)
+  expect [timid, bold, late].map(party => loot.carried_gold(party, dungeon)) == [0, 30, 0]
+}
+
+test "a party can be told to quit while it's ahead" {
+  var dungeon = dungeon_with(Monster { kind: :rat, floor: 1 })
+  hide(edit dungeon, hall, 30)
+  var party = party_of("ann", dungeon, `[{"do":"go_home","loot_at_least":30}]`)
+  expect play_out(edit party, edit dungeon).contains("We turn for home (order 1).")
+  expect not party.visited.has(vault)
+}
+
+test "a beaten party's treasure stays where it fell" {
+  var dungeon = dungeon_with(Monster { kind: :ogre, floor: 10 })
+  hide(edit dungeon, hall, 30)
+  var party = party_of("ann", dungeon, "[]")
+  _ = play_out(edit party, edit dungeon)
+  expect party.is_beaten() and dungeon.treasures.get(hall)?.place == :lying_in(vault)
 }

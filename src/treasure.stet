@@ -1,0 +1,37 @@
+// Treasures. Each is one row with one place, so moving it can't copy it or lose it.
+import server/store
+import ./grid { RoomId }
+
+pub type Place = lying_in(RoomId) | carried_by(expedition_id: Text)
+
+pub data Treasure { name: Text, gold: Size, place: Place }
+
+pub data TreasureIndexes { room: store.Index<Int>, expedition: store.Index<Text> }
+
+pub TreasureIndexes is store.Indexes<Int, Treasure> {
+  fn add_keys(edit self, _id: Int, treasure: Treasure) {
+    match treasure.place {
+      :lying_in(room) => @room.add(room)
+      :carried_by(expedition_id) => @expedition.add(expedition_id)
+    }
+  }
+}
+
+// A treasure's id is the number of the room that it started in.
+pub type Treasures = store.Table<Int, Treasure, store.InMemory, TreasureIndexes>
+
+pub fn lying_in(treasures: Treasures, room: RoomId) -> List<(Int, Treasure)> {
+  treasures.all_with_key(it => it.room, room).to_list()
+}
+
+pub fn carried_by(treasures: Treasures, expedition_id: Str) -> List<(Int, Treasure)> {
+  treasures.all_with_key(it => it.expedition, expedition_id).to_list()
+}
+
+pub fn worth(found: [(Int, Treasure)]) -> Int { found.sum(((_, treasure)) => treasure.gold) }
+
+pub fn move(edit treasures: Treasures, id: Int, to: Place) {
+  if not treasures.update(id, treasure => { treasure.place = to }) {
+    panic("no treasure is ever removed")
+  }
+}
