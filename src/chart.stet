@@ -4,7 +4,12 @@ import server/store
 import ./grid { RoomId }
 
 // A room, as it was when the party last saw it. An exit may lead to a room that isn't known yet.
-pub data Sketch { name: Text, open: List<RoomId>, locked: List<RoomId> = [] }
+pub data Sketch {
+  name: Text,
+  open: List<RoomId>,
+  locked: List<RoomId> = [],
+  has_loot: Bool = false,
+}
 
 pub type Chart { pub readonly rooms: Map<RoomId, Sketch> = Map() }
 pub Chart is store.Row, Equal

@@ -3,6 +3,7 @@ import server/store
 import ./chart { Sketch }
 import ./grid { camp, Floor, passage, RoomId }
 import ./layout { Room }
+import ./loot { Pack }
 import ./monsters { Monster }
 import ./treasure { Treasures }
 
@@ -14,6 +15,7 @@ pub data Dungeon {
   rooms: store.Table<Int, Room> = store.Table(),
   locks: store.Table<(Int, Int), Lock> = store.Table(),  // by passage
   monsters: store.Table<Int, Monster> = store.Table(),   // by room
+  packs: store.Table<Int, Pack> = store.Table(),         // by room
   treasures: Treasures = store.Table(),
 }
 
@@ -70,5 +72,6 @@ pub fn Dungeon.sketch(self, id: RoomId) -> Sketch {
     name: room.name,
     open: room.exits.filter(exit => not @is_locked(id, exit)),
     locked: room.exits.filter(exit => @is_locked(id, exit)),
+    has_loot: @packs.has(id) or @treasures.count_by(it => it.room, id) > 0,
   }
 }

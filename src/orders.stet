@@ -3,7 +3,17 @@
 import json { Json }
 import ./grid { Floor }
 
-pub type Action = rest | go_home | explore | descend | pick_lock | force_lock | fight | flee | sneak
+pub type Action =
+  | rest
+  | go_home
+  | explore
+  | descend
+  | salvage
+  | pick_lock
+  | force_lock
+  | fight
+  | flee
+  | sneak
 
 pub type Percent = Int where 1 <= it <= 100
 

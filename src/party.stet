@@ -66,6 +66,16 @@ pub fn Party.fittest(self) -> Member {
   @members.max_by(member => member.health) else panic("a party has members")
 }
 
+// How many more supplies would fit in its bags. Treasure takes up none of that.
+pub fn Party.free_space(self) -> Size {
+  @members.sum(member => member.hero.bag) - @trek.torches - @rations - @lockpicks
+}
+
+// What this party's journal calls a party of that player's.
+pub fn Party.name_for(self, player_name: Str) -> Text {
+  if player_name == @player_name { "one of our parties" } else { "{player_name}'s party" }
+}
+
 pub fn Party.situation(self, loot: Int) -> Situation {
   Situation { health_percent: @health_percent(), loot, deepest_floor: @deepest_floor() }
 }

@@ -76,7 +76,10 @@ fn find_options(party: Party, routes: Map<RoomId, Route>, outlook: Outlook) -> L
   for room, route in routes {
     spare_torches = trek.torches - (route.size - 1) - (from_camp[room].size - 1)
     if spare_torches < 0 or floor_of(room) > deepest { continue }
-    if not party.visited.has(room) { options.push(Option { action: none, room, goal: :search }) }
+    if not party.visited.has(room) {
+      action: Action? = if trek.chart.rooms[room].has_loot { :salvage } else { none }
+      options.push(Option { action, room, goal: :search })
+    }
 
     // Going through a door takes a torch, and so does coming back.
     if spare_torches >= 2 { options += ways_on(party, room, deepest, outlook) }

@@ -70,3 +70,11 @@ test "a party doesn't rest beside a monster, or plan a way through one that it f
   expect plan(party, Outlook { ..two_floors, is_monster_here: true }).goal
     == :go_home(:nothing_in_reach)
 }
+
+test "a party can be sent for loot that an earlier one left behind" {
+  var party = party_with(`[{"do":"salvage"}]`)
+  expect plan(party, two_floors).order is none
+
+  party.trek.look_at(102, Sketch { ..sketch_of(102), has_loot: true })
+  expect plan(party, two_floors) == Plan { route: [100, 101, 102], goal: :search, order: 0 }
+}

@@ -64,7 +64,7 @@ pub fn play_turn(edit state: State, player: Str) {
   entry = Entry {
     at: now,
     room: trek.here,
-    torches: trek.torches,
+    torches: if outing.party.is_beaten() { 0 } else { trek.torches },
     health_percent: outing.party.health_percent(),
     text: scene.story(),
   }

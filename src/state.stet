@@ -70,6 +70,12 @@ pub State is saved_state.Stored {
     doors_stay_open = dungeon.locks.all_old_rows(before.dungeon.locks, lock => lock is :locked)
     tx.guard_rule("a door that's been opened stays open", doors_stay_open)
 
+    packs_stay = dungeon.packs.all_changes(before.dungeon.packs, (room, was, now) => {
+      (now?.size() else 0) > (was?.size() else 0) or visitor(before, after, room) is not none
+    })
+
+    tx.guard_rule("a pack stays until a party that's there picks it up", packs_stay)
+
     none_is_lost = dungeon.treasures.all_changes(before.dungeon.treasures, (_, was, now) => {
       was is not some(earlier)
         or (now is some(later) and later.name == earlier.name and later.gold == earlier.gold)
@@ -98,11 +104,7 @@ pub State is saved_state.Stored {
 
 fn may_move(before: State, after: State, from: Place, to: Place) -> Bool {
   match (from, to) {
-    (:lying_in(room), :carried_by(id)) => {
-      mover(before) is some((player, party))
-        and party.expedition_id == id
-        and after.outings.get(player)?.party.trek.here == room
-    }
+    (:lying_in(room), :carried_by(id)) => visitor(before, after, room) == some(id)
     (:carried_by(id), :lying_in(room)) => {
       mover(before) is some((_, party))
         and party.expedition_id == id
@@ -110,6 +112,12 @@ fn may_move(before: State, after: State, from: Place, to: Place) -> Bool {
     }
     else => false
   }
+}
+
+// The id of the expedition that has this change's turn, if that ends in this room.
+fn visitor(before: State, after: State, room: Int) -> Text? {
+  (player, party) = try mover(before)
+  if after.outings.get(player)?.party.trek.here == room { party.expedition_id } else { none }
 }
 
 // The party whose turn is next, and its player.

@@ -4,6 +4,7 @@ import json
 import ./expeditions { Pace }
 import ./heroes { Bag, Hero }
 import ./layout
+import ./loot { Pack }
 import ./orders { Orders }
 import ./treasure
 
@@ -106,5 +107,17 @@ test "a party takes the treasure that it reaches, and no other" {
   expect not is_allowed(before, "", state => {
     schedule.play_turn(edit state, "ann")
     treasure.move(edit state.dungeon.treasures, id, place)
+  })
+}
+
+test "a pack stays until a party that's there picks it up" {
+  var before = new_state()
+  pack = Pack { player_name: "bo", torches: 1, rations: 0, lockpicks: 0 }
+  for room in [layout.landing(1), 100] { before.dungeon.packs.insert(room, pack) }
+  _ = send_down(edit before, "ann")
+  expect is_allowed(before, "", state => schedule.play_turn(edit state, "ann"))
+  expect not is_allowed(before, "", state => {
+    schedule.play_turn(edit state, "ann")
+    state.dungeon.packs.remove(100)
   })
 }

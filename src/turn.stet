@@ -67,6 +67,10 @@ fn enter(edit party: Party, edit dungeon: Dungeon, edit scene: Scene, room: Room
   outcome = face_monster(edit party, edit dungeon, edit scene, room)
   if outcome is some(:backed_out | :routed) {
     party.trek.linger()
+    if outcome is some(:routed) {
+      loot.drop_in_flight(edit party, edit dungeon, edit scene, room)
+    }
+
     party.trek.look_at(room, dungeon.sketch(room))
     party.shunned.push(room)
     return
@@ -79,8 +83,10 @@ fn enter(edit party: Party, edit dungeon: Dungeon, edit scene: Scene, room: Room
     scene.tell("Everything goes dark. The warden's porters carry us out, with nothing but our map.")
     loot.abandon(party, edit dungeon)
   } else if outcome is not some(:ran_past) {
-    loot.gather(party, edit dungeon, edit scene)
+    loot.gather(edit party, edit dungeon, edit scene)
   }
+
+  party.trek.look_at(room, dungeon.sketch(room))
 }
 
 // Returns none if the room has no live monster.
@@ -99,13 +105,9 @@ fn face_monster(
   }
 
   if not party.visited.has(room) and monster.last_kill is some(kill) {
-    killer = if kill.player_name == party.player_name {
-      "an earlier party of ours"
-    } else {
-      "{kill.player_name}'s party"
-    }
-
-    scene.tell("We step over {monster.kind.remains}, the work of {killer}.")
+    scene.tell(
+      "We step over {monster.kind.remains}, the work of {party.name_for(kill.player_name)}."
+    )
   }
 
   none

@@ -3,6 +3,7 @@ import random
 import ./chart { Chart }
 import ./heroes { Bag, Hero }
 import ./layout { Room }
+import ./loot { Pack }
 import ./monsters { Monster }
 import ./orders { Orders }
 import ./treasure { Treasure }
@@ -143,10 +144,38 @@ test "a party can be told to quit while it's ahead" {
   expect not party.visited.has(vault)
 }
 
-test "a beaten party's treasure stays where it fell" {
+test "all that a beaten party had stays where it fell" {
   var dungeon = dungeon_with(Monster { kind: :ogre, floor: 10 })
   hide(edit dungeon, hall, 30)
   var party = party_of("ann", dungeon, "[]")
   _ = play_out(edit party, edit dungeon)
   expect party.is_beaten() and dungeon.treasures.get(hall)?.place == :lying_in(vault)
+  expect dungeon.packs.get(vault)
+    == Pack { player_name: "ann", torches: 18, rations: 4, lockpicks: 4 }
+  expect party.trek.chart.rooms[vault].has_loot
+}
+
+test "a pack that's dropped in flight waits for a later party" {
+  var dungeon = dungeon_with(Monster { kind: :ogre, floor: 1 })
+  hide(edit dungeon, hall, 30)
+  var ann = party_of("ann", dungeon, `[{"do":"flee","health_below":100}]`)
+  expect play_out(edit ann, edit dungeon)
+    .contains("We drop a pack, with 8 torches, 2 rations and 2 lockpicks.")
+  expect (ann.trek.torches, ann.rations, ann.lockpicks) == (9, 2, 2)
+  expect loot.carried_gold(ann, dungeon) == 0
+
+  dungeon.monsters.remove(vault)
+  var bo = party_of("bo", dungeon, "[]")
+  expect play_out(edit bo, edit dungeon).contains("from a pack that ann's party dropped")
+  expect (bo.trek.torches, bo.rations, bo.lockpicks) == (24, 6, 6)
+  expect loot.carried_gold(bo, dungeon) == 30 and not dungeon.packs.has(vault)
+}
+
+test "what doesn't fit in the bags stays in the pack" {
+  var dungeon = small_dungeon(), party = party_of("bo", dungeon, "[]")
+  dungeon.packs.insert(hall, Pack { player_name: "ann", torches: 30, rations: 9, lockpicks: 1 })
+  _ = step(edit party, edit dungeon)
+  expect party.free_space() == 0
+  expect dungeon.packs.get(hall)
+    == Pack { player_name: "ann", torches: 0, rations: 4, lockpicks: 1 }
 }
