@@ -1,8 +1,11 @@
 // The routes for what a player keeps from one expedition to the next.
 import json { Json }
-import server/http { SignedIn }
+import server/http { Request, SignedIn }
 import server/verbs { Verbs }
+import ./division
 import ./heroes { Hero, Knack, Member }
+import ./state { database, State }
+import ./treasure { TreasureView }
 
 pub fn add_routes(edit router: http.Router<Text>) { router.read("GET /adventurers", list) }
 
@@ -14,23 +17,30 @@ data AdventurerView is Json {
   health: Int,
   might: Int,
   bag: Int,
+  gold: Int,
+  treasures: List<TreasureView>,
 }
 
 data Company is Json { adventurers: List<AdventurerView> }
 
-fn list(_: SignedIn<Text>) -> Company {
-  adventurers = Hero.all.map(hero => {
-    member = Member(hero, 1)
-    AdventurerView {
-      adventurer: hero,
-      calling: hero.calling,
-      knack: hero.knack,
-      level: member.level,
-      health: member.full_health(),
-      might: member.might(),
-      bag: hero.bag,
-    }
+fn list(caller: SignedIn<Text>, request: Request) -> Company {
+  database.read(request, state => Company {
+    adventurers: Hero.all.map(hero => view(state, caller.id, hero)),
   })
+}
 
-  Company { adventurers }
+fn view(state: State, player: Str, hero: Hero) -> AdventurerView {
+  kept = treasure.kept_by(state.dungeon.treasures, player, hero)
+  member = Member(hero, division.level_of(state, player, hero))
+  AdventurerView {
+    adventurer: hero,
+    calling: hero.calling,
+    knack: hero.knack,
+    level: member.level,
+    health: member.full_health(),
+    might: member.might(),
+    bag: hero.bag,
+    gold: treasure.worth(kept),
+    treasures: treasure.views(kept),
+  }
 }

@@ -4,19 +4,21 @@ import json { Json }
 import settings
 import server/http { Created, Reply, Request, Response, SignedIn }
 import server/verbs { Verbs }
+import ./division { Share }
 import ./expeditions { Expedition, Pace, Status }
 import ./heroes { Bag, Hero }
 import ./orders { Orders }
 import ./party { Party }
 import ./schedule { Entry }
 import ./state { database, State }
-import ./treasure
+import ./treasure { TreasureView }
 
 pub fn add_routes(edit router: http.Router<Text>) {
   router.write("POST /expeditions", send_down)
   router.read("GET /expeditions", list)
   router.read("GET /expeditions/:id", show)
   router.read("GET /expeditions/:id/journal", read_journal)
+  router.write("POST /expeditions/:id/division", divide)
 }
 
 data Departure is Json { bags: List<Bag>, orders: Orders }
@@ -72,6 +74,15 @@ fn read_journal(caller: SignedIn<Text>, request: Request, id: Str) -> Journal {
   })
 }
 
+data Division is Json { shares: List<Share> }
+
+fn divide(caller: SignedIn<Text>, request: Request, id: Str, wanted: Division) -> Response {
+  database.write(request, caller, (state, tx) => {
+    division.divide(edit state, tx.user_id, id, wanted.shares)
+    http.json_of(200, find_view(state, tx.user_id, id))
+  })
+}
+
 // ## Views
 
 data Journal is Json { status: Status, entries: List<EntryView> }
@@ -87,8 +98,6 @@ data ExpeditionView is Json {
   loot: List<TreasureView>,
   party: PartyView?,  // while it's out
 }
-
-data TreasureView is Json { id: Int, name: Text, gold: Int }
 
 data PartyView is Json {
   room: Int,
@@ -114,9 +123,7 @@ fn view(state: State, player: Str, id: Str, expedition: Expedition) -> Expeditio
     ended_at: expedition.ended_at,
     bags: expedition.bags,
     orders: expedition.orders,
-    loot: treasure.carried_by(state.dungeon.treasures, id).map(((treasure_id, found)) => {
-      TreasureView { id: treasure_id, name: found.name, gold: found.gold }
-    }),
+    loot: treasure.views(treasure.won_by(state.dungeon.treasures, id)),
     party: outing.map(out => party_view(out.party)),
   }
 }

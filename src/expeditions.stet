@@ -2,6 +2,7 @@
 import error
 import server/saved_state { Tx }
 import ./chart { Chart }
+import ./division
 import ./grid { camp }
 import ./heroes { Bag }
 import ./orders { Orders }
@@ -48,7 +49,15 @@ pub fn depart(
 
   chart = state.charts.get(player) else Chart()
   id = tx.new_id()
-  party = Party(id, player_name, bags, orders, chart, state.dungeon.sketch(camp), _ => 1)
+  party = Party(
+    id,
+    player_name,
+    bags,
+    orders,
+    chart,
+    state.dungeon.sketch(camp),
+    bag => division.level_of(state, player, bag.adventurer),
+  )
   state.expeditions.insert((player, id), Expedition { bags, orders, left_at: tx.now })
   turn_length = pace.turn_length
   state.outings.insert(player, Outing { party, turn_length, next_turn_at: tx.now + turn_length })

@@ -1,4 +1,5 @@
 // These tests run the real server on a simulated network, disk and clock.
+import json
 import tasks
 import server/access_test { Customer }
 import server/request_search
@@ -158,6 +159,56 @@ test "a treasure goes to the party that reaches it first, however close the race
   })
 }
 
+fn divide(player: TestClient, id: Str, shares: [(Int, Str)]) -> Reply {
+  items =
+    shares.map(((treasure, to)) => json.object().put("treasure", treasure).put("to", to).finish())
+  player.post("/expeditions/{id}/division", "\{\"shares\":[{items.join(",")}]}")
+}
+
+test "a player divides the loot once the party is home, and the shares raise its levels"
+    with scenarios {
+  with_server(() => {
+    ann = sign_up("ann")
+    id = send_down(ann).text_at("id")
+    expect divide(ann, id, []).contains("still_out")
+
+    wait(12h)
+    home = ann.get("/expeditions/{id}")
+    loot = List.filled_by(home.int_at("loot.size"), at => home.int_at("loot.{at}.id"))
+    gold = List.filled_by(loot.size, at => home.int_at("loot.{at}.gold")).sum()
+    expect divide(sign_up("bo"), id, []).status() == 404
+    expect divide(ann, id, [(loot[0], "tam")]).contains("did_not_go")
+    expect divide(ann, id, [(loot[0], "wren"), (loot[0], "maud")]).contains("given_twice")
+    expect divide(ann, id, [(loot[0], "wren"), (0, "maud")]).contains("not_in_loot")
+
+    expect divide(ann, id, loot.map(each => (each, "brakka"))).text_at("loot.0.kept_by") == "brakka"
+    expect divide(ann, id, []).contains("no_loot")
+    company = ann.get("/adventurers")
+    expect company.int_at("adventurers.0.gold") == gold
+      and company.int_at("adventurers.1.gold") == 0
+    expect company.int_at("adventurers.0.level") > 1
+    expect send_down(ann).int_at("party.members.0.health") == company.int_at("adventurers.0.health")
+  })
+}
+
+test "when the same loot is divided twice at once, only one division counts" with scenarios {
+  with_server(() => {
+    ann = sign_up("ann")
+    id = send_down(ann, `[{"do":"go_home","loot_at_least":1},{"do":"flee"}]`).text_at("id")
+    wait(12h)
+    prize = ann.get("/expeditions/{id}").int_at("loot.0.id")
+    heirs: List<Text> = ["wren", "maud"]
+    statuses = simulate(
+      only: [],
+      () => tasks.map_index(2, at => divide(ann, id, [(prize, heirs[at])]).status()),
+    )
+
+    expect statuses.sorted() == [200, 409]
+    expect ann.get("/expeditions/{id}").text_at("loot.0.kept_by")
+      == heirs[if statuses[0] == 200 { 0 } else { 1 }]
+  })
+}
+
 // Three parties set out a few minutes apart. Returns what their journals say once `day` is over.
 fn race(day: fn()) -> List<Text> {
   var stories = List<Text>()
@@ -192,12 +243,23 @@ test "a day goes the same way if the server is down for most of it" with scenari
   expect interrupted == usual
 }
 
+const every_order = """
+  [\{"do":"go_home","loot_at_least":1}, \{"do":"flee","outmatched":true}, \{"do":"fight"},
+   \{"do":"sneak"}, \{"do":"rest","health_below":60}, \{"do":"salvage"}, \{"do":"pick_lock"},
+   \{"do":"explore"}, \{"do":"force_lock"}, \{"do":"descend","above_floor":2}]
+  """
+
 // The next two tests find each route by themselves. If they can't make a request work, send that
 // route one here.
 fn set_up_player(name: Str) -> Customer {
   (player, spare) = (sign_up(name), log_in(name))
-  _ = send_down(player, `[{"do":"go_home"}]`)
+  others = `[{"adventurer":"isolde","torches":1},{"adventurer":"gorm","torches":1},{"adventurer":"pike"},{"adventurer":"tam"}]`
+  _ = player.post("/expeditions", "\{\"bags\":{others},\"orders\":[]}")
   wait(21m)
+
+  id = send_down(player, every_order).text_at("id")
+  wait(8h)
+  _ = divide(player, id, [(player.get("/expeditions/{id}").int_at("loot.0.id"), "wren")])
   Customer {
     people: [player],
     staff: [log_in("wanda")],
@@ -208,9 +270,12 @@ fn set_up_player(name: Str) -> Customer {
 
 test "each route keeps players apart" with scenarios {
   set_time_limit(5m)
-  access_test.run(with_server, set_up_player)
+
+  // Everyone shares the dungeon, so its count of treasures depends on every player.
+  access_test.run(with_server, set_up_player, [:shared_reply("GET /floors")])
 }
 
 test "no sequence of requests breaks a rule" (seed: request_search.Seed) with scenarios {
+  set_time_limit(5m)
   request_search.run(with_server, seed, set_up_player)
 }

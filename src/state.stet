@@ -86,10 +86,13 @@ pub State is saved_state.Stored {
     moves_fairly = dungeon.treasures.all_changes(before.dungeon.treasures, (_, was, now) => {
       was is not some(earlier)
         or now is not some(later)
-        or may_move(before, after, earlier.place, later.place)
+        or may_move(before, after, tx.user_id, earlier.place, later.place)
     })
 
-    tx.guard_rule("a treasure is only moved by a party that's there", moves_fairly)
+    tx.guard_rule(
+      "a treasure is only moved by a party that's there, or its player at home",
+      moves_fairly,
+    )
 
     none_is_missed = outings.all_changes(before.outings, (_, was, now) => {
       was is not some(earlier)
@@ -102,13 +105,20 @@ pub State is saved_state.Stored {
   }
 }
 
-fn may_move(before: State, after: State, from: Place, to: Place) -> Bool {
+fn may_move(before: State, after: State, user: Str, from: Place, to: Place) -> Bool {
   match (from, to) {
     (:lying_in(room), :carried_by(id)) => visitor(before, after, room) == some(id)
     (:carried_by(id), :lying_in(room)) => {
       mover(before) is some((_, party))
         and party.expedition_id == id
         and before.dungeon.room(party.trek.here).exits.has(room)
+    }
+    (:carried_by(id), :kept_by(player, hero, won_on)) => {
+      player == user
+        and won_on == id
+        and before.expeditions.get((player, id)) is some(expedition)
+        and expedition.status is :home
+        and expedition.bags.any(bag => bag.adventurer == hero)
     }
     else => false
   }

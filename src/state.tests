@@ -121,3 +121,31 @@ test "a pack stays until a party that's there picks it up" {
     state.dungeon.packs.remove(100)
   })
 }
+
+test "loot is divided once, by its player, among those who came home with it" {
+  var before = new_state()
+  (id, expedition) = approach_treasure(edit before)
+  give = Place.kept_by("ann", :wren, expedition)
+  schedule.play_turn(edit before, "ann")
+  expect not is_allowed(
+    before,
+    "ann",
+    state => treasure.move(edit state.dungeon.treasures, id, give),
+  )
+
+  _ = before.expeditions.update(("ann", expedition), record => { record.status = :home })
+  expect is_allowed(before, "ann", state => treasure.move(edit state.dungeon.treasures, id, give))
+  expect not is_allowed(
+    before,
+    "bo",
+    state => treasure.move(edit state.dungeon.treasures, id, give),
+  )
+  expect not is_allowed(before, "ann", state => {
+    treasure.move(edit state.dungeon.treasures, id, :kept_by("ann", :tam, expedition))
+  })
+
+  treasure.move(edit before.dungeon.treasures, id, give)
+  expect not is_allowed(before, "ann", state => {
+    treasure.move(edit state.dungeon.treasures, id, :kept_by("ann", :gorm, expedition))
+  })
+}

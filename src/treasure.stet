@@ -1,18 +1,31 @@
 // Treasures. Each is one row with one place, so moving it can't copy it or lose it.
+import json { Json }
 import server/store
 import ./grid { RoomId }
+import ./heroes { Hero }
 
-pub type Place = lying_in(RoomId) | carried_by(expedition_id: Text)
+pub type Place =
+  | lying_in(RoomId)
+  | carried_by(expedition_id: Text)
+  | kept_by(player: Text, hero: Hero, expedition_id: Text)
 
 pub data Treasure { name: Text, gold: Size, place: Place }
 
-pub data TreasureIndexes { room: store.Index<Int>, expedition: store.Index<Text> }
+pub data TreasureIndexes {
+  room: store.Index<Int>,
+  expedition: store.Index<Text>,
+  keeper: store.Index<(Text, Text)>,
+}
 
 pub TreasureIndexes is store.Indexes<Int, Treasure> {
   fn add_keys(edit self, _id: Int, treasure: Treasure) {
     match treasure.place {
       :lying_in(room) => @room.add(room)
       :carried_by(expedition_id) => @expedition.add(expedition_id)
+      :kept_by(player, hero, expedition_id) => {
+        @expedition.add(expedition_id)
+        @keeper.add((player, hero.name))
+      }
     }
   }
 }
@@ -24,8 +37,17 @@ pub fn lying_in(treasures: Treasures, room: RoomId) -> List<(Int, Treasure)> {
   treasures.all_with_key(it => it.room, room).to_list()
 }
 
-pub fn carried_by(treasures: Treasures, expedition_id: Str) -> List<(Int, Treasure)> {
+// An expedition's loot, whether or not it's been divided.
+pub fn won_by(treasures: Treasures, expedition_id: Str) -> List<(Int, Treasure)> {
   treasures.all_with_key(it => it.expedition, expedition_id).to_list()
+}
+
+pub fn carried_by(treasures: Treasures, expedition_id: Str) -> List<(Int, Treasure)> {
+  won_by(treasures, expedition_id).filter(((_, treasure)) => treasure.place is :carried_by(_))
+}
+
+pub fn kept_by(treasures: Treasures, player: Str, hero: Hero) -> List<(Int, Treasure)> {
+  treasures.all_with_key(it => it.keeper, (player, hero.name)).to_list()
 }
 
 pub fn worth(found: [(Int, Treasure)]) -> Int { found.sum(((_, treasure)) => treasure.gold) }
@@ -34,4 +56,14 @@ pub fn move(edit treasures: Treasures, id: Int, to: Place) {
   if not treasures.update(id, treasure => { treasure.place = to }) {
     panic("no treasure is ever removed")
   }
+}
+
+// What a player is shown.
+pub data TreasureView is Json { id: Int, name: Text, gold: Int, kept_by: Hero? }
+
+pub fn views(found: [(Int, Treasure)]) -> List<TreasureView> {
+  found.map(((id, treasure)) => {
+    keeper: Hero? = if treasure.place is :kept_by(_, hero, _) { hero } else { none }
+    TreasureView { id, name: treasure.name, gold: treasure.gold, kept_by: keeper }
+  })
 }
