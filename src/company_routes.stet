@@ -1,13 +1,20 @@
 // The routes for what a player keeps from one expedition to the next.
 import json { Json }
-import server/http { Request, SignedIn }
+import server/http { Request, Response, SignedIn }
 import server/verbs { Verbs }
+import ./chart { Sketch }
 import ./division
+import ./drawing
+import ./grid { Floor }
 import ./heroes { Hero, Knack, Member }
 import ./state { database, State }
 import ./treasure { TreasureView }
 
-pub fn add_routes(edit router: http.Router<Text>) { router.read("GET /adventurers", list) }
+pub fn add_routes(edit router: http.Router<Text>) {
+  router.read("GET /adventurers", list)
+  router.read("GET /map", show_map)
+  router.read("GET /map/:floor", draw_map)
+}
 
 data AdventurerView is Json {
   adventurer: Hero,
@@ -43,4 +50,21 @@ fn view(state: State, player: Str, hero: Hero) -> AdventurerView {
     gold: treasure.worth(kept),
     treasures: treasure.views(kept),
   }
+}
+
+data RoomView is Json { room: Int, name: Text, open: List<Int>, locked: List<Int>, has_loot: Bool }
+data MapView is Json { rooms: List<RoomView> }
+
+fn show_map(caller: SignedIn<Text>, request: Request) -> MapView {
+  chart = database.read(request, state => state.chart_of(caller.id))
+  rooms = chart.rooms.map((room, sketch) => {
+    Sketch { name, open, locked, has_loot } = sketch
+    RoomView { room, name, open, locked, has_loot }
+  })
+
+  MapView { rooms: rooms.sorted_by(each => each.room) }
+}
+
+fn draw_map(caller: SignedIn<Text>, request: Request, floor: Floor) -> Response {
+  http.text(200, database.read(request, state => drawing.draw(state.chart_of(caller.id), floor)))
 }

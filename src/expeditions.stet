@@ -47,7 +47,7 @@ pub fn depart(
     fail error.conflict("your party is still out", code: "still_out")
   }
 
-  chart = state.charts.get(player) else Chart()
+  chart = state.chart_of(player)
   id = tx.new_id()
   party = Party(
     id,

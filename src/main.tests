@@ -141,6 +141,18 @@ test "a party takes a turn every ten minutes, and is home by the evening" with s
   })
 }
 
+test "a player's map has only what their own parties have seen" with scenarios {
+  with_server(() => {
+    (ann, bo) = (sign_up("ann"), sign_up("bo"))
+    _ = send_down(ann)
+    wait(11m)
+    expect ann.get("/map").int_at("rooms.size") == 2 and ann.get("/map/1").body.count("[<]") == 2
+    wait(12h)
+    expect ann.get("/map").int_at("rooms.size") > 10
+    expect bo.get("/map").int_at("rooms.size") == 0 and bo.get("/map/1").body.count("[<]") == 1
+  })
+}
+
 // The two parties are alike, so the one that sets out first reaches each room first.
 test "a treasure goes to the party that reaches it first, however close the race" with scenarios {
   with_server(() => {

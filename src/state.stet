@@ -35,6 +35,12 @@ pub fn State.found(edit self, seed: Int, now: Moment) {
 
 pub fn State.open_floor(edit self, floor: Floor, now: Moment) { @dungeon.open_floor(floor, now) }
 
+// All that the player's parties have mapped, including one that's out now.
+pub fn State.chart_of(self, player: Str) -> Chart {
+  if @outings.get(player) is some(outing) { return outing.party.trek.chart }
+  @charts.get(player) else Chart()
+}
+
 pub State is saved_state.Stored {
   keeps_members = true
 
