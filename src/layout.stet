@@ -2,10 +2,12 @@
 import random { Rng }
 import ./grid { camp, deepest_floor, Floor, Passage, passage, room_at, RoomId, side }
 import ./monsters { Kind, Monster }
+import ./scenery { Scenery }
 import ./treasure { Treasure }
 
 pub data Room {
   name: Text,
+  detail: Text = "",
   exits: List<RoomId> = [],  // Stairs are listed even while the floor below is sealed.
 }
 
@@ -15,16 +17,6 @@ pub data Layout {
   monsters: Map<RoomId, Monster> = Map(),
   treasures: Map<RoomId, Treasure> = Map(),
 }
-
-const moods: List<Text> = [
-  "Flooded", "Whispering", "Collapsed", "Mossy", "Scorched", "Frozen", "Gilded", "Silent",
-  "Crooked", "Dripping", "Forgotten", "Webbed",
-]
-
-const halls: List<Text> = [
-  "Crypt", "Gallery", "Cistern", "Chapel", "Armory", "Library", "Kitchen", "Vault", "Barracks",
-  "Forge", "Cellar", "Ossuary",
-]
 
 const materials: List<Text> = ["silver", "jade", "bronze", "pearl", "golden", "garnet", "crystal"]
 const trinkets: List<Text> = ["chalice", "crown", "idol", "ring", "mask", "key", "comb", "bell"]
@@ -91,12 +83,12 @@ fn stock(edit layout: Layout, edit rng: Rng, floor: Floor) {
 }
 
 fn name_rooms(edit rng: Rng, floor: Floor) -> Map<RoomId, Room> {
-  var names = moods.flat_map(mood => halls.map(hall => "the {mood} {hall}"))
-  rng.shuffle(edit names)
+  deck = scenery.deal(edit rng)
   var rooms = Map<RoomId, Room>()
   for row in 0..side {
     for column in 0..side {
-      rooms[room_at(floor, row, column)] = Room { name: names[row * side + column] }
+      Scenery { name, detail } = deck[row * side + column]
+      rooms[room_at(floor, row, column)] = Room { name, detail }
     }
   }
 

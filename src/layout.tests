@@ -28,3 +28,9 @@ test "the seed decides the layout" {
   expect lay_out(7, 1) == lay_out(7, 1)
   expect lay_out(7, 1) != lay_out(8, 1)
 }
+
+test "each room on a floor has its own name, and something to notice" (seed: Int, floor: Floor) {
+  rooms = lay_out(seed, floor).rooms.values()
+  expect Set.of(rooms.map(room => room.name)).size == rooms.size
+  expect rooms.all(room => not room.detail.is_empty())
+}

@@ -128,7 +128,9 @@ fn announce_arrival(party: Party, dungeon: Dungeon, edit scene: Scene, room: Roo
     } else if floor_of(room) != floor_of(from) {
       "We take the stairs {if room > from { "down" } else { "up" }} to {name}, on floor {floor_of(room)}."
     } else if is_new {
-      "We find {name}, and add it to the map."
+      "We find {name}. {dungeon.room(room).detail}"
+    } else if party.is_homeward {
+      "We make for home through {name}."
     } else if party.visited.has(room) {
       "We go back through {name}."
     } else {
