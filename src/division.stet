@@ -42,6 +42,10 @@ pub fn divide(edit state: State, player: Str, id: Str, wishes: [Share]) {
 // Returns the wishes, and a share for each treasure that they leave out. Those go, dearest first,
 // to whoever has the least of this loot so far. `loot` has each treasure's id and gold.
 fn share_out(loot: [(Int, Size)], went: [Hero], wishes: [Share]) -> List<Share> {
+  claim every wish in wishes { result.has(wish) }
+  claim every share in result { wishes.has(share) or went.has(share.to) }
+  claim every item in loot { result.any(share => share.treasure == item.0) }
+
   var shares = copy wishes
   for (id, _) in loot.sorted_by(((_, gold)) => -gold) {
     if shares.any(share => share.treasure == id) { continue }

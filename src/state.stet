@@ -16,7 +16,7 @@ pub data State {
   dungeon: Dungeon = Dungeon {},
   expeditions: store.Table<(Text, Text), Expedition> = store.Table(),
   outings: store.Table<Text, Outing, store.InMemory, OutingIndexes> = store.Table(),
-  // the next turn of all
+  // One row at most, for the party whose turn is next.
   cue: store.Table<Text, Moment, store.InMemory, CueIndexes> = store.Table(),
   turns_played: Int = 0,
   journals: store.Table<(Text, Text, Int), Entry, store.OnDisk> = store.Table(),  // by turn
@@ -52,7 +52,9 @@ pub State is saved_state.Stored {
       was is none and (floor == 1 or tx.role >= warden_role)
     })
 
-    tx.guard_rule("only the warden opens a deeper floor, and it stays open", opened_by_warden)
+    kept_opened_by_warden =
+      tx.keeps_rule("only the warden opens a deeper floor, and it stays open", opened_by_warden)
+    proved require kept_opened_by_warden
 
     sent_by_player = outings.all_changes(
       before.outings,
@@ -62,8 +64,26 @@ pub State is saved_state.Stored {
         before.expeditions,
         ((player, _), was, _) => was is not none or player == tx.user_id,
       )
-    tx.guard_rule("only its player sends a party down", sent_by_player)
+    kept_sent_by_player = tx.keeps_rule("only its player sends a party down", sent_by_player)
+    proved require kept_sent_by_player
 
+    journals_stand = journals.all_old_rows(before.journals, _ => false)
+    kept_journals_stand = tx.keeps_rule("a journal is only added to", journals_stand)
+    proved require kept_journals_stand
+
+    doors_stay_open = dungeon.locks.all_old_rows(before.dungeon.locks, lock => lock is :locked)
+    kept_doors_stay_open = tx.keeps_rule("a door that's been opened stays open", doors_stay_open)
+    proved require kept_doors_stay_open
+
+    none_is_lost = dungeon.treasures.all_changes(before.dungeon.treasures, (_, was, now) => {
+      was is not some(earlier)
+        or (now is some(later) and later.name == earlier.name and later.gold == earlier.gold)
+    })
+
+    kept_none_is_lost = tx.keeps_rule("no treasure is lost or altered", none_is_lost)
+    proved require kept_none_is_lost
+
+    // The rest depend on whose turn it is, so they're checked on every change, and not proved.
     due = schedule.next_turn(before)
     in_turn = outings.all_changes(before.outings, (player, was, _) => {
       was is none or (due is some((next, at)) and next == player and at <= tx.now)
@@ -71,23 +91,12 @@ pub State is saved_state.Stored {
 
     tx.guard_rule("a party only acts when its turn is due, and all earlier turns are over", in_turn)
     tx.guard_rule("the next turn is cued", cue.all().to_list().first() == schedule.next_turn(after))
-    tx.guard_rule("a journal is only added to", journals.all_old_rows(before.journals, _ => false))
-
-    doors_stay_open = dungeon.locks.all_old_rows(before.dungeon.locks, lock => lock is :locked)
-    tx.guard_rule("a door that's been opened stays open", doors_stay_open)
 
     packs_stay = dungeon.packs.all_changes(before.dungeon.packs, (room, was, now) => {
       (now?.size() else 0) > (was?.size() else 0) or visitor(before, after, room) is not none
     })
 
     tx.guard_rule("a pack stays until a party that's there picks it up", packs_stay)
-
-    none_is_lost = dungeon.treasures.all_changes(before.dungeon.treasures, (_, was, now) => {
-      was is not some(earlier)
-        or (now is some(later) and later.name == earlier.name and later.gold == earlier.gold)
-    })
-
-    tx.guard_rule("no treasure is lost or altered", none_is_lost)
 
     moves_fairly = dungeon.treasures.all_changes(before.dungeon.treasures, (_, was, now) => {
       was is not some(earlier)
