@@ -32,6 +32,9 @@ pub data Outing {
 // How long a turn takes on this server.
 pub data Pace { turn_length: Duration }
 
+// Journals are kept in memory for good, so each player has a quota: over five years of daily play.
+pub const max_expeditions = 2_000
+
 // Sends the caller's party down, and returns the expedition's id.
 pub fn depart(
   edit state: State,
@@ -45,6 +48,10 @@ pub fn depart(
   player = tx.user_id
   if state.outings.has(player) {
     fail error.conflict("your party is still out", code: "still_out")
+  }
+
+  if state.expeditions.count_under(player) >= max_expeditions {
+    fail error.conflict("you've sent as many parties as one player may", code: "too_many")
   }
 
   chart = state.chart_of(player)

@@ -10,7 +10,6 @@ import server/http
 import server/members
 import server/rules
 import server/saved_state
-import server/saved_state_disk
 import ./accounts
 import ./company_routes
 import ./expedition_routes
@@ -65,7 +64,7 @@ fn main() {
 
   // Check the settings first, since opening the data may upgrade it, and that can't be undone.
   http_config.validate(host)
-  with saved_state.Store = saved_state_disk.open(database), settings.Given = settings.give(pace) {
+  with saved_state.Store = database.open(), settings.Given = settings.give(pace) {
     found_dungeon(seed)
     members.add_admin_from_env("WARDEN_NAME", "WARDEN_PASSWORD", database, role: warden_role)
     cores.each(config.core_count(port), _ => {

@@ -255,6 +255,30 @@ test "a day goes the same way if the server is down for most of it" with scenari
   expect interrupted == usual
 }
 
+test "whatever fails, a party sets out once, and no turn is skipped or repeated" with scenarios {
+  set_time_limit(5m)
+  with_server(() => {
+    ann = sign_up("ann")
+    retrying = ann.with_header("idempotency-key", "morning")
+    first = simulate(() => {
+      reply = send_down(retrying)
+      wait(21m, jumps: 3)
+      reply
+    })
+
+    id = send_down(retrying).text_at("id")
+    if first.end is :status(201) { expect first.text_at("id") == id }
+    expect ann.get("/expeditions").int_at("expeditions.size") == 1
+
+    wait(21m, jumps: 3)
+    read = journal(ann, id)
+    expect read.int_at("entries.size") >= 2
+    for at in 0..read.int_at("entries.size") {
+      expect read.int_at("entries.{at}.torches") == 45 - at
+    }
+  })
+}
+
 const every_order = """
   [\{"do":"go_home","loot_at_least":1}, \{"do":"flee","outmatched":true}, \{"do":"fight"},
    \{"do":"sneak"}, \{"do":"rest","health_below":60}, \{"do":"salvage"}, \{"do":"pick_lock"},

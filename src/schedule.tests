@@ -13,7 +13,7 @@ type Bulk = Int where 1 <= it <= 8
 
 data Player { first_hero: Bulk, spare_slots: Few, minutes_late: Few, orders: [Order; 4] }
 
-fn send_down(edit state: State, name: Str, player: Player, dawn: Moment) {
+fn send_down(edit state: State, number: Int, player: Player, dawn: Moment) {
   bags = [0, 1, 2, 3].map(at => {
     adventurer = Hero.all[(player.first_hero + at) % 8]
     Bag {
@@ -24,7 +24,11 @@ fn send_down(edit state: State, name: Str, player: Player, dawn: Moment) {
     }
   })
 
+  name = "player {number}"
   var tx = saved_state.fake_tx(name, dawn + 1m * player.minutes_late)
+
+  // Fakes that are made at the same moment give the same ids, which real changes never do.
+  for _ in 0..number { _ = tx.new_id() }
   _ = expeditions.depart(edit state, edit tx, name, copy bags[..], copy player.orders[..], Pace {
     turn_length: 10m,
   })
@@ -105,7 +109,7 @@ test "whatever their orders, parties that share the dungeon keep every rule" (
 
   for day in 0..2 {
     for at, player in players {
-      send_down(edit state, "player {at}", player, Moment.epoch() + 48h * day)
+      send_down(edit state, at, player, Moment.epoch() + 48h * day)
     }
 
     play_day(edit state)

@@ -19,7 +19,7 @@ pub data State {
   // One row at most, for the party whose turn is next.
   cue: store.Table<Text, Moment, store.InMemory, CueIndexes> = store.Table(),
   turns_played: Int = 0,
-  journals: store.Table<(Text, Text, Int), Entry, store.OnDisk> = store.Table(),  // by turn
+  journals: store.Table<(Text, Text, Int), Entry> = store.Table(),  // by turn
   charts: store.Table<Text, Chart> = store.Table(),  // as the player's last party left it
 }
 

@@ -1,5 +1,6 @@
 // These tests break each rule in `State.rules` on purpose. The routes never do, so nothing else
 // would notice if a rule were weakened or removed.
+import error
 import json
 import ./expeditions { Pace }
 import ./heroes { Bag, Hero }
@@ -148,4 +149,18 @@ test "loot is divided once, by its player, among those who came home with it" {
   expect not is_allowed(before, "ann", state => {
     treasure.move(edit state.dungeon.treasures, id, :kept_by("ann", :gorm, expedition))
   })
+}
+
+test "a player has at most 2,000 expeditions" {
+  var state = new_state(), tx = saved_state.fake_tx("ann", dawn)
+  id = send_down(edit state, "ann")
+  record = state.expeditions.get(("ann", id)) else panic("it was just added")
+  for number in 2..2_000 { state.expeditions.insert(("ann", "{number}"), record) }
+
+  state.outings.clear()
+  _ = send_down(edit state, "ann", at: noon)
+  state.outings.clear()
+  expect expeditions.depart(edit state, edit tx, "ann", record.bags, [], Pace {
+    turn_length: 10m,
+  }) fails error.Error { status: 409, .. }
 }
