@@ -16,3 +16,31 @@
 5. A door that's been opened stays open, and a dropped pack stays until someone picks it up.
 6. Only I can read my journal or divide my loot, and it's divided once, among those who went.
 7. Only the warden opens floors, and no party gets into a floor before then.
+
+## Other rules
+- The dungeon has 10 floors of 49 rooms, since the fullest bags barely reach the tenth. The first is
+  open from the start, and the warden opens the rest in order.
+- Supplies are free, and only bag sizes limit them. A party pools them, and needs two torches to go.
+- A party has at most 30 orders, and a player at most 2,000 expeditions.
+- If two turns are due at the same moment, the party that set out first goes first.
+- Turns that were missed while the server was down are played when it starts, with their own times.
+- A party keeps the turn length that it set out with, even if `TURN` changes.
+- Each party starts with all that its player's earlier ones mapped. Players don't share maps.
+- A party only sets off for a place that it could get home from. It prefers the deepest floor that
+  it has reached, and then the nearest place.
+- With no order to follow and no doorway to explore, it revisits known rooms, and then goes home.
+- A party that has turned back doesn't rest or go out again, even if it finds more torches. It still
+  meets monsters and picks things up.
+- Fleeing before the first blow is free. Fleeing later drops a pack, with half of the spare torches,
+  rations and lockpicks, and the cheapest treasure. Either way, the party keeps out of that room
+  until it has to go through it to get home.
+- A homeward party that flees runs past the monster. It takes a blow, and picks up nothing there.
+- Nobody dies. If all four go down, the party is carried out, and keeps only its map. Its supplies
+  and loot stay where it fell. Adventurers always set out at full health.
+- Packs that are dropped in one room become one. A party takes what fits in its bags, torches first,
+  and leaves the rest. Treasure takes up no space.
+- A monster keeps its wounds. Once it's killed, its room is empty for 20 hours, whatever `TURN` is.
+- The foot of each staircase has no monster or treasure of its own.
+- A journal names the players whose parties opened a door, killed a monster or dropped a pack.
+- A player can send another party down before dividing the last one's loot. Levels are set as a
+  party leaves.
