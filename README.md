@@ -86,7 +86,7 @@ Proved:
 - A party always has a way home on its map, and a torch for each step of it. Whenever it moves or its map changes, that way is the shortest on the map (src/trek.stet, src/chart.stet). With fewer than two torches to spare, its plan is to follow that way.
 - A treasure is one row with one place, and no change removes one or alters its name or worth (src/state.stet).
 - No change shuts an opened door, rewrites a journal, or sends down a party for another player. Only the warden opens a floor below the first, and none is closed again.
-- The order that's chosen is the highest-ranked one that applies, of the actions that are possible. What each condition means, and which actions are possible, are only tested.
+- The order that's chosen is the highest-ranked one that applies, of the actions that are possible (src/orders.stet). What each condition means, which actions are possible, and that the chosen one is carried out are only tested.
 
 Checked on every change, which is refused if it breaks one:
 - Turns are played in the order that they fall due, and never early. A party that steps into a room with no live monster takes all the treasure there. Together, these give a treasure to whoever reaches it first.

@@ -24,7 +24,7 @@ pub data Outlook { open_floors: Int, loot: Int = 0, is_monster_here: Bool = fals
 // A party plans afresh on every turn, and takes the plan's first step.
 pub fn plan(party: Party, outlook: Outlook) -> Plan {
   claim is_charted(party, result)
-  claim if party.trek.must_turn_back() { result.goal is :go_home(_) }
+  claim if party.trek.torches < (party.trek.way_home.size - 1) + 2 { result.goal is :go_home(_) }
   claim if result.goal is :go_home(_) { result.route == party.trek.way_home }
 
   if party.is_homeward { return home_plan(party, :already_homeward) }
