@@ -255,6 +255,38 @@ test "a day goes the same way if the server is down for most of it" with scenari
   expect interrupted == usual
 }
 
+// Sends four parties down at once. Some leave in the same millisecond, so all their turns are tied.
+fn send_tied_parties() -> List<(TestClient, Text)> {
+  var players = ["ann", "bo", "cy", "di"].map(name => sign_up(name))
+  if each(false, true) { players.reverse() }  // Players' ids are in the order that they joined.
+  sent = tasks.map_index(players.size, at => send_down(players[at]))
+  expect Set.of(sent.map(reply => reply.text_at("left_at"))).size < sent.size
+  List.filled_by(players.size, at => (players[at], sent[at].text_at("id")))
+}
+
+test "tied turns all come on time" with scenarios {
+  with_server(() => {
+    start(["TURN=1s"])
+    parties = send_tied_parties()
+    wait(100ms)
+    for turn in 1..=5 {
+      wait(1s)
+      for (player, id) in parties { expect journal(player, id).int_at("entries.size") == turn }
+    }
+  })
+}
+
+test "tied turns that were missed are all played as soon as the server starts" with scenarios {
+  with_server(() => {
+    parties = send_tied_parties()
+    kill()
+    wait(12h)
+    start([])
+    wait(1s)
+    for (player, id) in parties { expect journal(player, id).text_at("status") != "exploring" }
+  })
+}
+
 test "whatever fails, a party sets out once, and no turn is skipped or repeated" with scenarios {
   set_time_limit(5m)
   with_server(() => {

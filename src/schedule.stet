@@ -22,10 +22,12 @@ pub OutingIndexes is store.Indexes<Text, Outing> {
 }
 
 // jobs.when_due may take its rows out of order, so it's only ever shown the head of the queue.
+// It walks forward by time and then by key, and takes seconds to notice a row that's put behind it.
+// So a cue's key is its expedition's id, and each cue sorts after the last, even in a tie.
 pub data CueIndexes { due: store.Due }
 
 pub CueIndexes is store.Indexes<Text, Moment> {
-  fn add_keys(edit self, _player: Text, at: Moment) { @due.add(at) }
+  fn add_keys(edit self, _expedition_id: Text, at: Moment) { @due.add(at) }
 }
 
 // What a party wrote about one turn, and how it stood afterward.
@@ -35,7 +37,9 @@ pub fn run_in_background(edit router: http.Router<Text>) {
   router.background(() => jobs.when_due(database, state => state.cue.times(it => it.due), on_cue))
 }
 
-fn on_cue(edit state: State, edit _tx: Tx, player: Str) { play_turn(edit state, player) }
+fn on_cue(edit state: State, edit tx: Tx, _expedition_id: Str) {
+  if next_turn(state) is some((player, at)) and at <= tx.now { play_turn(edit state, player) }
+}
 
 // Returns the player whose party has the next turn, and when that's due.
 pub fn next_turn(state: State) -> (Text, Moment)? {
@@ -43,10 +47,16 @@ pub fn next_turn(state: State) -> (Text, Moment)? {
   (player, outing.next_turn_at)
 }
 
+// Returns the rows that the cue should have.
+pub fn next_cue(state: State) -> List<(Text, Moment)> {
+  head = state.outings.all_by(it => it.queue).limit(1).values()
+  head.map(outing => (outing.party.expedition_id, outing.next_turn_at))
+}
+
 // Call this after any change to the outings.
 pub fn cue_next_turn(edit state: State) {
-  for player in state.cue.all().keys() { state.cue.remove(player) }
-  if next_turn(state) is some((player, at)) { state.cue.insert(player, at) }
+  for id in state.cue.all().keys() { state.cue.remove(id) }
+  for (id, at) in next_cue(state) { state.cue.insert(id, at) }
 }
 
 pub fn play_turn(edit state: State, player: Str) {

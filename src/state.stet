@@ -11,12 +11,12 @@ import ./treasure { Place }
 
 pub const warden_role = 1
 
-// A key that's a text, or begins with one, begins with a player's id.
+// Apart from the cue's, a key that's a text, or begins with one, begins with a player's id.
 pub data State {
   dungeon: Dungeon = Dungeon {},
   expeditions: store.Table<(Text, Text), Expedition> = store.Table(),
   outings: store.Table<Text, Outing, store.InMemory, OutingIndexes> = store.Table(),
-  // One row at most, for the party whose turn is next.
+  // One row at most, for the expedition whose turn is next.
   cue: store.Table<Text, Moment, store.InMemory, CueIndexes> = store.Table(),
   turns_played: Int = 0,
   journals: store.Table<(Text, Text, Int), Entry> = store.Table(),  // by turn
@@ -90,7 +90,7 @@ pub State is saved_state.Stored {
     })
 
     tx.guard_rule("a party only acts when its turn is due, and all earlier turns are over", in_turn)
-    tx.guard_rule("the next turn is cued", cue.all().to_list().first() == schedule.next_turn(after))
+    tx.guard_rule("the next turn is cued", cue.all().to_list() == schedule.next_cue(after))
 
     packs_stay = dungeon.packs.all_changes(before.dungeon.packs, (room, was, now) => {
       (now?.size() else 0) > (was?.size() else 0) or visitor(before, after, room) is not none

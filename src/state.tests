@@ -64,7 +64,8 @@ test "the next turn is cued, and a journal is only added to" {
   var before = new_state()
   id = send_down(edit before, "ann")
   schedule.play_turn(edit before, "ann")
-  expect not is_allowed(before, "", state => state.cue.remove("ann"))
+  expect not is_allowed(before, "", state => state.cue.remove(id))
+  expect not is_allowed(before, "", state => state.cue.insert("spare", noon))
   expect not is_allowed(before, "", state => state.journals.remove(("ann", id, 1)))
 }
 
