@@ -1,6 +1,6 @@
 // Lays out a floor from the dungeon's seed.
 import random { Rng }
-import ./grid { camp, deepest_floor, Floor, Passage, passage, room_at, RoomId, side }
+import ./grid { camp, deepest_floor, Floor, floor_of, Passage, passage, room_at, RoomId, side }
 import ./monsters { Kind, Monster }
 import ./scenery { Scenery }
 import ./treasure { Treasure }
@@ -38,6 +38,10 @@ fn stairwell_room(floor: Floor, step: Int) -> RoomId {
 pub fn landing(floor: Floor) -> RoomId { stairwell_room(floor, 0) }
 
 pub fn lay_out(seed: Int, floor: Floor) -> Layout {
+  claim every room, hidden in result.treasures {
+    floor_of(room) == floor and hidden.place == :lying_in(room)
+  }
+
   var rng = random.stream(seed, floor)
   var layout = Layout { rooms: name_rooms(edit rng, floor) }
   corridor =
@@ -62,6 +66,9 @@ pub fn lay_out(seed: Int, floor: Floor) -> Layout {
 
 // The foot of the stairs is always safe, so every party can at least get in.
 fn stock(edit layout: Layout, edit rng: Rng, floor: Floor) {
+  proved require layout.treasures.is_empty()
+  claim every room, hidden in layout.treasures { (old layout.rooms).has(room) and hidden.place == :lying_in(room) }
+
   for room in layout.rooms.keys() {
     if room == landing(floor) { continue }
     is_lair = rng.below(100) < percent_of_rooms_with_monsters
@@ -83,6 +90,8 @@ fn stock(edit layout: Layout, edit rng: Rng, floor: Floor) {
 }
 
 fn name_rooms(edit rng: Rng, floor: Floor) -> Map<RoomId, Room> {
+  claim every room, _ in result { floor_of(room) == floor }
+
   deck = scenery.deal(edit rng)
   var rooms = Map<RoomId, Room>()
   for row in 0..side {

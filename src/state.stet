@@ -4,10 +4,11 @@ import server/store
 import ./chart { Chart }
 import ./dungeon { Dungeon }
 import ./expeditions { Expedition, Outing }
-import ./grid { Floor, RoomId }
+import ./grid { Floor, floor_of, RoomId }
+import ./layout
 import ./party { Party }
 import ./schedule { CueIndexes, Entry, OutingIndexes }
-import ./treasure { Place }
+import ./treasure { Place, Treasure }
 
 pub const warden_role = 1
 
@@ -83,6 +84,16 @@ pub State is saved_state.Stored {
     kept_none_is_lost = tx.keeps_rule("no treasure is lost or altered", none_is_lost)
     proved require kept_none_is_lost
 
+    none_is_copied = dungeon.treasures.all_changes(before.dungeon.treasures, (id, was, now) => {
+      was is not none
+        or now is not some(added)
+        or is_newly_laid_out(before.dungeon, dungeon, id, added)
+    })
+
+    kept_none_is_copied =
+      tx.keeps_rule("a treasure only appears as its floor is opened", none_is_copied)
+    proved require kept_none_is_copied
+
     // The rest depend on whose turn it is, so they're checked on every change, and not proved.
     due = schedule.next_turn(before)
     in_turn = outings.all_changes(before.outings, (player, was, _) => {
@@ -118,6 +129,16 @@ pub State is saved_state.Stored {
 
     tx.guard_rule("a party takes the treasure that it reaches", none_is_missed)
   }
+}
+
+// Whether this change opens a floor on which the seed puts just this treasure, under this id.
+fn is_newly_laid_out(before: Dungeon, after: Dungeon, id: Int, added: Treasure) -> Bool {
+  room = RoomId.of(id) else return false
+  floor = Floor.of(floor_of(room)) else return false
+  not before.floors.has(floor)
+    and after.floors.has(floor)
+    and added.place == :lying_in(room)
+    and layout.lay_out(after.seed, floor).treasures.get(room) == some(added)
 }
 
 fn may_move(before: State, after: State, user: Str, from: Place, to: Place) -> Bool {

@@ -4,7 +4,6 @@ import error
 import json
 import ./expeditions { Pace }
 import ./heroes { Bag, Hero }
-import ./layout
 import ./loot { Pack }
 import ./orders { Orders }
 import ./treasure
@@ -92,6 +91,36 @@ test "no treasure is lost or altered" {
   expect not is_allowed(before, "", state => {
     schedule.play_turn(edit state, "ann")
     _ = state.dungeon.treasures.update(id, found => { found.gold += 1 })
+  })
+}
+
+// Returns a room on this floor whose number no treasure has as its id.
+fn unused_id(state: State, floor: Floor) -> RoomId {
+  state.dungeon.rooms.all()
+      .keys()
+      .first_where(room => floor_of(room) == floor and not state.dungeon.treasures.has(room))
+    else panic("some rooms are empty")
+}
+
+test "no treasure is copied" {
+  var before = new_state()
+  (id, expedition) = approach_treasure(edit before)
+  original = before.dungeon.treasures.get(id) else panic("it's there")
+  new_id = unused_id(before, 1)
+  place: Place =
+    each(:lying_in(new_id), :carried_by(expedition), :kept_by("ann", :wren, expedition))
+  expect not is_allowed(before, "ann", state => {
+    state.dungeon.treasures.insert(new_id, Treasure { ..original, place })
+  })
+}
+
+test "opening a floor adds only the treasures that the seed puts there" {
+  original = new_state().dungeon.treasures.all().values()[0]
+  floor: Floor = each(1, 2)
+  expect not is_allowed(new_state(), "wanda", warden_role, state => {
+    state.open_floor(2, dawn)
+    new_id = unused_id(state, floor)
+    state.dungeon.treasures.insert(new_id, Treasure { ..original, place: :lying_in(new_id) })
   })
 }
 
