@@ -67,7 +67,9 @@ pub fn lay_out(seed: Int, floor: Floor) -> Layout {
 // The foot of the stairs is always safe, so every party can at least get in.
 fn stock(edit layout: Layout, edit rng: Rng, floor: Floor) {
   proved require layout.treasures.is_empty()
-  claim every room, hidden in layout.treasures { (old layout.rooms).has(room) and hidden.place == :lying_in(room) }
+  claim every room, hidden in layout.treasures {
+    (old layout.rooms).has(room) and hidden.place == :lying_in(room)
+  }
 
   for room in layout.rooms.keys() {
     if room == landing(floor) { continue }

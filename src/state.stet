@@ -123,8 +123,8 @@ pub State is saved_state.Stored {
     none_is_missed = outings.all_changes(before.outings, (_, was, now) => {
       was is not some(earlier)
         or now is not some(later)
-        or later.party.trek.here == earlier.party.trek.here
-        or not has_treasure_to_take(dungeon, later.party.trek.here, earlier.next_turn_at)
+        or not has_reached(earlier, later.party, dungeon)
+        or treasure.lying_in(dungeon.treasures, later.party.trek.here).is_empty()
     })
 
     tx.guard_rule("a party takes the treasure that it reaches", none_is_missed)
@@ -145,9 +145,9 @@ fn may_move(before: State, after: State, user: Str, from: Place, to: Place) -> B
   match (from, to) {
     (:lying_in(room), :carried_by(id)) => visitor(before, after, room) == some(id)
     (:carried_by(id), :lying_in(room)) => {
-      mover(before) is some((_, party))
-        and party.expedition_id == id
-        and before.dungeon.room(party.trek.here).exits.has(room)
+      mover(before) is some((_, outing))
+        and outing.party.expedition_id == id
+        and before.dungeon.room(outing.party.trek.here).exits.has(room)
     }
     (:carried_by(id), :kept_by(player, hero, won_on)) => {
       player == user
@@ -160,18 +160,27 @@ fn may_move(before: State, after: State, user: Str, from: Place, to: Place) -> B
   }
 }
 
-// The id of the expedition that has this change's turn, if that ends in this room.
+// The id of the expedition that has this change's turn, if it reaches what's in this room.
 fn visitor(before: State, after: State, room: Int) -> Text? {
-  (player, party) = try mover(before)
-  if after.outings.get(player)?.party.trek.here == room { party.expedition_id } else { none }
+  (player, earlier) = try mover(before)
+  party = (try after.outings.get(player)).party
+  if party.trek.here == room and has_reached(earlier, party, after.dungeon) {
+    earlier.party.expedition_id
+  } else {
+    none
+  }
 }
 
-// The party whose turn is next, and its player.
-fn mover(state: State) -> (Text, Party)? {
+// The outing whose turn is next, and its player.
+fn mover(state: State) -> (Text, Outing)? {
   (player, _) = try schedule.next_turn(state)
-  (player, (try state.outings.get(player)).party)
+  (player, try state.outings.get(player))
 }
 
-fn has_treasure_to_take(dungeon: Dungeon, room: RoomId, at: Moment) -> Bool {
-  dungeon.live_monster(room, at) is none and dungeon.treasures.count_by(it => it.room, room) > 0
+// Whether a turn brought the party into a room, with any monster there dead or none the wiser.
+// A party that runs past always takes a blow, and one that sneaks past never does.
+fn has_reached(earlier: Outing, party: Party, dungeon: Dungeon) -> Bool {
+  party.trek.here != earlier.party.trek.here
+    and (dungeon.live_monster(party.trek.here, earlier.next_turn_at) is none
+      or party.members == earlier.party.members)
 }

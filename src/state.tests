@@ -5,6 +5,7 @@ import json
 import ./expeditions { Pace }
 import ./heroes { Bag, Hero }
 import ./loot { Pack }
+import ./monsters { Monster }
 import ./orders { Orders }
 import ./treasure
 
@@ -139,6 +140,51 @@ test "a party takes the treasure that it reaches, and no other" {
     schedule.play_turn(edit state, "ann")
     treasure.move(edit state.dungeon.treasures, id, place)
   })
+}
+
+// Ann's party is on its way home, and is about to step into the first room, where a rat has come to
+// sit on a treasure and a pack. Returns the treasure's id, and the expedition's.
+fn approach_lair(edit state: State, orders: Str) -> (Int, Text) {
+  state.dungeon.monsters.clear()
+  expedition = send_down(edit state, "ann", orders)
+  for _ in 0..2 { schedule.play_turn(edit state, "ann") }
+  _ = state.outings.update("ann", outing => { outing.party.is_homeward = true })
+
+  (id, lair) = (state.dungeon.treasures.all().keys()[0], layout.landing(1))
+  treasure.move(edit state.dungeon.treasures, id, :lying_in(lair))
+  state.dungeon.packs.insert(lair, Pack { player_name: "bo", torches: 1, rations: 0, lockpicks: 0 })
+  state.dungeon.monsters.insert(lair, Monster { kind: :rat, floor: 1 })
+  (id, expedition)
+}
+
+test "a party that sneaks past a monster takes what's there, and one that runs past takes nothing" {
+  var before = new_state(), sneaks = 0
+  (id, expedition) = approach_lair(edit before, `[{"do":"sneak"},{"do":"flee"}]`)
+  lair = layout.landing(1)
+  for _ in 0..12 {
+    before.turns_played += 1  // for other dice
+    var after = copy before
+    schedule.play_turn(edit after, "ann")
+    is_unseen = after.journals.all().values()[2].text.contains("We sneak by it")
+    if is_unseen { sneaks += 1 }
+
+    (taken, left) = (Place.carried_by(expedition), Place.lying_in(lair))
+    expect after.dungeon.treasures.get(id)?.place == if is_unseen { taken } else { left }
+    expect after.dungeon.packs.has(lair) != is_unseen
+    for place in [taken, left] {
+      expect ((place == taken) == is_unseen) == is_allowed(before, "", state => {
+        schedule.play_turn(edit state, "ann")
+        treasure.move(edit state.dungeon.treasures, id, place)
+      })
+    }
+
+    expect is_unseen == is_allowed(before, "", state => {
+      schedule.play_turn(edit state, "ann")
+      state.dungeon.packs.remove(lair)
+    })
+  }
+
+  expect 0 < sneaks < 12
 }
 
 test "a pack stays until a party that's there picks it up" {
