@@ -15,7 +15,7 @@ pub fn divide(edit state: State, player: Str, id: Str, wishes: [Share]) {
   }
 
   loot = treasure.carried_by(state.dungeon.treasures, id)
-  if loot.is_empty() {
+  if expedition.status is :beaten or loot.is_empty() {
     fail error.conflict("there's no loot left to divide", code: "no_loot")
   }
 
@@ -44,6 +44,10 @@ pub fn divide(edit state: State, player: Str, id: Str, wishes: [Share]) {
 fn share_out(loot: [(Int, Size)], went: [Hero], wishes: [Share]) -> List<Share> {
   claim every wish in wishes { result.has(wish) }
   claim every share in result { wishes.has(share) or went.has(share.to) }
+  claim every share in result {
+    wishes.has(share) or loot.any(item => item.0 == share.treasure)
+  }
+
   claim every item in loot { result.any(share => share.treasure == item.0) }
 
   var shares = copy wishes

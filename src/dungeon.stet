@@ -48,6 +48,10 @@ pub fn Dungeon.is_locked(self, from: RoomId, to: RoomId) -> Bool {
   @locks.get(passage(from, to)) is some(:locked)
 }
 
+pub fn Dungeon.is_passable(self, from: RoomId, to: RoomId) -> Bool {
+  from != to and @rooms.get(from) is some(room) and room.exits.has(to) and not @is_locked(from, to)
+}
+
 // Returns the player whose party opened this door, if it was ever locked.
 pub fn Dungeon.opener(self, from: RoomId, to: RoomId) -> Text? {
   :opened_by(player) = try @locks.get(passage(from, to)) else return none

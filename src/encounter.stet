@@ -18,12 +18,24 @@ const percent_to_hit = 70
 pub fn meet(edit party: Party, edit monster: Monster, edit scene: Scene, loot: Int) -> Outcome {
   // Nothing can stand between a party and its way home, since it has no torches for a detour.
   claim if party.is_homeward { result is not :backed_out and result is not :routed }
+  claim if result is :slain {
+    not monster.is_alive(scene.now)
+  } else {
+    monster.last_kill == old monster.last_kill
+  }
+
+  claim if result is :slipped_past { party.members == old party.members }
+  claim if result is :ran_past { party.is_homeward and party.members != old party.members }
+  claim (old party).is_beaten() or party.is_beaten() == (result is :beaten)
 
   scene.tell(
     "There's {monster.kind.title} here{if monster.wounds > 0 { ", already wounded" } else { "" }}."
   )
   var rounds = 0
   loop {
+    invariant rounds >= 0 and (rounds > 0 or party.members == old party.members)
+    invariant total_health(party) <= total_health(old party)
+
     possible: List<Action> = if rounds == 0 { [:fight, :flee, :sneak] } else { [:fight, :flee] }
     now = Situation { ..party.situation(loot), is_outmatched: is_outmatched(party, monster) }
     order = first_to_follow(party.orders, now, possible)
@@ -73,6 +85,12 @@ fn sneak(party: Party, edit scene: Scene, order: Size?) -> Bool {
 
 // Returns whether the monster died.
 fn attack(party: Party, edit monster: Monster, edit scene: Scene, earlier_rounds: Int) -> Bool {
+  claim if result {
+    not monster.is_alive(scene.now)
+  } else {
+    monster.last_kill == old monster.last_kill
+  }
+
   for member in party.members {
     if not (member.is_standing() and scene.succeeds(percent_to_hit)) { continue }
     if monster.wound(member.might(), party.player_name, scene.now) {
@@ -91,8 +109,13 @@ fn attack(party: Party, edit monster: Monster, edit scene: Scene, earlier_rounds
 }
 
 fn strike_back(edit party: Party, monster: Monster, edit scene: Scene) {
-  standing = party.members.filter(member => member.is_standing())
-  edit target = party.member(standing[scene.dice.below(standing.size)].hero)
+  claim total_health(party) < total_health(old party)
+
+  standing =
+    List.filled_by(party.members.size, at => at).filter(at => party.members[at].is_standing())
+  edit target = party.members[standing[scene.dice.below(standing.size)]]
   target.hurt(scene.dice.between(1, monster.max_damage()))
   if not target.is_standing() { scene.tell("{target.hero.title} goes down.") }
 }
+
+spec fn total_health(party: Party) -> Int { party.members.sum(member => member.health) }

@@ -3,12 +3,20 @@ import ./dungeon { Dungeon }
 import ./grid { RoomId }
 import ./party { Party }
 import ./scene { Scene }
-import ./treasure
+import ./treasure { none_at, only_moves }
 
 // The supplies that have been dropped in one room, and whose party dropped the last of them.
 pub data Pack { player_name: Text, torches: Size, rations: Size, lockpicks: Size }
 
 pub fn Pack.size(self) -> Int { @torches + @rations + @lockpicks }
+
+// No pack has gone, or had anything taken from it.
+pub spec fn packs_only_grow(before: Dungeon, after: Dungeon) -> Bool {
+  every room: Int {
+    after.packs.row(room) == before.packs.row(room)
+      or (after.packs.row(room)?.size() else 0) > (before.packs.row(room)?.size() else 0)
+  }
+}
 
 // The gold that the party's treasures are worth.
 pub fn carried_gold(party: Party, dungeon: Dungeon) -> Int {
@@ -17,6 +25,19 @@ pub fn carried_gold(party: Party, dungeon: Dungeon) -> Int {
 
 // Takes every treasure in the party's room, and as much of a pack as fits in its bags.
 pub fn gather(edit party: Party, edit dungeon: Dungeon, edit scene: Scene) {
+  claim only_moves(
+    old dungeon.treasures,
+    dungeon.treasures,
+    :lying_in(party.trek.here),
+    :carried_by(party.expedition_id),
+  )
+  claim none_at(dungeon.treasures, :lying_in(party.trek.here))
+  claim every room: Int {
+    room == party.trek.here or dungeon.packs.row(room) == (old dungeon).packs.row(room)
+  }
+
+  claim party.trek.here == old party.trek.here
+
   room = party.trek.here
   if dungeon.packs.get(room) is some(pack) {
     left = unpack(edit party, pack, edit scene)
@@ -63,6 +84,14 @@ fn unpack(edit party: Party, pack: Pack, edit scene: Scene) -> Pack {
 
 // A party that runs from a fight drops half of what it can spare, and its cheapest treasure.
 pub fn drop_in_flight(edit party: Party, edit dungeon: Dungeon, edit scene: Scene, lair: RoomId) {
+  claim only_moves(
+    old dungeon.treasures,
+    dungeon.treasures,
+    :carried_by(party.expedition_id),
+    :lying_in(lair),
+  )
+  claim packs_only_grow(old dungeon, dungeon)
+
   pack = Pack {
     player_name: party.player_name,
     torches: party.trek.shed_torches(),
@@ -84,6 +113,14 @@ pub fn drop_in_flight(edit party: Party, edit dungeon: Dungeon, edit scene: Scen
 
 // Leaves all that a beaten party had, in the room where it fell. The party takes no more turns.
 pub fn abandon(party: Party, edit dungeon: Dungeon) {
+  claim only_moves(
+    old dungeon.treasures,
+    dungeon.treasures,
+    :carried_by(party.expedition_id),
+    :lying_in(party.trek.here),
+  )
+  claim packs_only_grow(old dungeon, dungeon)
+
   Party { player_name, trek, rations, lockpicks, .. } = party
   leave_pack(edit dungeon, trek.here, Pack {
     player_name,

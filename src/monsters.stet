@@ -19,7 +19,7 @@ pub data Monster { kind: Kind, floor: Floor, wounds: Size = 0, last_kill: Kill? 
 const empty_lair_time = 20h
 
 pub fn Monster.is_alive(self, now: Moment) -> Bool {
-  @last_kill is not some(kill) or now >= kill.at + empty_lair_time
+  @last_kill is not some(kill) or now - kill.at >= empty_lair_time
 }
 
 pub fn Monster.health(self) -> Int { @scaled(@kind.health) - @wounds }

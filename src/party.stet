@@ -41,7 +41,7 @@ pub fn Party.new(
 
 pub fn Party.health(self) -> Int { @members.sum(member => member.health) }
 
-pub fn Party.is_beaten(self) -> Bool { @health() == 0 }
+pub fn Party.is_beaten(self) -> Bool { not @members.any(member => member.is_standing()) }
 
 // This rounds down, so it's only 100 if nobody is hurt.
 pub fn Party.health_percent(self) -> Int {

@@ -9,7 +9,8 @@ import server/store
 import ./expeditions { Outing }
 import ./grid { camp, deepest_floor }
 import ./scene { Scene }
-import ./state { database, State }
+import ./state { database, is_moved_in_turn, State }
+import ./treasure
 import ./turn
 
 // If two turns are due together, the party that set out first has its turn first.
@@ -20,6 +21,8 @@ pub OutingIndexes is store.Indexes<Text, Outing> {
     @queue.add((outing.next_turn_at, outing.party.expedition_id))
   }
 }
+
+pub type Outings = store.Table<Text, Outing, store.InMemory, OutingIndexes>
 
 // jobs.when_due may take its rows out of order, so it's only ever shown the head of the queue.
 // It walks forward by time and then by key, and takes seconds to notice a row that's put behind it.
@@ -43,23 +46,69 @@ fn on_cue(edit state: State, edit tx: Tx, _expedition_id: Str) {
 
 // Returns the player whose party has the next turn, and when that's due.
 pub fn next_turn(state: State) -> (Text, Moment)? {
+  claim if result is some((player, at)) { state.outings.row(player)?.next_turn_at == at }
+  claim every other: Text {
+    if state.outings.row(other) is some(outing) {
+      result is some((_, at)) and at <= outing.next_turn_at
+    }
+  }
+
   (player, outing) = try state.outings.all_by(it => it.queue).limit(1).to_list().first()
   (player, outing.next_turn_at)
 }
 
-// Returns the rows that the cue should have.
-pub fn next_cue(state: State) -> List<(Text, Moment)> {
-  head = state.outings.all_by(it => it.queue).limit(1).values()
-  head.map(outing => (outing.party.expedition_id, outing.next_turn_at))
+// Returns the row that the cue should have.
+fn next_cue(outings: Outings) -> (Text, Moment)? {
+  outing = try outings.all_by(it => it.queue).limit(1).values().first()
+  (outing.party.expedition_id, outing.next_turn_at)
+}
+
+pub fn is_cued(state: State) -> Bool {
+  (id, at) = next_cue(state.outings) else return state.cue.size() == 0
+  state.cue.size() == 1 and state.cue.get(id) == at
 }
 
 // Call this after any change to the outings.
 pub fn cue_next_turn(edit state: State) {
-  for id in state.cue.all().keys() { state.cue.remove(id) }
-  for (id, at) in next_cue(state) { state.cue.insert(id, at) }
+  claim is_cued(state)
+
+  state.cue.clear()
+  if next_cue(state.outings) is some((id, at)) { state.cue.insert(id, at) }
 }
 
 pub fn play_turn(edit state: State, player: Str) {
+  claim state.outings.differs_only_at(old state.outings, player)
+  claim (old state).outings.row(player) is some(earlier) and match state.outings.row(player) {
+    some(later) => turn.loots_fairly(
+      earlier.party,
+      later.party,
+      old state.dungeon,
+      state.dungeon,
+      earlier.next_turn_at,
+    )
+    none => turn.takes_nothing(
+      earlier.party.expedition_id,
+      earlier.party.trek.here,
+      old state.dungeon,
+      state.dungeon,
+    )
+  }
+
+  claim if (old state).outings.row(player) is some(earlier)
+      and state.outings.row(player) is some(later)
+      and turn.has_reached(earlier.party, later.party, state.dungeon, earlier.next_turn_at) {
+    treasure.none_at(state.dungeon.treasures, :lying_in(later.party.trek.here))
+  }
+
+  claim if next_turn(old state) is some((next, _)) and next == player {
+    every id: Int {
+      if (old state).dungeon.treasures.row(id) is some(earlier)
+          and state.dungeon.treasures.row(id) is some(later) {
+        earlier == later or is_moved_in_turn(old state, state, earlier.place, later.place)
+      }
+    }
+  }
+
   var outing = state.outings.get(player) else panic("a party that's cued is out")
   (id, now) = (copy outing.party.expedition_id, outing.next_turn_at)
 

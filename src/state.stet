@@ -6,9 +6,9 @@ import ./dungeon { Dungeon }
 import ./expeditions { Expedition, Outing }
 import ./grid { Floor, floor_of, RoomId }
 import ./layout
-import ./party { Party }
-import ./schedule { CueIndexes, Entry, OutingIndexes }
+import ./schedule { CueIndexes, Entry, Outings }
 import ./treasure { Place, Treasure }
+import ./turn { has_reached }
 
 pub const warden_role = 1
 
@@ -16,7 +16,7 @@ pub const warden_role = 1
 pub data State {
   dungeon: Dungeon = Dungeon {},
   expeditions: store.Table<(Text, Text), Expedition> = store.Table(),
-  outings: store.Table<Text, Outing, store.InMemory, OutingIndexes> = store.Table(),
+  outings: Outings = store.Table(),
   // One row at most, for the expedition whose turn is next.
   cue: store.Table<Text, Moment, store.InMemory, CueIndexes> = store.Table(),
   turns_played: Int = 0,
@@ -47,7 +47,7 @@ pub State is saved_state.Stored {
 
   fn rules(before: State, after: State, edit tx: Tx) {
     // A new table won't compile until it's listed here.
-    State { dungeon, expeditions, outings, cue, turns_played: _, journals, charts: _ } = after
+    State { dungeon, expeditions, outings, cue: _, turns_played: _, journals, charts: _ } = after
 
     opened_by_warden = dungeon.floors.all_changes(before.dungeon.floors, (floor, was, _) => {
       was is none and (floor == 1 or tx.role >= warden_role)
@@ -94,20 +94,31 @@ pub State is saved_state.Stored {
       tx.keeps_rule("a treasure only appears as its floor is opened", none_is_copied)
     proved require kept_none_is_copied
 
-    // The rest depend on whose turn it is, so they're checked on every change, and not proved.
     due = schedule.next_turn(before)
     in_turn = outings.all_changes(before.outings, (player, was, _) => {
       was is none or (due is some((next, at)) and next == player and at <= tx.now)
     })
 
-    tx.guard_rule("a party only acts when its turn is due, and all earlier turns are over", in_turn)
-    tx.guard_rule("the next turn is cued", cue.all().to_list() == schedule.next_cue(after))
+    kept_in_turn = tx.keeps_rule(
+      "a party only acts when its turn is due, and all earlier turns are over",
+      in_turn,
+    )
+    proved require kept_in_turn
+
+    // A proof starts from any rows, so it shows that a right cue stays right. Each start sets it.
+    is_cued = schedule.is_cued(after)
+    tx.guard_rule("the next turn is cued", is_cued)
+    kept_stays_cued =
+      tx.keeps_rule("the next turn stays cued", is_cued or not schedule.is_cued(before))
+    proved require kept_stays_cued
 
     packs_stay = dungeon.packs.all_changes(before.dungeon.packs, (room, was, now) => {
       (now?.size() else 0) > (was?.size() else 0) or visitor(before, after, room) is not none
     })
 
-    tx.guard_rule("a pack stays until a party that's there picks it up", packs_stay)
+    kept_packs_stay =
+      tx.keeps_rule("a pack stays until a party that's there picks it up", packs_stay)
+    proved require kept_packs_stay
 
     moves_fairly = dungeon.treasures.all_changes(before.dungeon.treasures, (_, was, now) => {
       was is not some(earlier)
@@ -115,19 +126,22 @@ pub State is saved_state.Stored {
         or may_move(before, after, tx.user_id, earlier.place, later.place)
     })
 
-    tx.guard_rule(
+    kept_moves_fairly = tx.keeps_rule(
       "a treasure is only moved by a party that's there, or its player at home",
       moves_fairly,
     )
+    proved require kept_moves_fairly
 
     none_is_missed = outings.all_changes(before.outings, (_, was, now) => {
       was is not some(earlier)
         or now is not some(later)
-        or not has_reached(earlier, later.party, dungeon)
+        or not has_reached(earlier.party, later.party, dungeon, earlier.next_turn_at)
         or treasure.lying_in(dungeon.treasures, later.party.trek.here).is_empty()
     })
 
-    tx.guard_rule("a party takes the treasure that it reaches", none_is_missed)
+    kept_none_is_missed =
+      tx.keeps_rule("a party takes the treasure that it reaches", none_is_missed)
+    proved require kept_none_is_missed
   }
 }
 
@@ -142,19 +156,25 @@ fn is_newly_laid_out(before: Dungeon, after: Dungeon, id: Int, added: Treasure) 
 }
 
 fn may_move(before: State, after: State, user: Str, from: Place, to: Place) -> Bool {
+  if from is :carried_by(id) and to is :kept_by(player, hero, won_on) {
+    player == user
+      and won_on == id
+      and before.expeditions.get((player, id)) is some(expedition)
+      and expedition.status is :home
+      and expedition.bags.any(bag => bag.adventurer == hero)
+  } else {
+    is_moved_in_turn(before, after, from, to)
+  }
+}
+
+// Whether the party whose turn it is picked a treasure up, or dropped its own in the next room.
+pub fn is_moved_in_turn(before: State, after: State, from: Place, to: Place) -> Bool {
   match (from, to) {
     (:lying_in(room), :carried_by(id)) => visitor(before, after, room) == some(id)
     (:carried_by(id), :lying_in(room)) => {
       mover(before) is some((_, outing))
         and outing.party.expedition_id == id
         and before.dungeon.room(outing.party.trek.here).exits.has(room)
-    }
-    (:carried_by(id), :kept_by(player, hero, won_on)) => {
-      player == user
-        and won_on == id
-        and before.expeditions.get((player, id)) is some(expedition)
-        and expedition.status is :home
-        and expedition.bags.any(bag => bag.adventurer == hero)
     }
     else => false
   }
@@ -164,7 +184,8 @@ fn may_move(before: State, after: State, user: Str, from: Place, to: Place) -> B
 fn visitor(before: State, after: State, room: Int) -> Text? {
   (player, earlier) = try mover(before)
   party = (try after.outings.get(player)).party
-  if party.trek.here == room and has_reached(earlier, party, after.dungeon) {
+  if party.trek.here == room
+      and has_reached(earlier.party, party, after.dungeon, earlier.next_turn_at) {
     earlier.party.expedition_id
   } else {
     none
@@ -175,12 +196,4 @@ fn visitor(before: State, after: State, room: Int) -> Text? {
 fn mover(state: State) -> (Text, Outing)? {
   (player, _) = try schedule.next_turn(state)
   (player, try state.outings.get(player))
-}
-
-// Whether a turn brought the party into a room, with any monster there dead or none the wiser.
-// A party that runs past always takes a blow, and one that sneaks past never does.
-fn has_reached(earlier: Outing, party: Party, dungeon: Dungeon) -> Bool {
-  party.trek.here != earlier.party.trek.here
-    and (dungeon.live_monster(party.trek.here, earlier.next_turn_at) is none
-      or party.members == earlier.party.members)
 }

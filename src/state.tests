@@ -187,6 +187,29 @@ test "a party that sneaks past a monster takes what's there, and one that runs p
   expect 0 < sneaks < 12
 }
 
+test "a party that's bruised by forcing a door can still sneak past, and take what's there" {
+  var before = new_state(), sneaks = 0
+  expedition = send_down(edit before, "ann", `[{"do":"force_lock"},{"do":"sneak"}]`)
+  (id, hall) = (before.dungeon.treasures.all().keys()[0], layout.landing(1))
+  lair = before.dungeon.room(hall).exits[0]
+  before.dungeon.locks.put((min(hall, lair), max(hall, lair)), :locked)
+  before.dungeon.monsters.put(lair, Monster { kind: :rat, floor: 1 })
+  treasure.move(edit before.dungeon.treasures, id, :lying_in(lair))
+  schedule.play_turn(edit before, "ann")
+  for _ in 0..12 {
+    before.turns_played += 1  // for other dice
+    expect is_allowed(before, "", state => {
+      schedule.play_turn(edit state, "ann")
+      if state.journals.all().values()[1].text.contains("We sneak by it") {
+        sneaks += 1
+        expect state.dungeon.treasures.get(id)?.place == :carried_by(expedition)
+      }
+    })
+  }
+
+  expect sneaks > 0
+}
+
 test "a pack stays until a party that's there picks it up" {
   var before = new_state()
   pack = Pack { player_name: "bo", torches: 1, rations: 0, lockpicks: 0 }

@@ -33,7 +33,28 @@ pub TreasureIndexes is store.Indexes<Int, Treasure> {
 // A treasure's id is the number of the room that it started in.
 pub type Treasures = store.Table<Int, Treasure, store.InMemory, TreasureIndexes>
 
+pub spec fn is_at(treasures: Treasures, id: Int, place: Place) -> Bool {
+  treasures.row(id) is some(treasure) and treasure.place == place
+}
+
+pub spec fn none_at(treasures: Treasures, place: Place) -> Bool {
+  every id: Int { not is_at(treasures, id, place) }
+}
+
+// Every treasure is as it was, apart from any that went from one of these places to the other.
+pub spec fn only_moves(before: Treasures, after: Treasures, from: Place, to: Place) -> Bool {
+  every id: Int {
+    after.row(id) == before.row(id) or (is_at(before, id, from) and is_at(after, id, to))
+  }
+}
+
 pub fn lying_in(treasures: Treasures, room: RoomId) -> List<(Int, Treasure)> {
+  claim every (id, _) in result { is_at(treasures, id, :lying_in(room)) }
+  claim if none_at(treasures, :lying_in(room)) { result.is_empty() }
+  claim every id: Int {
+    if is_at(treasures, id, :lying_in(room)) { result.any(found => found.0 == id) }
+  }
+
   treasures.all_with_key(it => it.room, room).to_list()
 }
 
@@ -43,6 +64,8 @@ pub fn won_by(treasures: Treasures, expedition_id: Str) -> List<(Int, Treasure)>
 }
 
 pub fn carried_by(treasures: Treasures, expedition_id: Str) -> List<(Int, Treasure)> {
+  claim every (id, _) in result { is_at(treasures, id, :carried_by(expedition_id)) }
+
   won_by(treasures, expedition_id).filter(((_, treasure)) => treasure.place is :carried_by(_))
 }
 

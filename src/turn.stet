@@ -3,12 +3,16 @@
 import ./dungeon { Dungeon }
 import ./encounter { Outcome }
 import ./grid { camp, floor_of, RoomId }
-import ./loot
+import ./loot { packs_only_grow }
 import ./party { Party }
 import ./planner { Outlook, Plan, Reason }
 import ./scene { by_order, Scene }
+import ./treasure { is_at, none_at, only_moves }
 
 pub fn play(edit party: Party, edit dungeon: Dungeon, edit scene: Scene) {
+  require not party.is_beaten()
+  claim loots_fairly(old party, party, old dungeon, dungeon, scene.now)
+
   // Another party may have been through since the last turn.
   party.trek.look_at(party.trek.here, dungeon.sketch(party.trek.here))
 
@@ -48,6 +52,56 @@ pub fn play(edit party: Party, edit dungeon: Dungeon, edit scene: Scene) {
   }
 }
 
+// Whether a turn brought the party into a room on its feet, and not running past a monster. Only a
+// homeward party does that, and it always takes a blow, which one that sneaks past never does.
+pub fn has_reached(earlier: Party, party: Party, dungeon: Dungeon, now: Moment) -> Bool {
+  room = party.trek.here
+  ran_past = party.is_homeward
+    and party.members != earlier.members
+    and dungeon.live_monster(room, now) is not none
+  room != earlier.trek.here and room != camp and not party.is_beaten() and not ran_past
+}
+
+// A party takes all the treasure in a room that it reaches, and otherwise takes nothing.
+pub spec fn loots_fairly(
+  earlier: Party,
+  party: Party,
+  before: Dungeon,
+  after: Dungeon,
+  now: Moment,
+) -> Bool {
+  if has_reached(earlier, party, after, now) {
+    takes_all(earlier.expedition_id, party.trek.here, before, after)
+  } else {
+    takes_nothing(earlier.expedition_id, earlier.trek.here, before, after)
+  }
+}
+
+// All of the room's treasure has gone to this expedition, and nothing elsewhere has been touched.
+spec fn takes_all(expedition_id: Text, here: RoomId, before: Dungeon, after: Dungeon) -> Bool {
+  none_at(after.treasures, :lying_in(here))
+    and only_moves(before.treasures, after.treasures, :lying_in(here), :carried_by(expedition_id))
+    and every room: Int {
+      room == here or after.packs.row(room) == before.packs.row(room)
+    }
+}
+
+// Nothing has been picked up, though this expedition may have dropped its things in the next room.
+pub spec fn takes_nothing(
+  expedition_id: Text,
+  from: RoomId,
+  before: Dungeon,
+  after: Dungeon,
+) -> Bool {
+  packs_only_grow(before, after) and every id: Int {
+    after.treasures.row(id) == before.treasures.row(id)
+      or (is_at(before.treasures, id, :carried_by(expedition_id))
+        and after.treasures.row(id)?.place is some(:lying_in(room))
+        and before.rooms.row(from) is some(beside)
+        and beside.exits.has(room))
+  }
+}
+
 fn announce_return(party: Party, edit scene: Scene, reason: Reason, plan: Plan) {
   torches = party.trek.torches.with_noun("torch", "torches")
   steps = (plan.route.size - 1).with_noun("step", "steps")
@@ -62,6 +116,9 @@ fn announce_return(party: Party, edit scene: Scene, reason: Reason, plan: Plan) 
 fn enter(edit party: Party, edit dungeon: Dungeon, edit scene: Scene, room: RoomId) {
   proved require not party.trek.must_turn_back()
     or (party.is_homeward and party.trek.is_next_on_way_home(room))
+  proved require not party.is_beaten()
+  require dungeon.is_passable(party.trek.here, room)
+  claim loots_fairly(old party, party, old dungeon, dungeon, scene.now)
 
   announce_arrival(party, dungeon, edit scene, room)
   outcome = face_monster(edit party, edit dungeon, edit scene, room)
@@ -82,7 +139,7 @@ fn enter(edit party: Party, edit dungeon: Dungeon, edit scene: Scene, room: Room
   if outcome is some(:beaten) {
     scene.tell("Everything goes dark. The warden's porters carry us out, with nothing but our map.")
     loot.abandon(party, edit dungeon)
-  } else if outcome is not some(:ran_past) {
+  } else if outcome is not some(:ran_past) and room != camp {
     loot.gather(edit party, edit dungeon, edit scene)
   }
 
@@ -96,6 +153,12 @@ fn face_monster(
   edit scene: Scene,
   room: RoomId,
 ) -> Outcome? {
+  claim (result is none or result is some(:slain))
+    == (dungeon.live_monster(room, scene.now) is none)
+  claim if result is some(:slipped_past) { party.members == old party.members }
+  claim if result is some(:ran_past) { party.is_homeward and party.members != old party.members }
+  claim (old party).is_beaten() or party.is_beaten() == (result is some(:beaten))
+
   var monster = try dungeon.monsters.get(room)
   if monster.is_alive(scene.now) {
     outcome =
@@ -166,6 +229,8 @@ fn pick_lock(edit party: Party, edit scene: Scene, plan: Plan) -> Bool {
 
 // Returns whether the door opened. It hurts either way, but never knocks anyone down.
 fn force_lock(edit party: Party, edit scene: Scene, plan: Plan) -> Bool {
+  claim not party.is_beaten()
+
   expert = party.expert(:brawn)
   hero = (expert else party.fittest()).hero
   bruise = scene.dice.between(1, 2 + floor_of(party.trek.here))
