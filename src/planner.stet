@@ -26,6 +26,10 @@ pub fn plan(party: Party, outlook: Outlook) -> Plan {
   claim is_charted(party, result)
   claim if party.trek.torches < (party.trek.way_home.size - 1) + 2 { result.goal is :go_home(_) }
   claim if result.goal is :go_home(_) { result.route == party.trek.way_home }
+  claim (result.goal is :go_home(:already_homeward)) == party.is_homeward
+  claim if result.goal is :go_home(:low_on_torches) { party.trek.torches < (party.trek.way_home.size - 1) + 2 }
+  claim if result.goal is :go_home(:ordered) | :rest | :pick_lock(_) | :force_lock(_) { result.order is not none }
+  claim if result.order is some(at) { at < party.orders.size and carries_out(result.goal, party.orders[at].action) }
 
   if party.is_homeward { return home_plan(party, :already_homeward) }
   if party.trek.must_turn_back() { return home_plan(party, :low_on_torches) }
@@ -51,6 +55,18 @@ pub spec fn is_charted(party: Party, planned: Plan) -> Bool {
     and party.trek.chart.is_route(planned.route, party.trek.here, end)
 }
 
+// Whether this is the kind of goal that an order asks for.
+spec fn carries_out(goal: Goal, action: Action) -> Bool {
+  match goal {
+    :enter(_) => action is :explore | :descend
+    :pick_lock(_) => action is :pick_lock
+    :force_lock(_) => action is :force_lock
+    :search => action is :salvage
+    :rest => action is :rest
+    :go_home(reason) => action is :go_home and reason is :ordered
+  }
+}
+
 fn home_plan(party: Party, reason: Reason) -> Plan {
   Plan { route: party.trek.way_home, goal: :go_home(reason) }
 }
@@ -61,6 +77,8 @@ data Option { action: Action?, room: RoomId, goal: Goal }
 // Returns all that the party could do and still get home. Of those for one action, the best is
 // first.
 fn find_options(party: Party, routes: Map<RoomId, Route>, outlook: Outlook) -> List<Option> {
+  claim every option in result { option.action is not some(action) or carries_out(option.goal, action) }
+
   trek = party.trek
   var options = List<Option>()
   if trek.here != camp {
@@ -92,6 +110,8 @@ fn find_options(party: Party, routes: Map<RoomId, Route>, outlook: Outlook) -> L
 
 // Returns the ways from this room into an unknown one, or down to a deeper floor.
 fn ways_on(party: Party, room: RoomId, deepest: Int, outlook: Outlook) -> List<Option> {
+  claim every option in result { option.action is not some(action) or carries_out(option.goal, action) }
+
   chart = party.trek.chart
   var options = List<Option>()
   for exit in chart.rooms[room].open {

@@ -12,6 +12,11 @@ import ./treasure { is_at, none_at, only_moves }
 pub fn play(edit party: Party, edit dungeon: Dungeon, edit scene: Scene) {
   require not party.is_beaten()
   claim loots_fairly(old party, party, old dungeon, dungeon, scene.now)
+  claim any planner.plan(_, _) returned planned {
+    follows(planned, old party, party, old dungeon, scene.now)
+  }
+
+  claim planner.plan.calls.size == 1
 
   // Another party may have been through since the last turn.
   party.trek.look_at(party.trek.here, dungeon.sketch(party.trek.here))
@@ -50,6 +55,27 @@ pub fn play(edit party: Party, edit dungeon: Dungeon, edit scene: Scene) {
     }
     :search | :go_home(_) => panic("these goals are in other rooms")
   }
+}
+
+// The party has taken the next step of its route, or if it was at the end, has tried its goal.
+spec fn follows(plan: Plan, earlier: Party, party: Party, before: Dungeon, now: Moment) -> Bool {
+  if party.is_homeward != (plan.goal is :go_home(_)) { return false }
+  if plan.route.get(1) is some(next) { return went_for(next, earlier, party, before, now) }
+  stayed = party.trek.here == earlier.trek.here
+  match plan.goal {
+    :enter(room) => went_for(room, earlier, party, before, now)
+    :pick_lock(room) | :force_lock(room) => stayed or party.trek.here == room
+    :rest => stayed and party.rations == earlier.rations - 1
+    :search | :go_home(_) => false
+  }
+}
+
+// The party is in this room, unless it was outward bound and a monster there drove it off.
+spec fn went_for(room: RoomId, earlier: Party, party: Party, before: Dungeon, now: Moment) -> Bool {
+  party.trek.here == room
+    or (party.trek.here == earlier.trek.here
+      and not party.is_homeward
+      and before.live_monster(room, now) is not none)
 }
 
 // Whether a turn brought the party into a room on its feet, and not running past a monster. Only a
@@ -117,9 +143,10 @@ fn enter(edit party: Party, edit dungeon: Dungeon, edit scene: Scene, room: Room
   proved require not party.trek.must_turn_back()
     or (party.is_homeward and party.trek.is_next_on_way_home(room))
   proved require not party.is_beaten()
-  require dungeon.is_passable(party.trek.here, room)
   claim loots_fairly(old party, party, old dungeon, dungeon, scene.now)
+  claim went_for(room, old party, party, old dungeon, scene.now)
 
+  if not dungeon.is_passable(party.trek.here, room) { panic("a chart only has real passages") }
   announce_arrival(party, dungeon, edit scene, room)
   outcome = face_monster(edit party, edit dungeon, edit scene, room)
   if outcome is some(:backed_out | :routed) {
