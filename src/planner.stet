@@ -27,9 +27,17 @@ pub fn plan(party: Party, outlook: Outlook) -> Plan {
   claim if party.trek.torches < (party.trek.way_home.size - 1) + 2 { result.goal is :go_home(_) }
   claim if result.goal is :go_home(_) { result.route == party.trek.way_home }
   claim (result.goal is :go_home(:already_homeward)) == party.is_homeward
-  claim if result.goal is :go_home(:low_on_torches) { party.trek.torches < (party.trek.way_home.size - 1) + 2 }
-  claim if result.goal is :go_home(:ordered) | :rest | :pick_lock(_) | :force_lock(_) { result.order is not none }
-  claim if result.order is some(at) { at < party.orders.size and carries_out(result.goal, party.orders[at].action) }
+  claim if result.goal is :go_home(:low_on_torches) {
+    party.trek.torches < (party.trek.way_home.size - 1) + 2
+  }
+
+  claim if result.goal is :go_home(:ordered) | :rest | :pick_lock(_) | :force_lock(_) {
+    result.order is not none
+  }
+
+  claim if result.order is some(at) {
+    at < party.orders.size and carries_out(result.goal, party.orders[at].action)
+  }
 
   if party.is_homeward { return home_plan(party, :already_homeward) }
   if party.trek.must_turn_back() { return home_plan(party, :low_on_torches) }
@@ -77,7 +85,9 @@ data Option { action: Action?, room: RoomId, goal: Goal }
 // Returns all that the party could do and still get home. Of those for one action, the best is
 // first.
 fn find_options(party: Party, routes: Map<RoomId, Route>, outlook: Outlook) -> List<Option> {
-  claim every option in result { option.action is not some(action) or carries_out(option.goal, action) }
+  claim every option in result {
+    option.action is not some(action) or carries_out(option.goal, action)
+  }
 
   trek = party.trek
   var options = List<Option>()
@@ -110,7 +120,9 @@ fn find_options(party: Party, routes: Map<RoomId, Route>, outlook: Outlook) -> L
 
 // Returns the ways from this room into an unknown one, or down to a deeper floor.
 fn ways_on(party: Party, room: RoomId, deepest: Int, outlook: Outlook) -> List<Option> {
-  claim every option in result { option.action is not some(action) or carries_out(option.goal, action) }
+  claim every option in result {
+    option.action is not some(action) or carries_out(option.goal, action)
+  }
 
   chart = party.trek.chart
   var options = List<Option>()

@@ -115,6 +115,8 @@ pub fn play_turn(edit state: State, player: Str) {
   // The seed's first streams lay out the floors, and each turn has one of the rest.
   state.turns_played += 1
   var scene = Scene(random.stream(state.dungeon.seed, deepest_floor + state.turns_played), now)
+
+  // allow(slow-guard): A party has four members.
   turn.play(edit outing.party, edit state.dungeon, edit scene)
 
   outing.turns += 1

@@ -4,7 +4,8 @@ import ./chart { Chart }
 import ./expeditions { Pace }
 import ./grid { floor_of, RoomId }
 import ./heroes { Bag, Hero }
-import ./orders { Order }
+import ./model
+import ./orders { Action, Order }
 import ./party { Party }
 
 type Seed = Int where 0 <= it <= 1_000
@@ -34,9 +35,9 @@ fn send_down(edit state: State, number: Int, player: Player, dawn: Moment) {
   })
 }
 
-// Plays turns until every party is back.
-fn play_day(edit state: State) {
-  var clock = Moment.epoch()
+// Plays turns until every party is back, and returns the kinds of thing that they did.
+fn play_day(edit state: State) -> ignorable Set<Action> {
+  var clock = Moment.epoch(), actions = Set<Action>()
   while next_turn(state) is some((player, at)) {
     expect at >= clock
     clock = at
@@ -48,14 +49,65 @@ fn play_day(edit state: State) {
     expect tx.broken_rule is none
 
     was = (before.outings.get(player) else panic("it was out")).party
+    intent = model.intent(was, before.dungeon, at)
+    entry = state.journals.all().under((player, was.expedition_id)).reversed().limit(1).values()[0]
     if state.outings.get(player) is some(outing) {
       check_step(state, was, outing.party)
+      actions.extend(check_obedience(before, state, was, outing.party, intent, entry))
       check_way_home(state, outing.party)
       expect torches_below(state) == torches_below(before) - 1
     } else if state.expeditions.get((player, was.expedition_id))?.status == :home {
       expect state.dungeon.room(was.trek.here).exits.has(camp) and was.trek.torches >= 1
+      expect intent == model.Intent { action: :go_home, steps: [camp] }
+    } else {
+      expect intent.steps.has(entry.room) and entry.health_percent == 0
     }
   }
+
+  actions
+}
+
+// The party did what the model says, and nothing else. Returns what that was.
+fn check_obedience(
+  before: State,
+  after: State,
+  was: Party,
+  party: Party,
+  intent: model.Intent,
+  entry: Entry,
+) -> List<Action> {
+  var actions = List<Action>()
+  if intent.action is some(action) { actions.push(action) }
+  expect party.is_homeward == (intent.action == :go_home)
+
+  has_moved = party.trek.here != was.trek.here
+  if not has_moved and party.shunned == was.shunned {
+    is_at_lock = intent.steps.any(room => not is_passable(after, was.trek.here, room))
+    expect intent.action == :rest or is_at_lock
+    expect was.rations - party.rations == if intent.action == :rest { 1 } else { 0 }
+    expect was.lockpicks - party.lockpicks == if intent.action == :pick_lock { 1 } else { 0 }
+    return actions
+  }
+
+  room = if has_moved { party.trek.here } else { party.shunned[was.shunned.size] }
+  expect intent.steps.has(room)
+  monster = before.dungeon.live_monster(room, entry.at) else {
+    expect has_moved
+    return actions
+  }
+
+  // The model doesn't know how much a forced door hurt, which can change the order that applies.
+  if intent.action == :force_lock and not is_passable(before, was.trek.here, room) {
+    return actions
+  }
+
+  first_round = model.first_round(was, before.dungeon, monster)
+  expect (first_round == :sneak)
+    == (entry.text.contains("sneak by") or entry.text.contains("on tiptoe"))
+  expect (first_round == :flee and not party.is_homeward)
+    == (not has_moved and party.members == was.members)
+  if first_round == :flee { expect after.dungeon.monsters.get(room) == monster }
+  actions + [first_round]
 }
 
 fn is_passable(state: State, from: RoomId, to: RoomId) -> Bool {
@@ -123,6 +175,49 @@ test "whatever their orders, parties that share the dungeon keep every rule" (
         .any((((_, each), record)) => each == id and record.status is :home)
     }
   }
+}
+
+// Generated orders often send a party straight home, or never apply. These keep it busy.
+test "parties with sensible orders carry out every kind" {
+  set_time_limit(120s)
+  rest = Order { action: :rest, health_below: 70 }
+  rankings: [[Order; 4]; 3] = [
+    [
+      Order { action: :flee, outmatched: true },
+      rest,
+      Order { action: :salvage },
+      Order { action: :pick_lock },
+    ],
+    [
+      Order { action: :sneak },
+      Order { action: :flee, health_below: 60 },
+      Order { action: :descend, above_floor: 3 },
+      rest,
+    ],
+    [
+      Order { action: :go_home, loot_at_least: 150 },
+      Order { action: :go_home, health_below: 40 },
+      Order { action: :descend, above_floor: 2 },
+      Order { action: :force_lock },
+    ],
+  ]
+
+  var actions = Set<Action>()
+  for seed in 0..4 {
+    var state = State {}
+    state.found(seed, Moment.epoch())
+    for floor in 2..=4 { state.open_floor(floor, Moment.epoch()) }
+    for day in 0..3 {
+      for at, orders in rankings {
+        player = Player { first_hero: 1 + 2 * at + day, spare_slots: 0, minutes_late: 0, orders }
+        send_down(edit state, at, player, Moment.epoch() + 24h * day)
+      }
+
+      actions.add_all(play_day(edit state))
+    }
+  }
+
+  expect actions == Set.of(Action.all)
 }
 
 test "a party that knows the way can reach the deepest floor and get home" {
