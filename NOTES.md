@@ -7,6 +7,8 @@
   Walking only burns torches here, so only they do.
 - **Has a party reached a treasure if a monster drives it off?** Here it hasn't. It has to kill the
   monster or sneak past it.
+- **What should become of a party whose turn can't be played,** through a bug or damaged data? Here
+  it's brought home with its loot and its map, since that's no fault of its player's.
 
 ## What must always hold
 1. My party only plans routes through rooms that it knows.
@@ -16,6 +18,8 @@
 5. A door that's been opened stays open, and a dropped pack stays until someone picks it up.
 6. Only I can read my journal or divide my loot, and it's divided once, among those who went.
 7. Only the warden opens floors, and no party gets into a floor before then.
+8. My party's turns come on time, even in a tie. Another party's broken turn holds them up for about
+   a minute, and never for good.
 
 ## Other rules
 - The dungeon has 10 floors of 49 rooms, since the fullest bags barely reach the tenth. The first is

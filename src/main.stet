@@ -15,6 +15,7 @@ import ./company_routes
 import ./expedition_routes
 import ./expeditions { Pace }
 import ./floor_routes
+import ./rescue
 import ./schedule
 import ./state { database, warden_role }
 
@@ -24,6 +25,7 @@ fn add_routes(edit router: http.Router<Text>) {
   expedition_routes.add_routes(edit router)
   floor_routes.add_routes(edit router)
   schedule.run_in_background(edit router)
+  rescue.run_in_background(edit router)
   router.health("/healthz", () => true)
 }
 

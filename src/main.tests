@@ -1,17 +1,17 @@
 // These tests run the real server on a simulated network, disk and clock.
 import json
+import sim
 import tasks
 import server/access_test { Customer }
 import server/request_search
-import server/scenarios { Reply, TestClient, anonymous, as_user, kill, power_loss, start, wait }
-
-fn with_server(scene: fn()) {
-  scenarios.run(
-    main,
-    settings: ["SEED=7", "WARDEN_NAME=wanda", "WARDEN_PASSWORD=wanda password"],
-    scene,
-  )
+import server/scenarios {
+  Reply, TestClient, anonymous, as_user, checkpoint, kill, power_loss, set_disk_fault, start, wait,
 }
+import ./layout
+
+const usual_settings: [Str; 3] = ["SEED=7", "WARDEN_NAME=wanda", "WARDEN_PASSWORD=wanda password"]
+
+fn with_server(scene: fn()) { scenarios.run(main, settings: usual_settings, scene) }
 
 fn log_in(name: Str) -> TestClient {
   as_user(name)
@@ -285,6 +285,57 @@ test "tied turns that were missed are all played as soon as the server starts" w
     wait(1s)
     for (player, id) in parties { expect journal(player, id).text_at("status") != "exploring" }
   })
+}
+
+// Loses the first room of floor 2, so that a party's turn panics as it goes down.
+fn damage_the_data() {
+  with saved_state.Store = database.open() {
+    database.change(rules.no_caller(), (state, _) => state.dungeon.rooms.remove(layout.landing(2)))
+    database.close()
+  }
+}
+
+fn main_on_damaged_data() -> u8 {
+  if Env.get("DAMAGED") is not none {
+    damage_the_data() catch e { panic("{e}") }
+  }
+
+  main()
+}
+
+test "a party whose turn panics is brought home with its loot, and the others go on"
+    with scenarios {
+  sim.allow_panics(20)
+  scenarios.run(main_on_damaged_data, settings: usual_settings, () => {
+    (ann, bo) = (sign_up("ann"), sign_up("bo"))
+    _ = log_in("wanda").put("/floors/2", "")
+    start(["DAMAGED=1"])
+    since = checkpoint()
+    stuck = send_down(ann, `[{"do":"descend","loot_at_least":1},{"do":"flee","outmatched":true}]`)
+      .text_at("id")
+    other = send_down(bo).text_at("id")
+
+    wait(3h + 5m)
+    expect journal(ann, stuck).text_at("status") == "home"
+      and journal(ann, stuck).contains("Something is amiss")
+    expect divide(ann, stuck, []).int_at("loot.size") >= 1
+    expect since.was_logged("a turn couldn't be played")
+    expect journal(bo, other).int_at("entries.size") == 18
+      and not journal(bo, other).contains("amiss")
+    expect send_down(ann).status() == 201
+  })
+}
+
+test "a day goes the same way if the disk is full for an hour of it" with scenarios {
+  usual = race(() => wait(12h))
+  interrupted = race(() => {
+    set_disk_fault(:full)
+    wait(1h)
+    set_disk_fault(:ok)
+    wait(11h)
+  })
+
+  expect interrupted == usual
 }
 
 test "whatever fails, a party sets out once, and no turn is skipped or repeated" with scenarios {

@@ -1,0 +1,81 @@
+// All turns go through one queue, so one that could never be played would hold up every party.
+// Only a bug or damaged data can cause that. This finds such a turn, and brings its party home.
+import error
+import tasks
+import server/http
+import server/rules
+import ./expeditions
+import ./grid { camp }
+import ./schedule { Entry }
+import ./state { database, State }
+
+const patience = 30s
+
+pub fn run_in_background(edit router: http.Router<Text>) {
+  router.background(() => {
+    while tasks.sleep(patience) is :woke { clear_the_queue() }
+  })
+}
+
+// A late turn may only be waiting for the disk, or for the server to catch up after a stop. So a
+// party is only fetched once its turn has been seen to fail.
+fn clear_the_queue() {
+  claim before fetch(player, at) { last is_unplayable(player, at) returned true }
+
+  while schedule.next_turn(database.state()) is some((player, at)) {
+    if Clock.now() - at < patience or not is_unplayable(player, at) { return }
+    fetch(player, at)
+  }
+}
+
+// Plays this turn if it's still the next one. A store that can't save just now isn't its fault.
+fn is_unplayable(player: Str, at: Moment) -> Bool {
+  tasks.isolated(() => {
+    database.change(rules.no_caller(), (state, tx) => {
+      if is_due(state, player, at, tx.now) { schedule.play_turn(edit state, player) }
+    })
+  }) catch failure {
+    return match failure {
+      tasks.StopReport(stop) => stop.reason is :panic
+      error.Error(refusal) => refusal.cause is :rejected
+    }
+  }
+
+  false
+}
+
+fn is_due(state: State, player: Str, at: Moment, now: Moment) -> Bool {
+  schedule.next_turn(state) is some((next, next_at))
+    and next == player
+    and next_at == at
+    and at <= now
+}
+
+fn fetch(player: Str, at: Moment) {
+  database.change(rules.no_caller(), (state, tx) => {
+    if is_due(state, player, at, tx.now) {
+      bring_home(edit state, player)
+      tx.log_after_commit("a turn couldn't be played, so the party of {player} was brought home")
+    }
+  })
+}
+
+// This uses none of the code that plays a turn, since that's what has failed.
+fn bring_home(edit state: State, player: Str) {
+  claim identical(state.dungeon, old state.dungeon)
+  claim state.outings.differs_only_at(old state.outings, player)
+    and state.outings.row(player) is none
+
+  outing = state.outings.get(player) else panic("a party whose turn is due is out")
+  (party, at) = (outing.party, outing.next_turn_at)
+  state.journals.insert((player, party.expedition_id, outing.turns + 1), Entry {
+    at,
+    room: camp,
+    torches: party.trek.torches,
+    health_percent: party.health_percent(),
+    text: "Something is amiss. The warden's porters lead us back to camp, with all that we carry.",
+  })
+
+  expeditions.finish(edit state, player, outing, :home, at)
+  schedule.cue_next_turn(edit state)
+}
