@@ -1,7 +1,10 @@
 // What a party knows of the dungeon, and the routes through it. Nothing here can see the dungeon
 // itself.
 import server/store
-import ./grid { RoomId }
+import ./grid { deepest_floor, RoomId }
+
+// Every room's number is below this.
+const room_limit = 100 * (deepest_floor + 1)
 
 // A room, as it was when the party last saw it. An exit may lead to a room that isn't known yet.
 pub data Sketch {
@@ -93,9 +96,12 @@ pub fn Chart.routes_from(self, start: RoomId, shunned: [RoomId]) -> Map<RoomId, 
     invariant every room, route in routes { @is_route(route, start, room) and route.size <= length }
     invariant every room in frontier { routes.has(room) and routes[room].size == length }
     invariant every room, _ in routes { frontier.has(room) or @is_settled(routes, room, shunned) }
+    decreases (max(room_limit - routes.size, 0), frontier.size)
 
+    spec found_before = routes.size
     var reached = List<RoomId>()
     for done, room in frontier {
+      invariant routes.size == found_before + reached.size
       invariant routes.has(start) and routes[start].size == 1
       invariant every other, route in routes {
         @is_route(route, start, other) and route.size <= length + 1
@@ -110,6 +116,7 @@ pub fn Chart.routes_from(self, start: RoomId, shunned: [RoomId]) -> Map<RoomId, 
       reached += @branch_out(edit routes, start, room, shunned)
     }
 
+    proof pigeonhole_in_range(routes.keys(), room => Int(room), 0, room_limit)
     frontier = reached
     spec length += 1
   }
@@ -130,6 +137,7 @@ fn Chart.branch_out(
   claim every other, route in routes { @is_route(route, start, other) }
   claim every other, route in old routes { routes.has(other) and routes[other].size == route.size }
   claim every other, _ in routes { (old routes).has(other) or result.has(other) }
+  claim routes.size == (old routes).size + result.size
   claim every next in result {
     routes.has(next) and routes[next].size == (old routes)[room].size + 1
   }

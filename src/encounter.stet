@@ -35,6 +35,7 @@ pub fn meet(edit party: Party, edit monster: Monster, edit scene: Scene, loot: I
   loop {
     invariant rounds >= 0 and (rounds > 0 or party.members == old party.members)
     invariant total_health(party) <= total_health(old party)
+    decreases total_health(party)
 
     possible: List<Action> = if rounds == 0 { [:fight, :flee, :sneak] } else { [:fight, :flee] }
     now = Situation { ..party.situation(loot), is_outmatched: is_outmatched(party, monster) }

@@ -11,6 +11,7 @@ import ./treasure { is_at, none_at, only_moves }
 
 pub fn play(edit party: Party, edit dungeon: Dungeon, edit scene: Scene) {
   require not party.is_beaten()
+  claim terminates  // Nothing would stop a turn that didn't, and every other change would wait.
   claim loots_fairly(old party, party, old dungeon, dungeon, scene.now)
   claim any planner.plan(_, _) returned planned {
     follows(planned, old party, party, old dungeon, scene.now)
