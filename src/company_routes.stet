@@ -2,7 +2,7 @@
 import json { Json }
 import server/http { Request, Response, SignedIn }
 import server/verbs { Verbs }
-import ./chart { Sketch }
+import ./chart { Chart, Sketch }
 import ./division
 import ./drawing
 import ./grid { Floor }
@@ -52,19 +52,38 @@ fn view(state: State, player: Str, hero: Hero) -> AdventurerView {
   }
 }
 
-data RoomView is Json { room: Int, name: Text, open: List<Int>, locked: List<Int>, has_loot: Bool }
-data MapView is Json { rooms: List<RoomView> }
+pub data RoomView is Json {
+  room: Int,
+  name: Text,
+  open: List<Int>,
+  locked: List<Int>,
+  has_loot: Bool,
+}
 
+pub data MapView is Json { rooms: List<RoomView> }
+
+// privacy.stet's proofs are about the functions that these two call, so put any new logic there.
 fn show_map(caller: SignedIn<Text>, request: Request) -> MapView {
-  chart = database.read(request, state => state.chart_of(caller.id))
+  database.read(request, state => map_view(state, caller.id))
+}
+
+fn draw_map(caller: SignedIn<Text>, request: Request, floor: Floor) -> Response {
+  http.text(200, database.read(request, state => drawn_map(state, caller.id, floor)))
+}
+
+pub fn map_view(state: State, viewer: Str) -> MapView {
+  MapView { rooms: room_views(state.chart_of(viewer)) }
+}
+
+pub fn drawn_map(state: State, viewer: Str, floor: Floor) -> Text {
+  drawing.draw(state.chart_of(viewer), floor)
+}
+
+fn room_views(chart: Chart) -> List<RoomView> {
   rooms = chart.rooms.map((room, sketch) => {
     Sketch { name, open, locked, has_loot } = sketch
     RoomView { room, name, open, locked, has_loot }
   })
 
-  MapView { rooms: rooms.sorted_by(each => each.room) }
-}
-
-fn draw_map(caller: SignedIn<Text>, request: Request, floor: Floor) -> Response {
-  http.text(200, database.read(request, state => drawing.draw(state.chart_of(caller.id), floor)))
+  rooms.sorted_by(each => each.room)
 }

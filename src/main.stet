@@ -15,6 +15,7 @@ import ./company_routes
 import ./expedition_routes
 import ./expeditions { Pace }
 import ./floor_routes
+import ./privacy
 import ./rescue
 import ./schedule
 import ./state { database, warden_role }

@@ -7,6 +7,7 @@ import server/request_search
 import server/scenarios {
   Reply, TestClient, anonymous, as_user, checkpoint, kill, power_loss, set_disk_fault, start, wait,
 }
+import server/two_worlds
 import ./layout
 
 const usual_settings: [Str; 3] = ["SEED=7", "WARDEN_NAME=wanda", "WARDEN_PASSWORD=wanda password"]
@@ -66,6 +67,12 @@ const careful_orders = `[{"do":"flee","health_below":35},{"do":"rest","health_be
 
 fn send_down(player: TestClient, orders: Str = careful_orders) -> Reply {
   player.post("/expeditions", "\{\"bags\":{bags},\"orders\":{orders}}")
+}
+
+fn send_scouts(player: TestClient, torches: Int) -> Reply {
+  others = `{"adventurer":"isolde"},{"adventurer":"gorm"},{"adventurer":"pike"}`
+  porter = json.object().put("adventurer", "tam").put("torches", torches).finish()
+  player.post("/expeditions", "\{\"bags\":[{others},{porter}],\"orders\":[]}")
 }
 
 test "a party sets out from the camp with what was packed" with scenarios {
@@ -150,6 +157,26 @@ test "a player's map has only what their own parties have seen" with scenarios {
     wait(12h)
     expect ann.get("/map").int_at("rooms.size") > 10
     expect bo.get("/map").int_at("rooms.size") == 0 and bo.get("/map/1").body.count("[<]") == 1
+  })
+}
+
+// The dungeon is shared, so Ann's party keeps to its first rooms, where it leaves no mark.
+test "no reply tells others where Ann's party is, or what it has mapped and written"
+    with scenarios {
+  set_time_limit(5m)
+  time_away = each(11m, 1h)  // It's still out, or it's home.
+  two_worlds.run(with_server, worlds => {
+    (ann, bo, cy) = (sign_up("ann"), sign_up("bo"), sign_up("cy"))
+    _ = send_scouts(bo, torches: 2)
+    wait(21m)
+    outsiders = [bo, cy, log_in("wanda"), anonymous()]
+    id = worlds
+      .secretly(owner: ann, outsiders: outsiders, () => send_scouts(ann, torches: 4))
+      .text_at("id")
+    wait(time_away)
+    for outsider in outsiders { _ = divide(outsider, id, []) }
+    _ = send_scouts(cy, torches: 2)
+    worlds.also_get(["/map/1", "/expeditions?limit=1"])
   })
 }
 
