@@ -48,8 +48,12 @@ pub fn Dungeon.is_locked(self, from: RoomId, to: RoomId) -> Bool {
   @locks.get(passage(from, to)) is some(:locked)
 }
 
+pub fn Dungeon.adjoins(self, from: RoomId, to: RoomId) -> Bool {
+  @rooms.get(from) is some(room) and room.exits.has(to)
+}
+
 pub fn Dungeon.is_passable(self, from: RoomId, to: RoomId) -> Bool {
-  from != to and @rooms.get(from) is some(room) and room.exits.has(to) and not @is_locked(from, to)
+  from != to and @adjoins(from, to) and not @is_locked(from, to)
 }
 
 // Returns the player whose party opened this door, if it was ever locked.

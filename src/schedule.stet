@@ -9,7 +9,7 @@ import server/store
 import ./expeditions { Outing }
 import ./grid { camp, deepest_floor }
 import ./scene { Scene }
-import ./state { database, is_moved_in_turn, State }
+import ./state { database, has_only_earned_rooms, is_moved_in_turn, State }
 import ./treasure
 import ./turn
 
@@ -78,6 +78,14 @@ pub fn cue_next_turn(edit state: State) {
 
 pub fn play_turn(edit state: State, player: Str) {
   claim state.outings.differs_only_at(old state.outings, player)
+  claim state.charts.differs_only_at(old state.charts, player)
+  claim match state.outings.row(player) {
+    some(later) => has_only_earned_rooms(old state, player, later.party.trek.chart)
+      and identical(state.charts, old state.charts)
+    none =>
+      state.charts.row(player) is some(chart) and has_only_earned_rooms(old state, player, chart)
+  }
+
   claim (old state).outings.row(player) is some(earlier) and match state.outings.row(player) {
     some(later) => turn.loots_fairly(
       earlier.party,

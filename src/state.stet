@@ -4,7 +4,7 @@ import server/store
 import ./chart { Chart }
 import ./dungeon { Dungeon }
 import ./expeditions { Expedition, Outing }
-import ./grid { Floor, floor_of, RoomId }
+import ./grid { camp, Floor, floor_of, RoomId }
 import ./layout
 import ./schedule { CueIndexes, Entry, Outings }
 import ./treasure { Place, Treasure }
@@ -47,7 +47,7 @@ pub State is saved_state.Stored {
 
   fn rules(before: State, after: State, edit tx: Tx) {
     // A new table won't compile until it's listed here.
-    State { dungeon, expeditions, outings, cue: _, turns_played: _, journals, charts: _ } = after
+    State { dungeon, expeditions, outings, cue: _, turns_played: _, journals, charts } = after
 
     opened_by_warden = dungeon.floors.all_changes(before.dungeon.floors, (floor, was, _) => {
       was is none and (floor == 1 or tx.role >= warden_role)
@@ -142,6 +142,43 @@ pub State is saved_state.Stored {
     kept_none_is_missed =
       tx.keeps_rule("a party takes the treasure that it reaches", none_is_missed)
     proved require kept_none_is_missed
+
+    maps_are_earned = outings.all_changes(before.outings, (player, _, now) => {
+      now is not some(outing) or is_earned(before, player, outing.party.trek.chart)
+    })
+      and charts.all_changes(
+        before.charts,
+        (player, _, now) => now is not some(chart) or is_earned(before, player, chart),
+      )
+
+    kept_maps_are_earned =
+      tx.keeps_rule("a map only gains a room that its party has come to", maps_are_earned)
+    proved require kept_maps_are_earned
+  }
+}
+
+// Whether each room on this chart is the camp, on the player's map already, or next to their party.
+fn is_earned(before: State, player: Str, chart: Chart) -> Bool {
+  claim if has_only_earned_rooms(before, player, chart) { result }
+
+  if before.outings.get(player) is some(outing) {
+    trek = outing.party.trek
+    return chart.rooms.all(
+      (room, _) => trek.chart.knows(room) or before.dungeon.adjoins(trek.here, room)
+    )
+  }
+
+  earlier = before.charts.get(player) else Chart()
+  chart.rooms.all((room, _) => room == camp or earlier.knows(room))
+}
+
+pub spec fn has_only_earned_rooms(before: State, player: Str, chart: Chart) -> Bool {
+  if before.outings.row(player) is some(outing) {
+    turn.learns_only_next_door(outing.party.trek, chart, before.dungeon)
+  } else {
+    every room, _ in chart.rooms {
+      room == camp or (before.charts.row(player) is some(earlier) and earlier.knows(room))
+    }
   }
 }
 

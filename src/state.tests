@@ -69,6 +69,27 @@ test "the next turn is cued, and a journal is only added to" {
   expect not is_allowed(before, "", state => state.journals.remove(("ann", id, 1)))
 }
 
+test "a map only gains a room that its party has come to" {
+  var before = new_state()
+  _ = send_down(edit before, "ann")
+  while before.outings.has("ann") { schedule.play_turn(edit before, "ann") }
+  secret = before.chart_of("ann")
+  expect is_allowed(before, "ann", state => { _ = send_down(edit state, "ann", at: dawn + 1h) })
+  expect not is_allowed(before, "bo", state => state.charts.put("bo", secret))
+  expect not is_allowed(before, "bo", state => {
+    state.charts.put("bo", secret)
+    _ = send_down(edit state, "bo", at: dawn + 1h)
+    state.charts.remove("bo")
+  })
+
+  _ = send_down(edit before, "bo", at: dawn + 1h)
+  far = secret.rooms.keys()[2]
+  expect not is_allowed(before, "", state => {
+    schedule.play_turn(edit state, "bo")
+    _ = state.outings.update("bo", outing => outing.party.trek.look_at(far, secret.rooms[far]))
+  })
+}
+
 test "a door that's been opened stays open" {
   var before = new_state()
   door = before.dungeon.locks.all().keys()[0]

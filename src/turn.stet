@@ -1,5 +1,6 @@
 // Plays one turn of a party in the dungeon. A turn burns one torch, and is a step into the next
 // room, a try at a lock, or a rest.
+import ./chart { Chart }
 import ./dungeon { Dungeon }
 import ./encounter { Outcome }
 import ./grid { camp, floor_of, RoomId }
@@ -8,11 +9,13 @@ import ./party { Party }
 import ./planner { Outlook, Plan, Reason }
 import ./scene { by_order, Scene }
 import ./treasure { is_at, none_at, only_moves }
+import ./trek { Trek }
 
 pub fn play(edit party: Party, edit dungeon: Dungeon, edit scene: Scene) {
   require not party.is_beaten()
   claim terminates  // Nothing would stop a turn that didn't, and every other change would wait.
   claim loots_fairly(old party, party, old dungeon, dungeon, scene.now)
+  claim learns_only_next_door(old party.trek, party.trek.chart, old dungeon)
   claim any planner.plan(_, _) returned planned {
     follows(planned, old party, party, old dungeon, scene.now)
   }
@@ -77,6 +80,12 @@ spec fn went_for(room: RoomId, earlier: Party, party: Party, before: Dungeon, no
     or (party.trek.here == earlier.trek.here
       and not party.is_homeward
       and before.live_monster(room, now) is not none)
+}
+
+pub spec fn learns_only_next_door(earlier: Trek, chart: Chart, dungeon: Dungeon) -> Bool {
+  every room, _ in chart.rooms {
+    earlier.chart.knows(room) or dungeon.adjoins(earlier.here, room)
+  }
 }
 
 // Whether a turn brought the party into a room on its feet, and not running past a monster. Only a
@@ -145,6 +154,7 @@ fn enter(edit party: Party, edit dungeon: Dungeon, edit scene: Scene, room: Room
     or (party.is_homeward and party.trek.is_next_on_way_home(room))
   proved require not party.is_beaten()
   claim loots_fairly(old party, party, old dungeon, dungeon, scene.now)
+  claim learns_only_next_door(old party.trek, party.trek.chart, old dungeon)
   claim went_for(room, old party, party, old dungeon, scene.now)
 
   if not dungeon.is_passable(party.trek.here, room) { panic("a chart only has real passages") }
