@@ -60,6 +60,17 @@ test "a party only acts when its turn is due, and all earlier turns are over" {
   expect not is_allowed(before, "", state => schedule.play_turn(edit state, "ann"))
 }
 
+test "in a tie, the party that set out first goes first" {
+  (first, second) = each(("ann", "bo"), ("bo", "ann"))
+  var before = new_state()
+  _ = send_down(edit before, first)
+  schedule.play_turn(edit before, first)
+  _ = send_down(edit before, second, at: dawn + 10m)
+  expect before.outings.get(first)?.next_turn_at == before.outings.get(second)?.next_turn_at
+  expect is_allowed(before, "", state => schedule.play_turn(edit state, first))
+  expect not is_allowed(before, "", state => schedule.play_turn(edit state, second))
+}
+
 test "the next turn is cued, and a journal is only added to" {
   var before = new_state()
   id = send_down(edit before, "ann")
