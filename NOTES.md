@@ -16,7 +16,8 @@
 3. Each treasure is in exactly one place, and none is ever lost or copied.
 4. A treasure goes to the party that reaches it first, even if the server was down in between.
 5. A door that's been opened stays open, and a dropped pack stays until someone picks it up.
-6. Only I can read my journal or divide my loot, and it's divided once, among those who went.
+6. Only I can read my journal and map or divide my loot, and it's divided once, among those who
+   went.
 7. Only the warden opens floors, and no party gets into a floor before then.
 8. My party's turns come on time, even in a tie. Another party's broken turn holds them up for about
    a minute, and never for good.

@@ -81,20 +81,34 @@ Gold raises an adventurer's level, and so their health and might: 50 for level 2
 
 ## What's proved, and what isn't
 
-Proved:
-- Every route that a party plans starts where it stands, and has only rooms and passages that are on its map (src/planner.stet).
-- A party always has a way home on its map, and a torch for each step of it. Whenever it moves or its map changes, that way is the shortest on the map (src/trek.stet, src/chart.stet). With fewer than two torches to spare, its plan is to follow that way.
-- A treasure is one row with one place, and no change removes one or alters its name or worth (src/state.stet).
-- No change shuts an opened door, rewrites a journal, or sends down a party for another player. Only the warden opens a floor below the first, and none is closed again.
-- The order that's chosen is the highest-ranked one that applies, of the actions that are possible (src/orders.stet). What each condition means, which actions are possible, and that the chosen one is carried out are only tested.
+The proofs take the store's word for how its tables behave, and that rows read back unchanged. They say nothing of a call that panics, which saves nothing.
 
-Checked on every change, which is refused if it breaks one:
-- Turns are played in the order that they fall due, and never early. A party that steps into a room with no live monster takes all the treasure there. Together, these give a treasure to whoever reaches it first.
-- A treasure or a pack is only picked up by a party that's in its room.
-- Loot is divided once, by its player, among those who went, after they're home.
+Proved of a party's turn:
+- Every route that a party plans starts where it stands, and has only rooms and passages that are on its map (src/planner.stet).
+- It takes the first step of that route. Only a live monster there can stop it, and never on the way home (src/turn.stet).
+- A party always has a way home on its map, and a torch for each step of it. Whenever it moves or its map changes, that way is the shortest on the map (src/trek.stet, src/chart.stet). With fewer than two torches to spare it follows that way, and once it has turned back it keeps going. That it doesn't give up sooner, while there's still something in reach, is only tested.
+- The order that's chosen is the highest-ranked one that applies, of the actions that are possible (src/orders.stet), and the plan is of the kind that it asks for. What each condition means, which actions are possible and which place is picked are only tested.
+- Planning, walking and fighting never loop forever.
+
+Proved of every change that any route or job can make, and checked again as it's saved (src/state.stet):
+- A treasure is one row with one place. None is removed, or has its name or worth altered. A new one only appears as its floor is opened, and is the one that the seed puts in that room.
+- A party only acts once its turn is due, and when no other's was due earlier.
+- A party that reaches a room takes all the treasure there, and no other party takes any treasure or pack. With the order of turns, that gives a treasure to whoever reaches it first. A party has reached a room if it walks in and any monster is dead or sneaked past, but not if it runs past, is driven off or is beaten. It can only drop its own treasure, in the next room.
+- Loot is only given out once, by its player, among those who went, after they're home.
+- No change shuts an opened door, rewrites a journal, or sends down a party for another player. Only the warden opens a floor below the first, and none is closed again.
+- A player's map only gains the camp, or a room next to their own party.
+
+Proved of `GET /map` and `GET /map/:floor` (src/privacy.stet):
+- What they show doesn't depend on another player's map or party, or on the dungeon as it is now. That the two handlers ask for the caller's own map is only tested.
+
+Checked as each turn runs:
+- A party only steps through a real, unlocked passage, into a room on an open floor. Otherwise the turn panics.
+- It isn't proved that no turn panics. If one does, or the store refuses it, the others wait for about a minute. Its party is then brought home with its loot, and the log says so (src/rescue.stet). A scene tests that with a panic.
 
 Only tested:
-- That a party walks the route it planned, that its map matches the real dungeon, and that it stays off sealed floors. Generated parties play whole days together, and each turn is checked against a plain model.
-- That players can't read each other's expeditions, journals or maps.
-- That crashes skip and repeat no turn, and that a day goes the same way if the server is down for most of it.
-- Fights, locks, rests, what's in a dropped pack, the even split of loot, and levels.
+- That a party does what its orders say, by a shortest way, and that its map matches the real dungeon. Parties play whole days together, and each turn is checked against a plain model (src/model.tests). The model covers the first round against a monster, and examples cover the rest.
+- That turns come on time, even when they're tied or the server is catching up, and that a tie goes to the party that set out first.
+- That players can't read each other's expeditions or journals, or tell from any reply that another's party is out, unless it has left a mark on the dungeon.
+- That crashes skip and repeat no turn, and that a day goes the same way if the server is down or its disk is full for part of it.
+- That valid requests are accepted.
+- Fights, how long a monster stays dead, locks, rests, what a fleeing or beaten party drops, the even split of loot, and levels.

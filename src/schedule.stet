@@ -77,6 +77,7 @@ pub fn cue_next_turn(edit state: State) {
 }
 
 pub fn play_turn(edit state: State, player: Str) {
+  // The proofs of `State.rules` rest on these. First, it only adds to its own party's map.
   claim state.outings.differs_only_at(old state.outings, player)
   claim state.charts.differs_only_at(old state.charts, player)
   claim match state.outings.row(player) {
@@ -86,6 +87,7 @@ pub fn play_turn(edit state: State, player: Str) {
       state.charts.row(player) is some(chart) and has_only_earned_rooms(old state, player, chart)
   }
 
+  // It takes just what it reaches. The last two claims say that again in the rules' own terms.
   claim (old state).outings.row(player) is some(earlier) and match state.outings.row(player) {
     some(later) => turn.loots_fairly(
       earlier.party,
