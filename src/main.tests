@@ -365,6 +365,23 @@ test "a day goes the same way if the disk is full for an hour of it" with scenar
   expect interrupted == usual
 }
 
+test "a floor that's opened in the evening was still sealed for the morning's missed turns"
+    with scenarios {
+  with_server(() => {
+    (ann, warden) = (sign_up("ann"), log_in("wanda"))
+    id = send_down(ann, `[{"do":"descend"}]`).text_at("id")
+    set_disk_fault(:full)
+    wait(9h + 10s)
+    set_disk_fault(:ok)
+    expect warden.put("/floors/2", "").status() == 200
+
+    wait(5m)
+    expect journal(ann, id).text_at("status") != "exploring"
+    expect not journal(ann, id).contains("on floor 2")
+    expect journal(ann, id).contains("the warden's seal")
+  })
+}
+
 test "whatever fails, a party sets out once, and no turn is skipped or repeated" with scenarios {
   set_time_limit(5m)
   with_server(() => {
