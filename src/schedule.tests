@@ -177,6 +177,54 @@ test "whatever their orders, parties that share the dungeon keep every rule" (
   }
 }
 
+type Minutes = Int where 0 <= it <= 240
+
+// Something that a person does during the day, while parties are out.
+type Deed = opens_a_floor | sends_down(Player)
+
+// Returns the day's journals. If the server is behind, every deed is saved before any turn is
+// played.
+fn journals_after(seed: Seed, deeds: [(Minutes, Deed)], is_behind: Bool) -> List<Entry> {
+  var state = State {}, now = Moment.epoch()
+  state.found(seed, now)
+  delving: [Order; 4] = [
+    Order { action: :sneak },
+    Order { action: :flee, health_below: 50 },
+    Order { action: :rest, health_below: 70 },
+    Order { action: :descend },
+  ]
+
+  send_down(
+    edit state,
+    0,
+    Player { first_hero: 5, spare_slots: 0, minutes_late: 0, orders: delving },
+    now,
+  )
+  for number, (pause, deed) in deeds {
+    now += 1m * pause
+    while not is_behind and next_turn(state) is some((player, at)) and at < now {
+      play_turn(edit state, player)
+    }
+
+    match deed {
+      :opens_a_floor => state.open_floor(state.dungeon.open_floors() + 1, now)
+      :sends_down(player) => send_down(edit state, 1 + number, player, now)
+    }
+  }
+
+  while next_turn(state) is some((player, _)) { play_turn(edit state, player) }
+  state.journals.all().values()
+}
+
+test "nothing that's done later in the day changes a turn that was due before it" (
+  seed: Seed,
+  deeds: [(Minutes, Deed); 2],
+) {
+  set_time_limit(120s)
+  expect journals_after(seed, deeds, is_behind: true)
+    == journals_after(seed, deeds, is_behind: false)
+}
+
 // Generated orders often send a party straight home, or never apply. These keep it busy.
 test "parties with sensible orders carry out every kind" {
   set_time_limit(120s)
