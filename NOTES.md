@@ -29,6 +29,7 @@
 - A party has at most 30 orders, and a player at most 2,000 expeditions.
 - If two turns are due at the same moment, the party that set out first goes first.
 - Turns that were missed while the server was down are played when it starts, with their own times.
+  A floor that has been opened since is still sealed for them.
 - A party keeps the turn length that it set out with, even if `TURN` changes.
 - Each party starts with all that its player's earlier ones mapped. Players don't share maps.
 - A party only sets off for a place that it could get home from. It prefers the deepest floor that

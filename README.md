@@ -109,6 +109,6 @@ Only tested:
 - That a party does what its orders say, by a shortest way, and that its map matches the real dungeon. Parties play whole days together, and each turn is checked against a plain model (src/model.tests). The model covers the first round against a monster, and examples cover the rest.
 - That turns come on time, even when they're tied or the server is catching up, and that a tie goes to the party that set out first.
 - That players can't read each other's expeditions or journals, and that no reply gives away where another's party is. They do share the marks that parties leave on the dungeon, and the dice, which every party's turn moves on.
-- That crashes skip and repeat no turn, and that a day goes the same way if the server is down or its disk is full for part of it.
+- That crashes skip and repeat no turn, and that a day goes the same way if the server is down or its disk is full for part of it, even if a floor is opened or a party is sent down before it has caught up.
 - That valid requests are accepted.
 - Fights, how long a monster stays dead, locks, rests, what a fleeing or beaten party drops, the even split of loot, and levels.

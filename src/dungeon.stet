@@ -24,6 +24,15 @@ pub Dungeon is store.Tables
 // Floors are opened in order, so this is also the deepest one that's open.
 pub fn Dungeon.open_floors(self) -> Size { @floors.size() }
 
+// A turn that's played late has to ask this, since the warden may have opened more in the meantime.
+pub fn Dungeon.open_floors_at(self, time: Moment) -> Size {
+  for floor in 2..=@open_floors() {
+    if @floors.get(floor) is some(opened_at) and opened_at > time { return floor - 1 }
+  }
+
+  @open_floors()
+}
+
 pub fn Dungeon.room(self, id: RoomId) -> Room {
   @rooms.get(id) else panic("the room is on an open floor")
 }
