@@ -112,6 +112,24 @@ test "a party that flees stays where it was, maps the room, and doesn't try it a
   expect party.trek.torches == 17
 }
 
+test "a party with torches to spare goes home around the monster that it fled from" {
+  // The vault is a shortcut between the hall and room 124. The long way is by 132, 133 and 134.
+  var dungeon = dungeon_with(Monster { kind: :ogre, floor: 1 })
+  ring: List<RoomId> = [hall, vault, 124, 134, 133, 132]
+  for at, room in ring {
+    dungeon.rooms.put(room, Room {
+      name: "room {room}",
+      exits: [ring[(at + 1) % 6], ring[(at + 5) % 6]],
+    })
+  }
+
+  _ = dungeon.rooms.update(hall, room => room.exits.push(camp))
+  var party = party_of("ann", dungeon, `[{"do":"flee"}]`)
+  story = play_out(edit party, edit dungeon)
+  expect party.visited.has(124) and party.trek.here == camp
+  expect story.count("There's an ogre here") == 1 and party.health_percent() == 100
+}
+
 test "a monster that one party kills is dead for the next" {
   var dungeon = dungeon_with(Monster { kind: :rat, floor: 1 })
   var ann = party_of("ann", dungeon, "[]"), bo = party_of("bo", dungeon, "[]")
