@@ -130,6 +130,52 @@ test "a party with torches to spare goes home around the monster that it fled fr
   expect story.count("There's an ogre here") == 1 and party.health_percent() == 100
 }
 
+type Spot = Int where 0 <= it < 49  // a room's position on its floor
+type Spare = Int where 0 <= it <= 12
+
+fn can_get_home(dungeon: Dungeon, from: RoomId, torches: Int, avoiding: [RoomId]) -> Bool {
+  var reached = Set.of([from])
+  for _ in 0..torches {
+    exits = reached.keys().flat_map(room => dungeon.room(room).exits)
+    reached.extend(exits.filter(exit => dungeon.rooms.has(exit) and not avoiding.has(exit)))
+  }
+
+  reached.has(camp)
+}
+
+test "a party only goes back into a room that it fled from if it has to" (
+  seed: Int,
+  start: Spot,
+  lairs: [Spot; 6],
+  spare_torches: Spare,
+) {
+  var dungeon = Dungeon {}
+  dungeon.pitch_camp(seed)
+  dungeon.open_floor(1, dawn)
+  dungeon.locks.clear()
+  dungeon.monsters.clear()
+  rooms = dungeon.rooms.all().after(camp).keys()
+  var chart = Chart()
+  for room in dungeon.rooms.all().keys() { chart.record(room, dungeon.sketch(room)) }
+
+  way_in = chart.shortest_route(camp, rooms[start]) else panic("every room can be reached")
+  var party = party_of("ann", dungeon, `[{"do":"go_home"}]`)
+  party.trek = Trek.set_out(chart, dungeon.sketch(camp), 2 * (way_in.size - 1) + spare_torches)
+  for room in way_in[1..] { party.trek.walk(room, dungeon.sketch(room)) }
+  party.shunned = lairs.filter(lair => lair != start).map(lair => rooms[lair])
+  torches = party.trek.torches
+
+  _ = play_out(edit party, edit dungeon)
+  kept_out_of = party.shunned.filter(lair => not party.visited.has(lair))
+  for lair in party.shunned.filter(lair => party.visited.has(lair)) {
+    expect not can_get_home(dungeon, rooms[start], torches, kept_out_of + [lair])
+  }
+
+  // Nor does it go further out of its way than it has to.
+  steps = torches - party.trek.torches
+  expect not can_get_home(dungeon, rooms[start], steps - 1, kept_out_of)
+}
+
 test "a monster that one party kills is dead for the next" {
   var dungeon = dungeon_with(Monster { kind: :rat, floor: 1 })
   var ann = party_of("ann", dungeon, "[]"), bo = party_of("bo", dungeon, "[]")
