@@ -39,7 +39,8 @@
   meets monsters and picks things up.
 - Fleeing before the first blow is free. Fleeing later drops a pack, with half of the spare torches,
   rations and lockpicks, and the cheapest treasure. Either way, the party keeps out of that room
-  until it has to go through it to get home.
+  until it has to go through it to get home. It goes around if its torches allow, but saves none for
+  that. If it can only avoid one of two such rooms, it avoids the one that it fled from first.
 - A homeward party that flees runs past the monster. It takes a blow, and picks up nothing there.
 - Nobody dies. If all four go down, the party is carried out, and keeps only its map. Its supplies
   and loot stay where it fell. Adventurers always set out at full health.

@@ -16,7 +16,7 @@ const percent_to_hit = 70
 
 // The party consults its orders before each round, and fights if none applies.
 pub fn meet(edit party: Party, edit monster: Monster, edit scene: Scene, loot: Int) -> Outcome {
-  // Nothing can stand between a party and its way home, since it has no torches for a detour.
+  // Nothing can stop a party on its way home, since it may have no torches for a detour.
   claim if party.is_homeward { result is not :backed_out and result is not :routed }
   claim if result is :slain {
     not monster.is_alive(scene.now)

@@ -18,7 +18,7 @@ data Known { open: List<RoomId>, locked: List<RoomId>, has_loot: Bool }
 pub fn intent(party: Party, dungeon: Dungeon, now: Moment) -> Intent {
   (here, known) = (party.trek.here, look_around(party, dungeon))
   to_camp = distances(known, camp, [])
-  going_home = Intent { action: :go_home, steps: steps_toward(known, here, camp, []) }
+  going_home = Intent { action: :go_home, steps: steps_home(party, known) }
   if party.is_homeward or party.trek.torches - to_camp[here] < 2 { return going_home }
 
   from_here = distances(known, here, party.shunned)
@@ -61,6 +61,20 @@ pub fn intent(party: Party, dungeon: Dungeon, now: Moment) -> Intent {
 // What the party should do in its first round against this monster.
 pub fn first_round(party: Party, dungeon: Dungeon, monster: Monster) -> Action {
   ordered(party, dungeon, [:fight, :flee, :sneak], monster) else :fight
+}
+
+// It keeps out of each room that it fled from, oldest first, if it can still get home.
+fn steps_home(party: Party, known: Map<RoomId, Known>) -> List<RoomId> {
+  here = party.trek.here
+  var avoided = List<RoomId>()
+  for lair in party.shunned.filter(lair => lair != here) {
+    if distances(known, camp, avoided + [lair]).get(here) is some(steps)
+        and steps <= party.trek.torches {
+      avoided.push(lair)
+    }
+  }
+
+  steps_toward(known, here, camp, avoided)
 }
 
 // The deepest floor comes first, and then the nearest room.

@@ -25,7 +25,11 @@ pub data Outlook { open_floors: Int, loot: Int = 0, is_monster_here: Bool = fals
 pub fn plan(party: Party, outlook: Outlook) -> Plan {
   claim is_charted(party, result)
   claim if party.trek.torches < (party.trek.way_home.size - 1) + 2 { result.goal is :go_home(_) }
-  claim if result.goal is :go_home(_) { result.route == party.trek.way_home }
+  claim if result.goal is :go_home(_) { party.trek.gets_home_by(result.route) }
+  claim if result.goal is :go_home(_) {
+    result.route == party.trek.way_home or party.shunned.any(lair => party.trek.way_home.has(lair))
+  }
+
   claim (result.goal is :go_home(:already_homeward)) == party.is_homeward
   claim if result.goal is :go_home(:low_on_torches) {
     party.trek.torches < (party.trek.way_home.size - 1) + 2
@@ -53,8 +57,8 @@ pub fn plan(party: Party, outlook: Outlook) -> Plan {
     else options.first_where(option => option.goal is :search)
     else return home_plan(party, :nothing_in_reach)
 
-  route = if chosen.goal is :go_home(_) { party.trek.way_home } else { routes[chosen.room] }
-  Plan { route, goal: chosen.goal, order }
+  if chosen.goal is :go_home(reason) { return Plan { ..home_plan(party, reason), order } }
+  Plan { route: routes[chosen.room], goal: chosen.goal, order }
 }
 
 // The plan's route starts where the party is, and has only known rooms and known passages.
@@ -76,7 +80,7 @@ spec fn carries_out(goal: Goal, action: Action) -> Bool {
 }
 
 fn home_plan(party: Party, reason: Reason) -> Plan {
-  Plan { route: party.trek.way_home, goal: :go_home(reason) }
+  Plan { route: party.trek.way_home_around(party.shunned), goal: :go_home(reason) }
 }
 
 // Something that the party could do, where, and the order that would ask for it.

@@ -36,20 +36,55 @@ pub fn Trek.spare_torches(self) -> Size { @torches - (@way_home.size - 1) }
 // One more step takes a torch to go and a torch to come back.
 pub fn Trek.must_turn_back(self) -> Bool { @spare_torches() < 2 }
 
-pub fn Trek.is_next_on_way_home(self, room: RoomId) -> Bool { @way_home.get(1) == some(room) }
+// Whether this is a known way home, and the party has a torch for each step of it.
+pub spec fn Trek.gets_home_by(self, route: [RoomId]) -> Bool {
+  @chart.is_route(route, @here, camp) and route.size - 1 <= @torches
+}
+
+pub spec fn Trek.is_next_on_a_way_home(self, room: RoomId) -> Bool {
+  any route: List<RoomId> { @gets_home_by(route) and route.size > 1 and route[1] == room }
+}
+
+// Returns the shortest way home that keeps out of these rooms, as far as the torches allow. If it
+// has to choose between two, it keeps out of the earlier.
+pub fn Trek.way_home_around(self, lairs: [RoomId]) -> Route {
+  claim @gets_home_by(result)
+  claim if not lairs.any(lair => @way_home.has(lair)) { result == @way_home }
+
+  var route = copy @way_home, avoided = List<RoomId>()
+  for lair in lairs {
+    avoided.push(lair)
+    if not route.has(lair) { continue }
+    if @chart.routes_from(@here, avoided).get(camp) is some(detour)
+        and detour.size - 1 <= @torches {
+      route = detour
+    } else {
+      _ = avoided.pop()
+    }
+  }
+
+  route
+}
 
 // Steps into a neighboring room, which looks like `seen`.
 pub fn Trek.walk(edit self, to: RoomId, seen: Sketch) {
   require seen.open.has(@here)
-  proved require @is_next_on_way_home(to) or not @must_turn_back()
+  proved require @is_next_on_a_way_home(to) or not @must_turn_back()
   claim @here == to and @torches == old @torches - 1 and @has_shortest_way()
 
-  spec way_back = if @is_next_on_way_home(to) { @way_home[1..] } else { [to] + @way_home }
   var chart = copy @chart
   chart.record(to, seen)
   proof route_is_kept(@chart, chart, @way_home, @here, camp)
-  prove chart.is_route(way_back, to, camp)
-  self = Trek { way_home: plot_way_home(chart, to), chart, here: to, torches: @torches - 1 }
+  prove chart.is_route([to] + @way_home, to, camp)
+  way_home = plot_way_home(chart, to)
+  prove every route: List<RoomId> {
+    if @gets_home_by(route) and route.size > 1 and route[1] == to { way_home.size < route.size }
+  } by {
+    route_is_kept(@chart, chart, route, @here, camp)
+    prove chart.is_route(route[1..], to, camp)
+  }
+
+  self = Trek { way_home, chart, here: to, torches: @torches - 1 }
 }
 
 // Spends a turn without going anywhere.

@@ -151,7 +151,7 @@ fn announce_return(party: Party, edit scene: Scene, reason: Reason, plan: Plan) 
 
 fn enter(edit party: Party, edit dungeon: Dungeon, edit scene: Scene, room: RoomId) {
   proved require not party.trek.must_turn_back()
-    or (party.is_homeward and party.trek.is_next_on_way_home(room))
+    or (party.is_homeward and party.trek.is_next_on_a_way_home(room))
   proved require not party.is_beaten()
   claim loots_fairly(old party, party, old dungeon, dungeon, scene.now)
   claim learns_only_next_door(old party.trek, party.trek.chart, old dungeon)
