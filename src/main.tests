@@ -314,17 +314,27 @@ test "tied turns that were missed are all played as soon as the server starts" w
   })
 }
 
-// Loses the first room of floor 2, so that a party's turn panics as it goes down.
-fn damage_the_data() {
+type Damage =
+  | lost_room    // the first of floor 2, so a party's turn panics as it goes down
+  | stray_entry  // where the next turn's should go
+
+fn damage_the_data(damage: Damage) {
   with saved_state.Store = database.open() {
-    database.change(rules.no_caller(), (state, _) => state.dungeon.rooms.remove(layout.landing(2)))
+    database.change(rules.no_caller(), (state, _) => match damage {
+      :lost_room => state.dungeon.rooms.remove(layout.landing(2))
+      :stray_entry => {
+        ((player, id, turn), entry) = state.journals.all().to_list()[0]
+        state.journals.insert((player, id, turn + 1), entry)
+      }
+    })
+
     database.close()
   }
 }
 
 fn main_on_damaged_data() -> u8 {
-  if Env.get("DAMAGED") is not none {
-    damage_the_data() catch e { panic("{e}") }
+  if Env.get("DAMAGE") is some(name) and Damage.from_name(name) is some(damage) {
+    damage_the_data(damage) catch e { panic("{e}") }
   }
 
   main()
@@ -336,7 +346,7 @@ test "a party whose turn panics is brought home with its loot, and the others go
   scenarios.run(main_on_damaged_data, settings: usual_settings, () => {
     (ann, bo) = (sign_up("ann"), sign_up("bo"))
     _ = log_in("wanda").put("/floors/2", "")
-    start(["DAMAGED=1"])
+    start(["DAMAGE=lost_room"])
     since = checkpoint()
     stuck = send_down(ann, `[{"do":"descend","loot_at_least":1},{"do":"flee","outmatched":true}]`)
       .text_at("id")
@@ -350,6 +360,20 @@ test "a party whose turn panics is brought home with its loot, and the others go
     expect journal(bo, other).int_at("entries.size") == 18
       and not journal(bo, other).contains("amiss")
     expect send_down(ann).status() == 201
+  })
+}
+
+test "the others go on if one party's journal can't take its next entry" with scenarios {
+  sim.allow_panics(200)
+  scenarios.run(main_on_damaged_data, settings: usual_settings, () => {
+    (ann, bo) = (sign_up("ann"), sign_up("bo"))
+    (stuck, other) = (send_down(ann).text_at("id"), send_down(bo).text_at("id"))
+    wait(11m)
+    start(["DAMAGE=stray_entry"])
+
+    wait(21m)
+    expect journal(bo, other).int_at("entries.size") == 3
+    expect journal(ann, stuck).text_at("entries.2.text").contains("Something is amiss")
   })
 }
 
