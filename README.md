@@ -103,7 +103,7 @@ Proved of `GET /map` and `GET /map/:floor` (src/privacy.stet):
 
 Checked as each turn runs:
 - A party only steps through a real, unlocked passage, into a room on an open floor. Otherwise the turn panics.
-- It isn't proved that no turn panics. If one does, or the store refuses it, the others wait for about a minute. Its party is then brought home with its loot, and the log says so (src/rescue.stet). A scene tests that with a panic.
+- It isn't proved that no turn panics. If one does, or the store refuses it, the others wait for about a minute. Its party is then brought home with its loot, and the log says so (src/rescue.stet). Scenes test that with panics, and the rescue itself is tested on generated damage to the party's rows.
 
 Only tested:
 - That a party does what its orders say, by a shortest way, and that its map matches the real dungeon. Parties play whole days together, and each turn is checked against a plain model (src/model.tests). The model covers the first round against a monster, and examples cover the rest.

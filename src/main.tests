@@ -364,7 +364,7 @@ test "a party whose turn panics is brought home with its loot, and the others go
 }
 
 test "the others go on if one party's journal can't take its next entry" with scenarios {
-  sim.allow_panics(200)
+  sim.allow_panics(20)
   scenarios.run(main_on_damaged_data, settings: usual_settings, () => {
     (ann, bo) = (sign_up("ann"), sign_up("bo"))
     (stuck, other) = (send_down(ann).text_at("id"), send_down(bo).text_at("id"))

@@ -4,7 +4,6 @@ import error
 import tasks
 import server/http
 import server/rules
-import ./expeditions
 import ./grid { camp }
 import ./schedule { Entry }
 import ./state { database, State }
@@ -60,22 +59,32 @@ fn fetch(player: Str, at: Moment) {
   })
 }
 
-// This uses none of the code that plays a turn, since that's what has failed.
+// This uses none of the code that plays a turn, since that's what has failed. Nor does it count on
+// the party's members, journal or record being in order.
 fn bring_home(edit state: State, player: Str) {
   claim identical(state.dungeon, old state.dungeon)
   claim state.outings.differs_only_at(old state.outings, player)
     and state.outings.row(player) is none
 
   outing = state.outings.get(player) else panic("a party whose turn is due is out")
-  (party, at) = (outing.party, outing.next_turn_at)
-  state.journals.insert((player, party.expedition_id, outing.turns + 1), Entry {
+  (id, trek, at) = (outing.party.expedition_id, outing.party.trek, outing.next_turn_at)
+  entries = state.journals.all().under((player, id)).values()
+  var number = entries.size + 1
+  while state.journals.has((player, id, number)) { number += 1 }
+  state.journals.insert((player, id, number), Entry {
     at,
     room: camp,
-    torches: party.trek.torches,
-    health_percent: party.health_percent(),
+    torches: trek.torches,
+    health_percent: entries.last()?.health_percent else 100,
     text: "Something is amiss. The warden's porters lead us back to camp, with all that we carry.",
   })
 
-  expeditions.finish(edit state, player, outing, :home, at)
+  _ = state.expeditions.update((player, id), expedition => {
+    expedition.status = :home
+    expedition.ended_at = at
+  })
+
+  state.charts.put(player, trek.chart)
+  state.outings.remove(player)
   schedule.cue_next_turn(edit state)
 }
