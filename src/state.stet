@@ -154,6 +154,16 @@ pub State is saved_state.Stored {
     kept_maps_are_earned =
       tx.keeps_rule("a map only gains a room that its party has come to", maps_are_earned)
     proved require kept_maps_are_earned
+
+    at_pace = outings.all_changes(before.outings, (_, was, now) => match (was, now) {
+      (none, some(first)) => first.next_turn_at == tx.now + first.turn_length
+      (some(earlier), some(later)) => later.turn_length == earlier.turn_length
+        and later.next_turn_at == earlier.next_turn_at + earlier.turn_length
+      (_, none) => true
+    })
+
+    kept_at_pace = tx.keeps_rule("a party's turns are a full turn apart", at_pace)
+    proved require kept_at_pace
   }
 }
 

@@ -44,8 +44,8 @@ fn send_down(edit state: State, player: Str, orders: Str = "[]", at: Moment = da
 }
 
 test "only its player sends a party down" {
-  expect is_allowed(new_state(), "ann", state => { _ = send_down(edit state, "ann") })
-  expect not is_allowed(new_state(), "bo", state => { _ = send_down(edit state, "ann") })
+  expect is_allowed(new_state(), "ann", state => { _ = send_down(edit state, "ann", at: noon) })
+  expect not is_allowed(new_state(), "bo", state => { _ = send_down(edit state, "ann", at: noon) })
 }
 
 test "a party only acts when its turn is due, and all earlier turns are over" {
@@ -58,6 +58,25 @@ test "a party only acts when its turn is due, and all earlier turns are over" {
   before = new_state()
   _ = send_down(edit before, "ann", at: noon)
   expect not is_allowed(before, "", state => schedule.play_turn(edit state, "ann"))
+}
+
+test "no party can jump the queue" {
+  expect not is_allowed(new_state(), "ann", state => {
+    _ = send_down(edit state, "ann", at: noon - 1m)
+  })
+
+  var before = new_state()
+  _ = send_down(edit before, "ann")
+  (head_start, shortening) = each((1m, 0m), (0m, 1m), (1m, 1m))
+  expect not is_allowed(before, "", state => {
+    schedule.play_turn(edit state, "ann")
+    _ = state.outings.update("ann", outing => {
+      outing.next_turn_at -= head_start
+      outing.turn_length -= shortening
+    })
+
+    schedule.cue_next_turn(edit state)
+  })
 }
 
 test "in a tie, the party that set out first goes first" {
@@ -85,11 +104,11 @@ test "a map only gains a room that its party has come to" {
   _ = send_down(edit before, "ann")
   while before.outings.has("ann") { schedule.play_turn(edit before, "ann") }
   secret = before.chart_of("ann")
-  expect is_allowed(before, "ann", state => { _ = send_down(edit state, "ann", at: dawn + 1h) })
+  expect is_allowed(before, "ann", state => { _ = send_down(edit state, "ann", at: noon) })
   expect not is_allowed(before, "bo", state => state.charts.put("bo", secret))
   expect not is_allowed(before, "bo", state => {
     state.charts.put("bo", secret)
-    _ = send_down(edit state, "bo", at: dawn + 1h)
+    _ = send_down(edit state, "bo", at: noon)
     state.charts.remove("bo")
   })
 
