@@ -42,6 +42,10 @@ pub fn State.chart_of(self, player: Str) -> Chart {
   @charts.get(player) else Chart()
 }
 
+fn State.is_out(self, player: Str, expedition_id: Str) -> Bool {
+  @outings.get(player) is some(outing) and outing.party.expedition_id == expedition_id
+}
+
 pub State is saved_state.Stored {
   keeps_members = true
 
@@ -164,6 +168,27 @@ pub State is saved_state.Stored {
 
     kept_at_pace = tx.keeps_rule("a party's turns are a full turn apart", at_pace)
     proved require kept_at_pace
+
+    records_are_true = expeditions.all_changes(before.expeditions, ((player, id), was, now) => {
+      match (was, now) {
+        (none, some(added)) => added.status is :exploring and after.is_out(player, id)
+        (some(earlier), some(later)) =>
+          later.bags == earlier.bags and before.is_out(player, id) and not outings.has(player)
+        (_, none) => false
+      }
+    })
+
+    records_are_closed = outings.all_changes(before.outings, (player, was, now) => {
+      was is not some(earlier)
+        or now is not none
+        or expeditions.get((player, earlier.party.expedition_id))?.status is not some(:exploring)
+    })
+
+    kept_records = tx.keeps_rule(
+      "an expedition's record only changes as its party comes back",
+      records_are_true and records_are_closed,
+    )
+    proved require kept_records
   }
 }
 

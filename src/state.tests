@@ -301,6 +301,25 @@ test "loot is divided once, by its player, among those who came home with it" {
   })
 }
 
+test "an expedition's record only changes as its party comes back" {
+  var before = new_state()
+  key = ("ann", send_down(edit before, "ann", `[{"do":"go_home"}]`))
+  schedule.play_turn(edit before, "ann")
+  record = before.expeditions.get(key) else panic("it was just added")
+  ended = Expedition { ..record, status: :home }
+  expect not is_allowed(before, "ann", state => state.expeditions.put(key, ended))
+  expect not is_allowed(before, "ann", state => state.expeditions.insert(("ann", "bo's"), ended))
+  expect not is_allowed(before, "ann", state => state.expeditions.remove(key))
+
+  expect is_allowed(before, "", state => schedule.play_turn(edit state, "ann"))
+  for wrong in [record, Expedition { ..ended, bags: [Bag { adventurer: :tam }] }] {
+    expect not is_allowed(before, "", state => {
+      schedule.play_turn(edit state, "ann")
+      state.expeditions.put(key, wrong)
+    })
+  }
+}
+
 test "a player has at most 2,000 expeditions" {
   var state = new_state(), tx = saved_state.fake_tx("ann", dawn)
   id = send_down(edit state, "ann")
