@@ -95,7 +95,7 @@ Proved of every change that any route or job can make, and checked again as it's
 - A party only acts once its turn is due, and when no other's was due earlier. Each turn is due one turn's length after the last, or after it set out.
 - A party that reaches a room takes all the treasure there, and no other party takes any treasure or pack. With the order of turns, that gives a treasure to whoever reaches it first. A party has reached a room if it walks in and any monster is dead or sneaked past, but not if it runs past, is driven off or is beaten. It can only drop its own treasure, in the next room.
 - Loot is only given out once, by its player, among those who went, after they're home. The record that says so is never removed, and only changes as its party comes back.
-- No change shuts an opened door, rewrites a journal, or sends down a party for another player. Only the warden opens a floor below the first, and none is closed again.
+- No change locks an opened door again, adds a lock to an open floor, alters the seed, rewrites a journal, or sends down a party for another player. Only the warden opens a floor below the first, and none is closed again.
 - A player's map only gains the camp, or a room next to their own party.
 
 Proved of `GET /map` and `GET /map/:floor` (src/privacy.stet):

@@ -42,6 +42,8 @@ pub fn lay_out(seed: Int, floor: Floor) -> Layout {
     floor_of(room) == floor and hidden.place == :lying_in(room)
   }
 
+  claim every door in result.locked { floor_of(door.1) == floor }
+
   var rng = random.stream(seed, floor)
   var layout = Layout { rooms: name_rooms(edit rng, floor) }
   corridor =
@@ -109,6 +111,8 @@ fn name_rooms(edit rng: Rng, floor: Floor) -> Map<RoomId, Room> {
 // Returns a maze that joins every room, by Kruskal's algorithm, with some loops added. It includes
 // the corridor.
 fn dig(edit rng: Rng, floor: Floor, corridor: [Passage]) -> List<Passage> {
+  claim every door in result { floor_of(door.1) == floor }
+
   var walls = List<Passage>(), regions = Map<RoomId, RoomId>()
   for row in 0..side {
     for column in 0..side {

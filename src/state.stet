@@ -189,6 +189,18 @@ pub State is saved_state.Stored {
       records_are_true and records_are_closed,
     )
     proved require kept_records
+
+    no_new_locks = dungeon.locks.all_changes(before.dungeon.locks, ((_, room), was, _) => {
+      was is not none
+        or (RoomId.of(room) is some(id) and not before.dungeon.floors.has(floor_of(id)))
+    })
+
+    kept_no_new_locks = tx.keeps_rule("an open floor gains no lock", no_new_locks)
+    proved require kept_no_new_locks
+
+    seed_stays = dungeon.seed == before.dungeon.seed or before.dungeon.open_floors() == 0
+    kept_seed_stays = tx.keeps_rule("the seed never changes", seed_stays)
+    proved require kept_seed_stays
   }
 }
 

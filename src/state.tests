@@ -128,6 +128,17 @@ test "a door that's been opened stays open" {
   expect not is_allowed(before, "", state => state.dungeon.locks.put(door, :locked))
 }
 
+test "an open floor gains no lock, and the seed stays as it is" {
+  stairs = (camp, layout.landing(1))
+  expect not is_allowed(new_state(), "", state => state.dungeon.locks.insert(stairs, :locked))
+  expect not is_allowed(new_state(), "wanda", warden_role, state => {
+    state.open_floor(2, dawn)
+    state.dungeon.locks.insert(stairs, :locked)
+  })
+
+  expect not is_allowed(new_state(), "", state => { state.dungeon.seed += 1 })
+}
+
 // Ann's party is about to step into the first room, where a treasure has been left. Returns the
 // treasure's id, and the expedition's.
 fn approach_treasure(edit state: State) -> (Int, Text) {
