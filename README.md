@@ -88,6 +88,7 @@ Proved of a party's turn:
 - It takes the first step of that route. Only a live monster there can stop it, and never on the way home (src/turn.stet).
 - A party always has a way home on its map, and a torch for each step of it. Whenever it moves or its map changes, that way is the shortest on the map (src/trek.stet, src/chart.stet). With fewer than two torches to spare it turns back, and then it keeps going. It follows that way unless a room that it fled from is on it, and never one that its torches don't cover. That it goes around such a room when it can, and doesn't give up while there's still something in reach, is only tested.
 - The order that's chosen is the highest-ranked one that applies, of the actions that are possible (src/orders.stet), and the plan is of the kind that it asks for. What each condition means, which actions are possible and which place is picked are only tested.
+- A party that walks into a room and is beaten there keeps no treasure (src/turn.stet).
 - Planning, walking and fighting never loop forever.
 
 Proved of every change that any route or job can make, and checked again as it's saved (src/state.stet):

@@ -119,6 +119,7 @@ pub fn abandon(party: Party, edit dungeon: Dungeon) {
     :carried_by(party.expedition_id),
     :lying_in(party.trek.here),
   )
+  claim none_at(dungeon.treasures, :carried_by(party.expedition_id))
   claim packs_only_grow(old dungeon, dungeon)
 
   Party { player_name, trek, rations, lockpicks, .. } = party

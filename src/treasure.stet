@@ -65,6 +65,9 @@ pub fn won_by(treasures: Treasures, expedition_id: Str) -> List<(Int, Treasure)>
 
 pub fn carried_by(treasures: Treasures, expedition_id: Str) -> List<(Int, Treasure)> {
   claim every (id, _) in result { is_at(treasures, id, :carried_by(expedition_id)) }
+  claim every id: Int {
+    if is_at(treasures, id, :carried_by(expedition_id)) { result.any(found => found.0 == id) }
+  }
 
   won_by(treasures, expedition_id).filter(((_, treasure)) => treasure.place is :carried_by(_))
 }

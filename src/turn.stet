@@ -157,6 +157,9 @@ fn enter(edit party: Party, edit dungeon: Dungeon, edit scene: Scene, room: Room
   claim learns_only_next_door(old party.trek, party.trek.chart, old dungeon)
   claim went_for(room, old party, party, old dungeon, scene.now)
 
+  // A beaten party's loot can't be divided, so any that it kept would be lost for good.
+  claim if party.is_beaten() { none_at(dungeon.treasures, :carried_by(party.expedition_id)) }
+
   if not dungeon.is_passable(party.trek.here, room) { panic("a chart only has real passages") }
   announce_arrival(party, dungeon, edit scene, room)
   outcome = face_monster(edit party, edit dungeon, edit scene, room)
