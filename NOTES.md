@@ -1,6 +1,9 @@
 # Notes
 
 ## Open questions
+- **Should naming a new warden dismiss the old one?** Here it doesn't. Each new `WARDEN_NAME` adds a
+  warden, and nothing removes one or changes their password. So a leaked password can open every
+  floor, and that can't be undone.
 - **Should a floor that's been picked clean fill up again?** The spec doesn't say, so it doesn't.
   New treasure only comes with a new floor.
 - **Which supplies have to cover the way home?** The spec says "supplies" once and "torches" once.
@@ -34,6 +37,7 @@
 - Each party starts with all that its player's earlier ones mapped. Players don't share maps.
 - A party only sets off for a place that it could get home from. It prefers the deepest floor that
   it has reached, and then the nearest place.
+- `salvage` doesn't take a party back to a room that it has been in on this trip.
 - With no order to follow and no doorway to explore, it revisits known rooms, and then goes home.
 - A party that has turned back doesn't rest or go out again, even if it finds more torches. It still
   meets monsters and picks things up.

@@ -16,7 +16,7 @@ A dungeon game, played over HTTP. Before work, you pick four adventurers, pack t
 |-|-|-|
 | `TURN` | How long a turn takes, from 1ms to 24h | 10m |
 | `SEED` | The dungeon's seed, which can't change after the first start | random |
-| `WARDEN_NAME`, `WARDEN_PASSWORD` | Make the warden's account | no warden |
+| `WARDEN_NAME`, `WARDEN_PASSWORD` | Add a warden's account, if that name is free. Earlier wardens stay | no warden |
 | `HOST`, `PORT`, `DATA` | Where it listens, and the folder for its data | 127.0.0.1, 8080, data |
 
 ## A day's play
@@ -111,5 +111,6 @@ Only tested:
 - That turns come on time, even when they're tied or the server is catching up, and that a tie goes to the party that set out first.
 - That players can't read each other's expeditions or journals, and that no reply gives away where another's party is. They do share the marks that parties leave on the dungeon, and the dice, which every party's turn moves on.
 - That crashes skip and repeat no turn, and that a day goes the same way if the server is down or its disk is full for part of it, even if a floor is opened or a party is sent down before it has caught up.
+- That rooms and their passages never change, that a map is never lost between trips, and that a party only goes down to a floor that was open at the time of its turn.
 - That valid requests are accepted.
 - Fights, how long a monster stays dead, locks, rests, what a fleeing or beaten party drops, the even split of loot, and levels.
