@@ -127,7 +127,8 @@ pub State is saved_state.Stored {
     moves_fairly = dungeon.treasures.all_changes(before.dungeon.treasures, (_, was, now) => {
       was is not some(earlier)
         or now is not some(later)
-        or may_move(before, after, tx.user_id, earlier.place, later.place)
+        or is_moved_in_turn(before, after, earlier.place, later.place)
+        or is_given_out(before, tx.user_id, earlier.place, later.place)
     })
 
     kept_moves_fairly = tx.keeps_rule(
@@ -239,16 +240,15 @@ fn is_newly_laid_out(before: Dungeon, after: Dungeon, id: Int, added: Treasure) 
     and layout.lay_out(after.seed, floor).treasures.get(room) == some(added)
 }
 
-fn may_move(before: State, after: State, user: Str, from: Place, to: Place) -> Bool {
-  if from is :carried_by(id) and to is :kept_by(player, hero, won_on) {
-    player == user
-      and won_on == id
-      and before.expeditions.get((player, id)) is some(expedition)
-      and expedition.status is :home
-      and expedition.bags.any(bag => bag.adventurer == hero)
-  } else {
-    is_moved_in_turn(before, after, from, to)
-  }
+// Whether this user gave their own party's loot to one of those who brought it home.
+fn is_given_out(before: State, user: Str, from: Place, to: Place) -> Bool {
+  from is :carried_by(id)
+    and to is :kept_by(player, hero, won_on)
+    and player == user
+    and won_on == id
+    and before.expeditions.get((player, id)) is some(expedition)
+    and expedition.status is :home
+    and expedition.bags.any(bag => bag.adventurer == hero)
 }
 
 // Whether the party whose turn it is picked a treasure up, or dropped its own in the next room.
