@@ -80,6 +80,7 @@ pub fn Trek.walk(edit self, to: RoomId, seen: Sketch) {
   prove every route: List<RoomId> {
     if @gets_home_by(route) and route.size > 1 and route[1] == to { way_home.size < route.size }
   } by {
+    // The rest of that way is still on the chart, so the new shortest way is no longer than it.
     route_is_kept(@chart, chart, route, @here, camp)
     prove chart.is_route(route[1..], to, camp)
   }
