@@ -4,14 +4,6 @@
 - **Should naming a new warden dismiss the old one?** Here it doesn't. Each new `WARDEN_NAME` adds a
   warden, and nothing removes one or changes their password. So a leaked password can open every
   floor, and that can't be undone.
-- **Should a floor that's been picked clean fill up again?** The spec doesn't say, so it doesn't.
-  New treasure only comes with a new floor.
-- **Which supplies have to cover the way home?** The spec says "supplies" once and "torches" once.
-  Walking only burns torches here, so only they do.
-- **Has a party reached a treasure if a monster drives it off?** Here it hasn't. It has to kill the
-  monster or sneak past it.
-- **What should become of a party whose turn can't be played,** through a bug or damaged data? Here
-  it's brought home with its loot and its map, since that's no fault of its player's.
 
 ## What must always hold
 1. My party only plans routes through rooms that it knows.
@@ -24,11 +16,14 @@
 7. Only the warden opens floors, and no party gets into a floor before then.
 8. My party's turns come on time, even in a tie. Another party's broken turn holds them up for about
    a minute, and never for good.
+9. My map never loses a room, however my party's trip ends.
 
 ## Other rules
 - The dungeon has 10 floors of 49 rooms, since the fullest bags barely reach the tenth. The first is
   open from the start, and the warden opens the rest in order.
+- A floor that's picked clean doesn't fill up again by itself. New treasure comes with a new floor.
 - Supplies are free, and only bag sizes limit them. A party pools them, and needs two torches to go.
+- Only torches have to cover the way home.
 - A party has at most 30 orders, and a player at most 2,000 expeditions.
 - If two turns are due at the same moment, the party that set out first goes first.
 - Turns that were missed while the server was down are played when it starts, with their own times.
@@ -45,9 +40,11 @@
   rations and lockpicks, and the cheapest treasure. Either way, the party keeps out of that room
   until it has to go through it to get home. It goes around if its torches allow, but saves none for
   that. If it can only avoid one of two such rooms, it avoids the one that it fled from first.
+- A party that's driven off hasn't reached the treasure. It has to kill the monster or sneak past.
 - A homeward party that flees runs past the monster. It takes a blow, and picks up nothing there.
 - Nobody dies. If all four go down, the party is carried out, and keeps only its map. Its supplies
   and loot stay where it fell. Adventurers always set out at full health.
+- A party whose turn can't be played comes home with its loot and its map.
 - Packs that are dropped in one room become one. A party takes what fits in its bags, torches first,
   and leaves the rest. Treasure takes up no space.
 - A monster keeps its wounds. Once it's killed, its room is empty for 20 hours, whatever `TURN` is.
