@@ -103,7 +103,7 @@ test "a start that names a player, or has a bad password or none, changes no acc
     restart("", "")
     expect open(wanda, 2) == 200
     expect open(log_in("ann", "ann's password"), 2) == 403
-    expect post_login("/join", "walt", second_password).status() == 201
+    expect post_login("/join", "walt", second_password).status() == 200
   })
 }
 
@@ -142,5 +142,124 @@ test "a password that leaked under an earlier release ends at the first start" {
     expect thief.get("/map").status() == 401 and open(thief, 2) == 401
     expect post_login("/login", "wanda", first_password).status() == 401
     expect open(log_in("wanda", second_password), 2) == 200
+  })
+}
+
+test "a start is refused if either setting wouldn't be accepted at /join" {
+  with_wanda_and_ann((wanda, _) => {
+    for name in ["", " wanda", "wanda ", "wan\u{200b}da", "walt/2", "w".repeat(65)[..]] {
+      expect post_login("/join", name, second_password).status() == 400
+      expect_refusal(name, second_password, at_fault: "WARDEN_NAME")
+      restart("", "")
+    }
+
+    for (name, password) in [
+      ("wanda", ""),
+      ("wanda", "7 chars"),
+      ("wanda", "password1"),
+      ("wanda", "long".repeat(1_025)[..]),
+      ("Émile Zola", "éMILE zOLA"),
+    ] {
+      expect post_login("/join", name, password).status() == 400
+      expect_refusal(name, password, at_fault: "WARDEN_PASSWORD")
+      restart("", "")
+    }
+
+    expect open(wanda, 2) == 200
+  })
+}
+
+// ## Any history of starts, against the owner's rules
+
+// A login ignores case, and the library treats a name that's an address differently.
+table Name | typed: Str         | account: Str {
+  wanda    | "wanda"            | "wanda"
+  shouted  | "WANDA"            | "wanda"
+  walt     | "Walt@example.com" | "walt@example.com"
+  ann      | "ann"              | "ann"
+}
+
+table Phrase | typed: Str {
+  first      | first_password
+  second     | second_password
+}
+
+type Event = start_naming(Name, Phrase) | start_with_neither | player_joins(Name, Phrase)
+
+type Standing = player | warden | former_warden
+
+// What an account should be like.
+data Expected {
+  standing: Standing,
+  password: Phrase,
+  tokens: List<TestClient> = [],
+  ended_tokens: List<TestClient> = [],
+}
+
+type Accounts = Map<Text, Expected>
+
+fn expect_start(edit accounts: Accounts, name: Name, password: Phrase) {
+  if accounts.get(name.account)?.standing == :player {
+    expect_refusal(name.typed, password.typed, at_fault: "WARDEN_NAME")
+    return restart("", "")
+  }
+
+  restart(name.typed, password.typed)
+  edit named = accounts.get_or_insert(name.account, Expected { standing: :warden, password })
+  if named.standing is :former_warden or named.password != password {
+    named.ended_tokens += replace(edit named.tokens, [])
+  }
+
+  named.password = password
+  named.standing = :warden
+  for other, edit expected in accounts {
+    if other != name.account and expected.standing is :warden { expected.standing = :former_warden }
+  }
+}
+
+// Tries every password at every account, and every token that there has ever been.
+fn expect_access(edit accounts: Accounts) {
+  for name, edit expected in accounts {
+    for password in Phrase.all {
+      reply = post_login("/login", name, password.typed)
+      expect reply.status() == if password == expected.password { 200 } else { 401 }
+      if reply.status() == 200 { expected.tokens.push(as_user(name).with_login(reply)) }
+    }
+
+    for token in expected.tokens {
+      expect open(token, 2) == if expected.standing is :warden { 200 } else { 403 }
+    }
+
+    for token in expected.ended_tokens { expect open(token, 2) == 401 }
+  }
+}
+
+test "after any starts, only the last name and password open a floor, and no player's account is taken" (
+  older_wardens: [(Name, Phrase)?; 2],
+  events: [Event; 5],
+) {
+  set_time_limit(5m)
+  scenarios.run(main_on_older_data, settings: ["SEED=7"], () => {
+    var accounts = Accounts()
+    for older in older_wardens {
+      (name, password) = older else continue
+      if accounts.has(name.account) { continue }
+      tokens: List<TestClient> = [older_warden(name.typed, password.typed)]
+      accounts[name.account] = Expected { standing: :warden, password, tokens }
+    }
+
+    for event in events {
+      match event {
+        :start_naming(name, password) => expect_start(edit accounts, name, password)
+        :start_with_neither => restart("", "")
+        :player_joins(name, password) => {
+          status = post_login("/join", name.typed, password.typed).status()
+          expect status == if accounts.has(name.account) { 409 } else { 200 }
+          _ = accounts.get_or_insert(name.account, Expected { standing: :player, password })
+        }
+      }
+
+      expect_access(edit accounts)
+    }
   })
 }
