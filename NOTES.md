@@ -1,9 +1,7 @@
 # Notes
 
 ## Open questions
-- **Should naming a new warden dismiss the old one?** Here it doesn't. Each new `WARDEN_NAME` adds a
-  warden, and nothing removes one or changes their password. So a leaked password can open every
-  floor, and that can't be undone.
+None.
 
 ## What must always hold
 1. My party only plans routes through rooms that it knows.
@@ -17,8 +15,14 @@
 8. My party's turns come on time, even in a tie. Another party's broken turn holds them up for about
    a minute, and never for good.
 9. My map never loses a room, however my party's trip ends.
+10. After a start that names a warden, only someone who has logged in with that name and that
+    password can open a floor.
+11. No setting gives anyone the account of a player who was never a warden.
 
 ## Other rules
+- An empty `WARDEN_NAME` or `WARDEN_PASSWORD` counts as not given.
+- `WARDEN_PASSWORD` can't be all spaces or have a control character, though a player's password can.
+- A warden's name can't have a space at either end, as at `/join`, though a login ignores those.
 - The dungeon has 10 floors of 49 rooms, since the fullest bags barely reach the tenth. The first is
   open from the start, and the warden opens the rest in order.
 - A floor that's picked clean doesn't fill up again by itself. New treasure comes with a new floor.

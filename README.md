@@ -16,8 +16,18 @@ A dungeon game, played over HTTP. Before work, you pick four adventurers, pack t
 |-|-|-|
 | `TURN` | How long a turn takes, from 1ms to 24h | 10m |
 | `SEED` | The dungeon's seed, which can't change after the first start | random |
-| `WARDEN_NAME`, `WARDEN_PASSWORD` | Add a warden's account, if that name is free. Earlier wardens stay | no warden |
+| `WARDEN_NAME`, `WARDEN_PASSWORD` | The only warden, and their only password (see The warden, below) | the accounts stay as they are |
 | `HOST`, `PORT`, `DATA` | Where it listens, and the folder for its data | 127.0.0.1, 8080, data |
+
+### The warden
+
+Each start puts the two settings into force before it serves a request, so to take back the warden's key, restart with another password or another name. No route changes a role or a password.
+- A free name is added. Names match as they do at login.
+- A new password ends all of the warden's tokens. If neither setting has changed, they keep working.
+- Every other warden becomes an ordinary player, and keeps their password, their tokens and their game. If they're named again, they have the given password, and all their earlier tokens end.
+- The server refuses to start if the name belongs to a player who was never a warden, if only one setting is given, or if `/join` wouldn't accept one of them. It names the setting, and changes no account.
+
+The first time that a start names a warden whom an earlier release added, it tries the password by calling itself on a spare port of 127.0.0.1 (src/trial_login.stet). Once a start has named a warden, earlier releases can't open the data, so take a backup first.
 
 ## A day's play
 
@@ -112,5 +122,6 @@ Only tested:
 - That players can't read each other's expeditions or journals, and that no reply gives away where another's party is. They do share the marks that parties leave on the dungeon, and the dice, which every party's turn moves on.
 - That crashes skip and repeat no turn, and that a day goes the same way if the server is down or its disk is full for part of it, even if a floor is opened or a party is sent down before it has caught up.
 - That rooms and their passages never change, that a map is never lost between trips, and that a party only goes down to a floor that was open at the time of its turn.
+- Who the warden is after a start, which passwords and tokens then work, and that no setting takes over a player's account. Generated histories of starts are checked against a plain model, and a start is tried with crashes and other faults (src/warden.tests).
 - That valid requests are accepted.
 - Fights, how long a monster stays dead, locks, rests, what a fleeing or beaten party drops, the even split of loot, and levels.

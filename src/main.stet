@@ -19,6 +19,7 @@ import ./privacy
 import ./rescue
 import ./schedule
 import ./state { database, warden_role }
+import ./warden
 
 fn add_routes(edit router: http.Router<Text>) {
   accounts.add_routes(edit router)
@@ -60,6 +61,7 @@ fn main() {
   port = settings.port("PORT") else 8080
   seed = settings.int("SEED", min: 0)
   pace = read_pace()
+  appointment = warden.read_settings()
   http_config = http.Config {
     max_body: 65_536,
     staff_role: warden_role,
@@ -70,7 +72,7 @@ fn main() {
   http_config.validate(host)
   with saved_state.Store = database.open(), settings.Given = settings.give(pace) {
     found_dungeon(seed)
-    members.add_admin_from_env("WARDEN_NAME", "WARDEN_PASSWORD", database, role: warden_role)
+    if appointment is some(given) { warden.appoint(given) }
     cores.each(config.core_count(port), _ => {
       http.serve(
         host,

@@ -9,6 +9,7 @@ import ./layout
 import ./schedule { CueIndexes, Entry, Outings }
 import ./treasure { Place, Treasure }
 import ./turn { has_reached }
+import ./warden { Wardens }
 
 pub const warden_role = 1
 
@@ -22,6 +23,7 @@ pub data State {
   turns_played: Int = 0,
   journals: store.Table<(Text, Text, Int), Entry> = store.Table(),  // by turn
   charts: store.Table<Text, Chart> = store.Table(),  // as the player's last party left it
+  wardens: Wardens = Wardens(),
 }
 
 pub State is store.Tables
@@ -51,7 +53,8 @@ pub State is saved_state.Stored {
 
   fn rules(before: State, after: State, edit tx: Tx) {
     // A new table won't compile until it's listed here.
-    State { dungeon, expeditions, outings, cue: _, turns_played: _, journals, charts } = after
+    State { dungeon, expeditions, outings, cue: _, turns_played: _, journals, charts, wardens: _ } =
+      after
 
     opened_by_warden = dungeon.floors.all_changes(before.dungeon.floors, (floor, was, _) => {
       was is none and (floor == 1 or tx.role >= warden_role)

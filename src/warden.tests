@@ -83,7 +83,7 @@ test "a warden who's replaced plays on, and can be named again" {
 
 // The start has to fail, blame just this setting, and keep the password to itself.
 fn expect_refusal(name: Str, password: Str, at_fault: Str) {
-  scenarios.send_sigterm()
+  if scenarios.program_is_running() { scenarios.send_sigterm() }
   since = checkpoint()
   restart(name, password)
   expect since.exit_codes() == [2]
@@ -116,7 +116,7 @@ fn add_warden_as_before() {
 }
 
 fn main_on_older_data() -> u8 {
-  add_warden_as_before() catch e { panic("{e}") }
+  add_warden_as_before() catch _ { return 1 }  // A simulated fault can stop it.
   main.main()
 }
 
@@ -261,5 +261,32 @@ test "after any starts, only the last name and password open a floor, and no pla
 
       expect_access(edit accounts)
     }
+  })
+}
+
+// ## Failures
+
+test "whatever fails as it starts, the named warden is the only one, and the right tokens end" {
+  set_time_limit(5m)
+  scenarios.run(main_on_older_data, settings: ["SEED=7"], () => {
+    (wanda, walt) = (older_warden("wanda", first_password), older_warden("walt", first_password))
+    password = each(first_password, second_password)
+    simulate(() => restart("walt", password))
+    restart("walt", password)
+    expect open(wanda, 2) == 403
+    expect open(walt, 2) == if password == first_password { 200 } else { 401 }
+    expect open(log_in("walt", password), 2) == 200
+
+    restart("wanda", first_password)
+    expect open(wanda, 2) == 401 and open(log_in("wanda", first_password), 2) == 200
+  })
+}
+
+test "trying an older warden's password ends none of her twenty sessions" {
+  scenarios.run(main_on_older_data, settings: ["SEED=7"], () => {
+    first = older_warden("wanda", first_password)
+    others = List.filled_by(19, _ => log_in("wanda", first_password))
+    restart("wanda", first_password)
+    expect open(first, 2) == 200 and others.all(token => open(token, 2) == 200)
   })
 }
