@@ -112,6 +112,9 @@ Proved of every change that any route or job can make, and checked again as it's
 Proved of `GET /map` and `GET /map/:floor` (src/privacy.stet):
 - What they show doesn't depend on another player's map or party, or on the dungeon as it is now. That the two handlers ask for the caller's own map is only tested.
 
+Checked by the compiler (package.stet):
+- Only src/warden.stet can call the functions that set a role or a password, and only src/main.stet can have it do so.
+
 Checked as each turn runs:
 - A party only steps through a real, unlocked passage, into a room on an open floor. Otherwise the turn panics.
 - It isn't proved that no turn panics. If one does, or the store refuses it, the others wait for about a minute. Its party is then brought home with its loot, and the log says so (src/rescue.stet). Scenes test that with panics, and the rescue itself is tested on generated damage to the party's rows.

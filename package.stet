@@ -11,3 +11,8 @@ limits src/main.stet
   // `including` lets an operator link a subfolder to another disk, which they name in MORE_DATA.
   may edit ($DATA or data) including $MORE_DATA
   nobody may use saved_state.Tx.skip_proof
+  // No route changes a role or a password, or adds a warden. Only a start does.
+  only src/warden may use members.set_role, members.set_password, members.allowed_by_app
+  only src/main may use src/warden.appoint
+  nobody may use members.new_password, server/password_reset
+  nobody may use members.add_admin_from_env, members.add_admin_from_env_with

@@ -1,4 +1,5 @@
-// Puts WARDEN_NAME and WARDEN_PASSWORD into force as the server starts.
+// Puts WARDEN_NAME and WARDEN_PASSWORD into force as the server starts. Nothing else may change a
+// role or a password (see package.stet).
 import error
 import settings { Secret }
 import unicode
