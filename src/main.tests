@@ -160,6 +160,32 @@ test "a player's map has only what their own parties have seen" with scenarios {
   })
 }
 
+fn mapped_rooms(player: TestClient) -> List<Int> {
+  map = player.get("/map")
+  List.filled_by(map.int_at("rooms.size"), at => map.int_at("rooms.{at}.room"))
+}
+
+test "a beaten party keeps its map, and the next one sets out with it" with scenarios {
+  with_server(() => {
+    (ann, warden) = (sign_up("ann"), log_in("wanda"))
+    for floor in 2..=3 { _ = warden.put("/floors/{floor}", "") }
+    porters = `[{"adventurer":"tam","torches":24},{"adventurer":"maud","torches":16},{"adventurer":"wren","torches":14},{"adventurer":"pike","torches":14}]`
+    sent = ann.post("/expeditions", "\{\"bags\":{porters},\"orders\":[\{\"do\":\"descend\"}]}")
+    wait(3h)
+    read = journal(ann, sent.text_at("id"))
+    expect read.text_at("status") == "beaten" and read.int_at("entries.size") == 12
+    walked = List.filled_by(12, at => read.int_at("entries.{at}.room"))
+    expect walked.last() == 361
+
+    rooms = mapped_rooms(ann)
+    expect rooms.size == 13 and rooms == [0] + walked.sorted()
+    start([])
+    expect mapped_rooms(ann) == rooms
+    expect send_down(ann).status() == 201
+    expect mapped_rooms(ann) == rooms
+  })
+}
+
 // The dungeon is shared, so Ann's party keeps to its first rooms, where it leaves no mark.
 test "no reply tells others where Ann's party is, or what it has mapped and written"
     with scenarios {
@@ -323,7 +349,8 @@ fn damage_the_data(damage: Damage) {
     database.change(rules.no_caller(), (state, _) => match damage {
       :lost_room => state.dungeon.rooms.remove(layout.landing(2))
       :stray_entry => {
-        ((player, id, turn), entry) = state.journals.all().to_list()[0]
+        ((player, id, _), entry) = state.journals.all().to_list()[0]
+        turn = state.journals.count_under((player, id))
         state.journals.insert((player, id, turn + 1), entry)
       }
     })
@@ -374,6 +401,24 @@ test "the others go on if one party's journal can't take its next entry" with sc
     wait(21m)
     expect journal(bo, other).int_at("entries.size") == 3
     expect journal(ann, stuck).text_at("entries.2.text").contains("Something is amiss")
+  })
+}
+
+test "a rescued party keeps its map, and the next one sets out with it" with scenarios {
+  sim.allow_panics(20)
+  scenarios.run(main_on_damaged_data, settings: usual_settings, () => {
+    ann = sign_up("ann")
+    id = send_down(ann).text_at("id")
+    wait(31m)
+    rooms = mapped_rooms(ann)
+    expect rooms.size == 4
+    start(["DAMAGE=stray_entry"])
+
+    wait(11m)
+    expect journal(ann, id).contains("Something is amiss")
+    expect mapped_rooms(ann) == rooms
+    expect send_down(ann).status() == 201
+    expect mapped_rooms(ann) == rooms
   })
 }
 
