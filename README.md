@@ -107,10 +107,11 @@ Proved of every change that any route or job can make, and checked again as it's
 - A party that reaches a room takes all the treasure there, and no other party takes any treasure or pack. With the order of turns, that gives a treasure to whoever reaches it first. A party has reached a room if it walks in and any monster is dead or sneaked past, but not if it runs past, is driven off or is beaten. It can only drop its own treasure, in the next room.
 - Loot is only given out once, by its player, among those who went, after they're home. The record that says so is never removed, and only changes as its party comes back.
 - No change locks an opened door again, adds a lock to an open floor, alters the seed, rewrites a journal, or sends down a party for another player. Only the warden opens a floor below the first, and none is closed again.
-- A player's map only gains the camp, or a room next to their own party.
+- A player's map only gains the camp, or a room next to their own party. It never loses a room, whether their party sets out, takes a turn, comes home, is beaten or is rescued.
 
 Proved of `GET /map` and `GET /map/:floor` (src/privacy.stet):
 - What they show doesn't depend on another player's map or party, or on the dungeon as it is now. That the two handlers ask for the caller's own map is only tested.
+- `GET /map` lists every room on the map (src/company_routes.stet). That the drawing shows them all is only tested.
 
 Checked by the compiler (package.stet):
 - Only src/warden.stet can call the functions that set a role or a password, and only src/main.stet can have it do so.
@@ -124,7 +125,7 @@ Only tested:
 - That turns come on time, even when they're tied or the server is catching up, and that a tie goes to the party that set out first.
 - That players can't read each other's expeditions or journals, and that no reply gives away where another's party is. They do share the marks that parties leave on the dungeon, and the dice, which every party's turn moves on.
 - That crashes skip and repeat no turn, and that a day goes the same way if the server is down or its disk is full for part of it, even if a floor is opened or a party is sent down before it has caught up.
-- That rooms and their passages never change, that a map is never lost between trips, and that a party only goes down to a floor that was open at the time of its turn.
+- That rooms and their passages never change, that a map keeps its passages between trips, and that a party only goes down to a floor that was open at the time of its turn.
 - Who the warden is after a start, which passwords and tokens then work, and that no setting takes over a player's account. Generated histories of starts are checked against a plain model, and a start is tried with crashes and other faults (src/warden.tests).
 - That valid requests are accepted.
 - Fights, how long a monster stays dead, locks, rests, what a fleeing or beaten party drops, the even split of loot, and levels.

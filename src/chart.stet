@@ -37,6 +37,10 @@ pub spec fn Chart.is_route(self, route: [RoomId], from: RoomId, to: RoomId) -> B
     and (every i in 1..route.size { @joins(route[i - 1], route[i]) })
 }
 
+pub spec fn Chart.has_rooms_of(self, earlier: Chart) -> Bool {
+  every room, _ in earlier.rooms { @rooms.has(room) }
+}
+
 // No room or passage of the earlier chart has been forgotten.
 pub spec fn Chart.extends(self, earlier: Chart) -> Bool {
   every room, sketch in earlier.rooms {

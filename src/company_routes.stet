@@ -72,6 +72,10 @@ fn draw_map(caller: SignedIn<Text>, request: Request, floor: Floor) -> Response 
 }
 
 pub fn map_view(state: State, viewer: Str) -> MapView {
+  claim every room, _ in state.chart_of(viewer).rooms {
+    result.rooms.any(each => each.room == room)
+  }
+
   MapView { rooms: room_views(state.chart_of(viewer)) }
 }
 

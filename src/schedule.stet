@@ -87,6 +87,11 @@ pub fn play_turn(edit state: State, player: Str) {
       state.charts.row(player) is some(chart) and has_only_earned_rooms(old state, player, chart)
   }
 
+  claim (old state).outings.row(player) is some(earlier) and match state.outings.row(player) {
+    some(later) => later.party.trek.chart.has_rooms_of(earlier.party.trek.chart)
+    none => state.charts.row(player) is some(chart) and chart.has_rooms_of(earlier.party.trek.chart)
+  }
+
   // It takes just what it reaches. The last two claims say that again in the rules' own terms.
   claim (old state).outings.row(player) is some(earlier) and match state.outings.row(player) {
     some(later) => turn.loots_fairly(

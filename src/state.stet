@@ -205,7 +205,20 @@ pub State is saved_state.Stored {
     seed_stays = dungeon.seed == before.dungeon.seed or before.dungeon.open_floors() == 0
     kept_seed_stays = tx.keeps_rule("the seed never changes", seed_stays)
     proved require kept_seed_stays
+
+    maps_stay = outings.all_changes(
+      before.outings,
+      (player, _, _) => keeps_map(before, after, player),
+    ) and charts.all_changes(before.charts, (player, _, _) => keeps_map(before, after, player))
+    kept_maps_stay = tx.keeps_rule("a map never loses a room", maps_stay)
+    proved require kept_maps_stay
   }
+}
+
+// The map is in one table while the player's party is out, and in another once it's back.
+fn keeps_map(before: State, after: State, player: Str) -> Bool {
+  later = after.chart_of(player)
+  before.chart_of(player).rooms.all((room, _) => later.rooms.has(room))
 }
 
 // Whether each room on this chart is the camp, on the player's map already, or next to their party.

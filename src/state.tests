@@ -120,6 +120,39 @@ test "a map only gains a room that its party has come to" {
   })
 }
 
+test "a map never loses a room" {
+  var home = new_state()
+  _ = send_down(edit home, "ann")
+  while home.outings.has("ann") { schedule.play_turn(edit home, "ann") }
+  expect not is_allowed(home, "ann", state => state.charts.remove("ann"))
+  expect not is_allowed(home, "ann", state => state.charts.put("ann", Chart()))
+  expect not is_allowed(home, "ann", state => {
+    state.charts.remove("ann")
+    _ = send_down(edit state, "ann", at: noon)
+    state.charts.put("ann", home.chart_of("ann"))
+  })
+
+  var out = new_state()
+  _ = send_down(edit out, "ann")
+  schedule.play_turn(edit out, "ann")
+  at_first = out.outings.get("ann") else panic("it's out")
+  schedule.play_turn(edit out, "ann")
+  outing = out.outings.get("ann") else panic("it's still out")
+  expect not is_allowed(out, "", state => {
+    schedule.play_turn(edit state, "ann")
+    _ = state.outings.update("ann", later => { later.party.trek = at_first.party.trek })
+  })
+
+  status: expeditions.Status = each(:home, :beaten)
+  for chart in [outing.party.trek.chart, at_first.party.trek.chart, Chart()] {
+    expect (chart == outing.party.trek.chart) == is_allowed(out, "", state => {
+      expeditions.finish(edit state, "ann", outing, status, noon)
+      state.charts.put("ann", chart)
+      schedule.cue_next_turn(edit state)
+    })
+  }
+}
+
 test "a door that's been opened stays open" {
   var before = new_state()
   door = before.dungeon.locks.all().keys()[0]

@@ -16,6 +16,7 @@ pub fn play(edit party: Party, edit dungeon: Dungeon, edit scene: Scene) {
   claim terminates  // Nothing would stop a turn that didn't, and every other change would wait.
   claim loots_fairly(old party, party, old dungeon, dungeon, scene.now)
   claim learns_only_next_door(old party.trek, party.trek.chart, old dungeon)
+  claim party.trek.chart.has_rooms_of(old party.trek.chart)
   claim any planner.plan(_, _) returned planned {
     follows(planned, old party, party, old dungeon, scene.now)
   }
@@ -155,6 +156,7 @@ fn enter(edit party: Party, edit dungeon: Dungeon, edit scene: Scene, room: Room
   proved require not party.is_beaten()
   claim loots_fairly(old party, party, old dungeon, dungeon, scene.now)
   claim learns_only_next_door(old party.trek, party.trek.chart, old dungeon)
+  claim party.trek.chart.has_rooms_of(old party.trek.chart)
   claim went_for(room, old party, party, old dungeon, scene.now)
 
   // A beaten party's loot can't be divided, so any that it kept would be lost for good.
