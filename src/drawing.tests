@@ -1,5 +1,6 @@
 import ./chart { Sketch }
 import ./grid { camp }
+import ./layout
 
 test "a map shows known rooms, and only the doorways of the rooms beyond" {
   var chart = Chart()
@@ -7,4 +8,13 @@ test "a map shows known rooms, and only the doorways of the rooms beyond" {
   chart.record(101, Sketch { name: "lair", open: [100, 102, 111], has_loot: true })
   chart.record(111, Sketch { name: "well", open: [101, 211] })
   expect draw(chart, 1).lines()[2..6] == ["[<]-[$]- ?", " #   |", " ?  [>]", ""]
+}
+
+test "each room on a map is drawn, on any floor" (seed: u16, floor: Floor) {
+  var chart = Chart()
+  for room, laid_out in layout.lay_out(seed, floor).rooms {
+    chart.record(room, Sketch { name: laid_out.name, open: laid_out.exits })
+    grid_lines = draw(chart, floor).lines()[2..2 + 2 * side]
+    expect grid_lines.sum(line => line.count("[")) == chart.rooms.size
+  }
 }
