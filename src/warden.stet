@@ -59,7 +59,6 @@ pub fn appoint(appointment: Appointment) {
     if not keeps_tokens {
       members.set_password(edit tx, id, password, members.allowed_by_app(), database)
       members.set_role(edit tx, id, warden_role, members.allowed_by_app(), database)
-      tx.log_after_commit("{id} is the warden, and has to log in with the given password")
     }
 
     if not keeps_tokens or not state.wardens.tenures.has(id) {
@@ -95,6 +94,5 @@ fn Wardens.dismiss_all_but(edit self, edit tx: Tx, id: Str) {
   for other in tx.members.list().items.filter(member => is_warden(member) and member.id != id) {
     members.set_role(edit tx, other.id, 0, members.allowed_by_app(), database)
     @tenures.put(other.id, :dismissed)
-    tx.log_after_commit("{other.id} is no longer a warden")
   }
 }
