@@ -114,7 +114,7 @@ Proved of `GET /map` and `GET /map/:floor` (src/privacy.stet):
 - `GET /map` lists every room on the map (src/company_routes.stet). That the drawing shows them all is only tested.
 
 Checked by the compiler (package.stet):
-- Only src/warden.stet can call the functions that set a role or a password, and only src/main.stet can have it do so.
+- Only src/warden.stet can call the functions that change a role or a password, and only src/main.stet can have it do so.
 
 Checked as each turn runs:
 - A party only steps through a real, unlocked passage, into a room on an open floor. Otherwise the turn panics.
