@@ -7,7 +7,7 @@ None.
 1. My party only plans routes through rooms that it knows.
 2. My party always has the torches for the shortest way home that it knows.
 3. Each treasure is in exactly one place, and none is ever lost or copied.
-4. A treasure goes to the party that reaches it first, even if the server was down in between.
+4. A treasure goes to the first party that reaches it after it appears, even if the server was down.
 5. A door that's been opened stays open, and a dropped pack stays until someone picks it up.
 6. Only I can read my journal and map or divide my loot, and it's divided once, among those who
    went.
@@ -18,6 +18,10 @@ None.
 10. After a start that names a warden, only someone who has logged in with that name and that
     password can open a floor.
 11. No setting gives anyone the account of a player who was never a warden.
+12. A restock only adds one treasure to each empty hiding place. It never piles them up, or moves,
+    copies or alters another.
+13. A hunting party uses only its own map, and always has the torches to get home.
+14. Only the warden changes when a floor is restocked, and a restock that's due is never cancelled.
 
 ## Other rules
 - An empty `WARDEN_NAME` or `WARDEN_PASSWORD` counts as not given.
@@ -25,7 +29,16 @@ None.
 - A warden's name can't have a space at either end, as at `/join`, though a login ignores those.
 - The dungeon has 10 floors of 49 rooms, since the fullest bags barely reach the tenth. The first is
   open from the start, and the warden opens the rest in order.
-- A floor that's picked clean doesn't fill up again by itself. New treasure comes with a new floor.
+- A restock leaves doors, monsters, packs, maps and the parties' dice alone.
+- A new treasure's name and worth are drawn by the same rules as its room's first, and depend only on
+  the seed, the room, and how often that room has been refilled.
+- A treasure's id is the number of the room that it started in, plus 10,000 for each time that the
+  room had been refilled by then. So room 126's are 126, 10126, 20126 and so on.
+- Restocks and turns happen in one order of time, and a restock goes first in a tie. Restocks that
+  were missed while the server was down are made at their own times, among the missed turns.
+- However many restocks have nothing to add, they don't noticeably delay a turn.
+- A map from before there were hiding places shows none in a room until a party looks into it again.
+- In a drawing, stairs and loot are shown in place of a hiding place.
 - Supplies are free, and only bag sizes limit them. A party pools them, and needs two torches to go.
 - Only torches have to cover the way home.
 - A party has at most 30 orders, and a player at most 2,000 expeditions.
@@ -36,7 +49,7 @@ None.
 - Each party starts with all that its player's earlier ones mapped. Players don't share maps.
 - A party only sets off for a place that it could get home from. It prefers the deepest floor that
   it has reached, and then the nearest place.
-- `salvage` doesn't take a party back to a room that it has been in on this trip.
+- `salvage` and `hunt` don't take a party back to a room that it has been in on this trip.
 - With no order to follow and no doorway to explore, it revisits known rooms, and then goes home.
 - A party that has turned back doesn't rest or go out again, even if it finds more torches. It still
   meets monsters and picks things up.
