@@ -71,6 +71,24 @@ game /expeditions/$id/division --json '{"shares": []}'
 | `GET /floors` | The open floors, and how many treasures still lie on each |
 | `PUT /floors/:floor` | The warden opens the next floor |
 
+## The map
+
+A hiding place is a room that had a treasure when its floor opened. A party can tell one whenever it looks into it, and `GET /map` then has `hiding_place` true for that room. The drawing shows it as `[*]`, unless it has stairs or loot to show there.
+
+A room's number is 100 × its floor + 10 × its row + its column. Rows and columns count from 0 to 6, starting at the drawing's top left. Row 0 is the third line, with a line of doors between each row and the next, and each column is four characters wide. Rows and columns where you know no room are blank, but still count. So these hiding places are 103, 115 and 126:
+
+    Floor 1
+
+                [*]-[ ]- ?
+                 |
+             ? #[ ]-[ ]-[*]# ?
+                     |   |
+            [<]-[ ]-[>]-[ ]-[*]
+             |       |       |
+             ?       ?      [ ]
+                             #
+                             ?
+
 ## Orders
 
 Each turn burns one torch, and is a step to the next room, a try at a lock, or a rest. The party follows the first order whose conditions all hold and that it can carry out. No order keeps it out once it has fewer than two torches beyond what the way home needs.

@@ -12,6 +12,7 @@ pub data Sketch {
   open: List<RoomId>,
   locked: List<RoomId> = [],
   has_loot: Bool = false,
+  is_hiding_place: Bool = false,
 }
 
 pub type Chart { pub readonly rooms: Map<RoomId, Sketch> = Map() }

@@ -58,6 +58,7 @@ pub data RoomView is Json {
   open: List<Int>,
   locked: List<Int>,
   has_loot: Bool,
+  hiding_place: Bool,
 }
 
 pub data MapView is Json { rooms: List<RoomView> }
@@ -85,8 +86,8 @@ pub fn drawn_map(state: State, viewer: Str, floor: Floor) -> Text {
 
 fn room_views(chart: Chart) -> List<RoomView> {
   rooms = chart.rooms.map((room, sketch) => {
-    Sketch { name, open, locked, has_loot } = sketch
-    RoomView { room, name, open, locked, has_loot }
+    Sketch { name, open, locked, has_loot, is_hiding_place } = sketch
+    RoomView { room, name, open, locked, has_loot, hiding_place: is_hiding_place }
   })
 
   rooms.sorted_by(each => each.room)

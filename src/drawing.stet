@@ -2,7 +2,7 @@
 import ./chart { Chart }
 import ./grid { Floor, floor_of, room_at, RoomId, side }
 
-const legend = "[<] stairs up   [>] stairs down   [$] loot left behind   # locked   ? unexplored"
+const legend = "[<] stairs up   [>] stairs down   [$] loot left behind   [*] hiding place   # locked   ? unexplored"
 
 pub fn draw(chart: Chart, floor: Floor) -> Text {
   var lines: List<Text> = ["Floor {floor}", ""]
@@ -36,7 +36,8 @@ fn draw_room(chart: Chart, room: RoomId) -> Str {
 
   if sketch.open.any(exit => floor_of(exit) > floor_of(room)) { return "[>]" }
   if sketch.open.any(exit => floor_of(exit) < floor_of(room)) { return "[<]" }
-  if sketch.has_loot { "[$]" } else { "[ ]" }
+  if sketch.has_loot { return "[$]" }
+  if sketch.is_hiding_place { "[*]" } else { "[ ]" }
 }
 
 fn draw_door(chart: Chart, a: RoomId, b: RoomId, if_open: Str) -> Text {

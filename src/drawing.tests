@@ -10,6 +10,16 @@ test "a map shows known rooms, and only the doorways of the rooms beyond" {
   expect draw(chart, 1).lines()[2..6] == ["[<]-[$]- ?", " #   |", " ?  [>]", ""]
 }
 
+test "a hiding place is marked, unless the room has stairs or loot to show" {
+  var chart = Chart()
+  empty = Sketch { name: "nook", open: [], is_hiding_place: true }
+  chart.record(100, empty)
+  chart.record(101, Sketch { ..empty, has_loot: true })
+  chart.record(102, Sketch { ..empty, open: [202] })
+  chart.record(103, Sketch { ..empty, is_hiding_place: false })
+  expect draw(chart, 1).lines()[2] == "[*] [$] [>] [ ]"
+}
+
 test "each room on a map is drawn, on any floor" (seed: u16, floor: Floor) {
   var chart = Chart()
   for room, laid_out in layout.lay_out(seed, floor).rooms {

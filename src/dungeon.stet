@@ -82,6 +82,10 @@ pub fn Dungeon.live_monster(self, room: RoomId, now: Moment) -> Monster? {
   if monster.is_alive(now) { monster } else { none }
 }
 
+// Whether the room had a treasure when its floor opened. That treasure has the room's number as its
+// id, wherever it is now.
+pub fn Dungeon.is_hiding_place(self, room: RoomId) -> Bool { @treasures.has(room) }
+
 // What a party sees of a room.
 pub fn Dungeon.sketch(self, id: RoomId) -> Sketch {
   room = @room(id)
@@ -90,5 +94,6 @@ pub fn Dungeon.sketch(self, id: RoomId) -> Sketch {
     open: room.exits.filter(exit => not @is_locked(id, exit)),
     locked: room.exits.filter(exit => @is_locked(id, exit)),
     has_loot: @packs.has(id) or @treasures.count_by(it => it.room, id) > 0,
+    is_hiding_place: @is_hiding_place(id),
   }
 }

@@ -200,6 +200,18 @@ test "a guarded treasure waits for a party that gets past its guard" {
   expect [timid, bold, late].map(party => loot.carried_gold(party, dungeon)) == [0, 30, 0]
 }
 
+test "a party can tell a hiding place, even if it's empty or the party is driven off" {
+  var dungeon = dungeon_with(Monster { kind: :ogre, floor: 1 })
+  hide(edit dungeon, vault, 30)
+
+  // A treasure that's dropped in the hall doesn't make that a hiding place.
+  treasure.move(edit dungeon.treasures, vault, each(:lying_in(vault), :lying_in(hall)))
+  var party = party_of("ann", dungeon, `[{"do":"flee"}]`)
+  _ = play_out(edit party, edit dungeon)
+  expect not party.visited.has(vault)
+  expect party.trek.chart.rooms.filter((_, sketch) => sketch.is_hiding_place).keys() == [vault]
+}
+
 test "a party can be told to quit while it's ahead" {
   var dungeon = dungeon_with(Monster { kind: :rat, floor: 1 })
   hide(edit dungeon, hall, 30)

@@ -1,0 +1,62 @@
+// Helpers for scenes that begin once Ann's first party is home, with the treasures of rooms 103,
+// 115 and 126.
+import server/scenarios { TestClient, anonymous, as_user, wait }
+import ./main
+
+fn sign_in(path: Str, name: Str) -> TestClient {
+  as_user(name).with_login(anonymous().post(path, "name={name}&password={name}+password", :form))
+}
+
+pub fn join(name: Str) -> TestClient { sign_in("/join", name) }
+
+// The scene is given Ann and the warden. A turn takes a second.
+pub fn after_first_trip(scene: fn(TestClient, TestClient)) {
+  settings: [Str; 4] = ["SEED=7", "TURN=1s", "WARDEN_NAME=wanda", "WARDEN_PASSWORD=wanda password"]
+  scenarios.run(main.main, settings: settings, () => {
+    (ann, warden) = (join("ann"), sign_in("/login", "wanda"))
+    expect loot_ids(ann, make_trip(ann, 20, "")) == [103, 115, 126]
+    expect treasures_left(ann) == 17
+    scene(ann, warden)
+  })
+}
+
+// `orders` is what goes inside the list's brackets.
+pub fn send_down(player: TestClient, torches: Int, orders: Str) -> scenarios.Reply {
+  brakka = "\{\"adventurer\":\"brakka\",\"torches\":{min(torches, 14)}}"
+  osric = "\{\"adventurer\":\"osric\",\"torches\":{max(torches - 14, 0)}}"
+  bags = "[{brakka},{osric}," + `{"adventurer":"isolde"},{"adventurer":"gorm"}]`
+  player.post("/expeditions", "\{\"bags\":{bags},\"orders\":[{orders}]}")
+}
+
+// Returns the expedition's path, once the party is home.
+pub fn make_trip(player: TestClient, torches: Int, orders: Str) -> Text {
+  trip = "/expeditions/{send_down(player, torches, orders).text_at("id")}"
+  wait(1s * (torches + 1))
+  expect player.get(trip).text_at("status") == "home"
+  trip
+}
+
+// Returns one field of each item in one of a reply's lists.
+fn ints_in(reply: scenarios.Reply, list: Str, field: Str) -> List<Int> {
+  List.filled_by(reply.int_at("{list}.size"), at => reply.int_at("{list}.{at}.{field}"))
+}
+
+pub fn loot_ids(player: TestClient, trip: Str) -> List<Int> {
+  ints_in(player.get(trip), "loot", "id")
+}
+
+pub fn treasures_left(player: TestClient) -> Int {
+  player.get("/floors").int_at("floors.0.treasures_left")
+}
+
+pub fn hiding_places(player: TestClient) -> List<Int> {
+  map = player.get("/map")
+  var found = List<Int>()
+  for at, room in ints_in(map, "rooms", "room") {
+    flag = map.json_at("rooms.{at}.hiding_place")
+    expect flag is "true" | "false"
+    if flag == "true" { found.push(room) }
+  }
+
+  found
+}
