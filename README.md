@@ -98,12 +98,15 @@ Each turn burns one torch, and is a step to the next room, a try at a lock, or a
 | `explore` | Heads for an open doorway to an unknown room. It does this if no order applies |
 | `descend` | Heads for stairs that it knows. It never goes below floor 1 without this |
 | `salvage` | Heads for a room where its map shows treasure or a pack |
+| `hunt` | Heads for a hiding place on its map that it hasn't been in on this trip. With `"room": 103`, only that room counts |
 | `pick_lock`, `force_lock` | Heads for a locked door to an unknown room. A failed pick snaps a lockpick, and forcing hurts |
 | `rest` | Eats a ration to heal, if anyone's hurt and no monster is in the room |
 | `go_home` | Turns back for good |
 | `fight`, `flee`, `sneak` | Are for each round against a monster. It fights if none applies, and can only sneak in the first |
 
 The conditions are `health_below` (a percentage of the whole party's health), `loot_at_least` (gold), `above_floor` (it hasn't been that deep on this trip) and, against a monster, `outmatched` (true if winning would likely cost half of the health that it has left).
+
+Rank several hunts, each with a `room`, to give a route of your own. Any room on floors 1 to 10 is accepted. The party passes over the order if that isn't a hiding place on its map, is deeper than it has yet been on this trip, is one that it has been in or fled from on this trip, or if it couldn't get there and home.
 
 Gold raises an adventurer's level, and so their health and might: 50 for level 2, 200 for level 3, 450 for level 4, and so on. NOTES.md has the finer rules.
 

@@ -21,7 +21,7 @@ pub fn after_first_trip(scene: fn(TestClient, TestClient)) {
 }
 
 // `orders` is what goes inside the list's brackets.
-pub fn send_down(player: TestClient, torches: Int, orders: Str) -> scenarios.Reply {
+pub fn set_out(player: TestClient, torches: Int, orders: Str) -> scenarios.Reply {
   brakka = "\{\"adventurer\":\"brakka\",\"torches\":{min(torches, 14)}}"
   osric = "\{\"adventurer\":\"osric\",\"torches\":{max(torches - 14, 0)}}"
   bags = "[{brakka},{osric}," + `{"adventurer":"isolde"},{"adventurer":"gorm"}]`
@@ -30,7 +30,7 @@ pub fn send_down(player: TestClient, torches: Int, orders: Str) -> scenarios.Rep
 
 // Returns the expedition's path, once the party is home.
 pub fn make_trip(player: TestClient, torches: Int, orders: Str) -> Text {
-  trip = "/expeditions/{send_down(player, torches, orders).text_at("id")}"
+  trip = "/expeditions/{set_out(player, torches, orders).text_at("id")}"
   wait(1s * (torches + 1))
   expect player.get(trip).text_at("status") == "home"
   trip
@@ -59,4 +59,8 @@ pub fn hiding_places(player: TestClient) -> List<Int> {
   }
 
   found
+}
+
+pub fn rooms_walked(player: TestClient, trip: Str) -> List<Int> {
+  ints_in(player.get("{trip}/journal"), "entries", "room")
 }

@@ -20,6 +20,10 @@ pub fn room_at(floor: Floor, row: Int, column: Int) -> RoomId {
 
 pub fn floor_of(room: RoomId) -> Int { room / 100 }
 
+pub fn is_room_on_a_floor(number: Int) -> Bool {
+  1 <= number / 100 <= deepest_floor and number / 10 % 10 < side and number % 10 < side
+}
+
 // The same for both directions, so it can be a key.
 pub type Passage = (RoomId, RoomId)
 

@@ -478,7 +478,7 @@ test "whatever fails, a party sets out once, and no turn is skipped or repeated"
 const every_order = """
   [\{"do":"go_home","loot_at_least":1}, \{"do":"flee","outmatched":true}, \{"do":"fight"},
    \{"do":"sneak"}, \{"do":"rest","health_below":60}, \{"do":"salvage"}, \{"do":"pick_lock"},
-   \{"do":"explore"}, \{"do":"force_lock"}, \{"do":"descend","above_floor":2}]
+   \{"do":"hunt","room":126}, \{"do":"explore"}, \{"do":"force_lock"}, \{"do":"descend","above_floor":2}]
   """
 
 // The next two tests find each route by themselves. If they can't make a request work, send that

@@ -1,9 +1,10 @@
 // A plain model of what a party should do on its turn, from README.md and NOTES.md. It reads the
 // stored rows, and calls none of the game's planning, route finding or reading of orders.
+import ./chart { Sketch }
 import ./dungeon { Dungeon }
 import ./grid { camp, RoomId }
 import ./monsters { Monster }
-import ./orders { Action }
+import ./orders { Action, Order }
 import ./party { Party }
 
 // `action` is none for a visit to a known room. `steps` are the rooms that the party may make for
@@ -13,7 +14,7 @@ pub data Intent { action: Action?, steps: List<RoomId> }
 // A room to go to, and perhaps a doorway to go through from there.
 data Target { action: Action?, room: RoomId, beyond: RoomId? = none }
 
-data Known { open: List<RoomId>, locked: List<RoomId>, has_loot: Bool }
+data Known { open: List<RoomId>, locked: List<RoomId>, has_loot: Bool, is_hiding_place: Bool }
 
 pub fn intent(party: Party, dungeon: Dungeon, now: Moment) -> Intent {
   (here, known) = (party.trek.here, look_around(party, dungeon))
@@ -35,14 +36,16 @@ pub fn intent(party: Party, dungeon: Dungeon, now: Moment) -> Intent {
     possible.push(:rest)
   }
 
-  var action = ordered(party, dungeon, possible, none)
+  hunts = targets.filter(target => target.action == :hunt).map(target => Int(target.room))
+  order = ordered(party, dungeon, possible, hunts, none)
+  var action = order?.action
   if action is none and possible.has(:explore) { action = :explore }
   if action == :rest { return Intent { action, steps: [] } }
 
   wanted = targets.filter(target => if action is none {
     target.beyond is none
   } else {
-    target.action == action
+    target.action == action and (order?.room is none or order?.room == Int(target.room))
   })
 
   best = wanted.map(target => rank(target, from_here)).min() else return going_home
@@ -60,7 +63,7 @@ pub fn intent(party: Party, dungeon: Dungeon, now: Moment) -> Intent {
 
 // What the party should do in its first round against this monster.
 pub fn first_round(party: Party, dungeon: Dungeon, monster: Monster) -> Action {
-  ordered(party, dungeon, [:fight, :flee, :sneak], monster) else :fight
+  ordered(party, dungeon, [:fight, :flee, :sneak], [], monster)?.action else :fight
 }
 
 // It keeps out of each room that it fled from, oldest first, if it can still get home.
@@ -86,7 +89,8 @@ fn rank(target: Target, from_here: Map<RoomId, Int>) -> (Int, Int) {
 fn look_around(party: Party, dungeon: Dungeon) -> Map<RoomId, Known> {
   var known = Map<RoomId, Known>()
   for room, sketch in party.trek.chart.rooms {
-    known[room] = Known { open: sketch.open, locked: sketch.locked, has_loot: sketch.has_loot }
+    Sketch { open, locked, has_loot, is_hiding_place, .. } = sketch
+    known[room] = Known { open, locked, has_loot, is_hiding_place }
   }
 
   here = party.trek.here
@@ -108,6 +112,7 @@ fn all_targets(party: Party, known: Map<RoomId, Known>, open_floors: Int) -> Lis
     if room / 100 > depth { continue }
     if not party.visited.has(room) {
       targets.push(Target { action: if seen.has_loot { :salvage } else { none }, room })
+      if seen.is_hiding_place { targets.push(Target { action: :hunt, room }) }
     }
 
     for beyond in seen.open {
@@ -157,7 +162,13 @@ fn steps_toward(
   known[from].open.filter(exit => left.get(exit) == left[from] - 1)
 }
 
-fn ordered(party: Party, dungeon: Dungeon, possible: [Action], monster: Monster?) -> Action? {
+fn ordered(
+  party: Party,
+  dungeon: Dungeon,
+  possible: [Action],
+  hunts: [Int],
+  monster: Monster?,
+) -> Order? {
   health = party.members.sum(member => member.health)
   full_health = party.members.sum(member => member.full_health())
   carried = dungeon.treasures.all()
@@ -165,6 +176,7 @@ fn ordered(party: Party, dungeon: Dungeon, possible: [Action], monster: Monster?
     .filter(found => found.place == :carried_by(party.expedition_id))
   for order in party.orders {
     if not possible.has(order.action) { continue }
+    if order.room is some(room) and not hunts.has(room) { continue }
     if order.health_below is some(percent) and 100 * health >= percent * full_health { continue }
     if order.loot_at_least is some(gold) and carried.sum(found => found.gold) < gold { continue }
     if order.above_floor is some(floor) and deepest(party) >= floor { continue }
@@ -174,7 +186,7 @@ fn ordered(party: Party, dungeon: Dungeon, possible: [Action], monster: Monster?
       continue
     }
 
-    return order.action
+    return order
   }
 
   none

@@ -1,7 +1,7 @@
 // A player's standing orders. Whenever a party has a choice, it follows the highest-ranked order
 // whose conditions all hold and that it can carry out.
 import json { Json }
-import ./grid { Floor }
+import ./grid { Floor, is_room_on_a_floor, RoomId }
 
 pub type Action =
   | rest
@@ -9,6 +9,7 @@ pub type Action =
   | explore
   | descend
   | salvage
+  | hunt
   | pick_lock
   | force_lock
   | fight
@@ -17,15 +18,19 @@ pub type Action =
 
 pub type Percent = Int where 1 <= it <= 100
 
+pub type RoomNumber = Int where is_room_on_a_floor(it), "no room on floors 1 to 10 has that number"
+
 pub data Order {
   action: Action,
   health_below: Percent? = none,  // of the whole party's full health
   loot_at_least: Size? = none,    // in gold
   above_floor: Floor? = none,     // The party hasn't been this deep yet on this expedition.
   outmatched: Bool? = none,       // by the monster that it's facing
+  room: RoomNumber? = none,       // the only hiding place that counts for a hunt
 }
   where outmatched is none or action is :fight | :flee | :sneak,
-    "outmatched only goes with fight, flee or sneak"
+    "outmatched only goes with fight, flee or sneak",
+    room is none or action is :hunt, "room only goes with hunt"
 
 pub Order is Json { action as "do" }
 
@@ -46,15 +51,24 @@ pub fn Order.applies(self, now: Situation) -> Bool {
     and (@outmatched is not some(wanted) or now.is_outmatched == wanted)
 }
 
-// Returns the position of the order to follow.
-pub fn first_to_follow(orders: [Order], now: Situation, possible: [Action]) -> Size? {
+fn Order.can_be_done(self, possible: [Action], huntable: [RoomId]) -> Bool {
+  possible.has(@action) and (@room is not some(wanted) or huntable.any(room => room == wanted))
+}
+
+// Returns the position of the order to follow. `huntable` are the rooms that a hunt could head for.
+pub fn first_to_follow(
+  orders: [Order],
+  now: Situation,
+  possible: [Action],
+  huntable: [RoomId] = [],
+) -> Size? {
   claim if result is some(at) {
-    at < orders.size and possible.has(orders[at].action) and orders[at].applies(now)
+    at < orders.size and orders[at].can_be_done(possible, huntable) and orders[at].applies(now)
   }
 
   claim every at in 0..(result else orders.size) {
-    not (possible.has(orders[at].action) and orders[at].applies(now))
+    not (orders[at].can_be_done(possible, huntable) and orders[at].applies(now))
   }
 
-  orders.find_where(order => possible.has(order.action) and order.applies(now))
+  orders.find_where(order => order.can_be_done(possible, huntable) and order.applies(now))
 }

@@ -24,3 +24,15 @@ test "an order that doesn't apply, or can't be carried out, is passed over" {
 }
 
 expect json.try_decode<Order>(`{"do":"rest","outmatched":true}`) is none
+
+test "a hunt can name any room on floors 1 to 10, and no other" {
+  var rooms = Set<Int>()
+  for floor in 1..=10 {
+    for at in 0..49 { rooms.add(100 * floor + 10 * (at / 7) + at % 7) }
+  }
+
+  for number in List.filled_by(2_600, at => at - 1_300) + [Int.min_value(), Int.max_value()] {
+    order = json.try_decode<Order>(json.object().put("do", "hunt").put("room", number).finish())
+    expect (order is not none) == rooms.has(number)
+  }
+}

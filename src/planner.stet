@@ -1,7 +1,7 @@
 // Decides where a party goes next. It's given the party and its chart, and never the dungeon.
 import ./chart { Route }
 import ./grid { camp, floor_of, RoomId }
-import ./orders { Action, first_to_follow }
+import ./orders { Action, first_to_follow, Order }
 import ./party { Party }
 
 // What the party will do at the end of its route. The rooms here lie beyond a door or stairs.
@@ -49,11 +49,12 @@ pub fn plan(party: Party, outlook: Outlook) -> Plan {
   routes = party.trek.chart.routes_from(party.trek.here, party.shunned)
   options = find_options(party, routes, outlook)
   possible = options.filter_map(option => option.action)
-  order = first_to_follow(party.orders, party.situation(outlook.loot), possible)
+  huntable = options.filter(option => option.action == :hunt).map(option => option.room)
+  order = first_to_follow(party.orders, party.situation(outlook.loot), possible, huntable)
 
   // With no order to follow, it looks for new rooms, and then for what's new in old ones.
-  action: Action = if order is some(at) { party.orders[at].action } else { :explore }
-  chosen = options.first_where(option => option.action == action)
+  wanted = if order is some(at) { party.orders[at] } else { Order { action: :explore } }
+  chosen = options.first_where(option => option.fulfills(wanted))
     else options.first_where(option => option.goal is :search)
     else return home_plan(party, :nothing_in_reach)
 
@@ -73,7 +74,7 @@ spec fn carries_out(goal: Goal, action: Action) -> Bool {
     :enter(_) => action is :explore | :descend
     :pick_lock(_) => action is :pick_lock
     :force_lock(_) => action is :force_lock
-    :search => action is :salvage
+    :search => action is :salvage | :hunt
     :rest => action is :rest
     :go_home(reason) => action is :go_home and reason is :ordered
   }
@@ -85,6 +86,10 @@ fn home_plan(party: Party, reason: Reason) -> Plan {
 
 // Something that the party could do, where, and the order that would ask for it.
 data Option { action: Action?, room: RoomId, goal: Goal }
+
+fn Option.fulfills(self, order: Order) -> Bool {
+  @action == order.action and (order.room is not some(room) or @room == room)
+}
 
 // Returns all that the party could do and still get home. Of those for one action, the best is
 // first.
@@ -109,8 +114,10 @@ fn find_options(party: Party, routes: Map<RoomId, Route>, outlook: Outlook) -> L
     spare_torches = trek.torches - (route.size - 1) - (from_camp[room].size - 1)
     if spare_torches < 0 or floor_of(room) > deepest { continue }
     if not party.visited.has(room) {
-      action: Action? = if trek.chart.rooms[room].has_loot { :salvage } else { none }
+      sketch = trek.chart.rooms[room]
+      action: Action? = if sketch.has_loot { :salvage } else { none }
       options.push(Option { action, room, goal: :search })
+      if sketch.is_hiding_place { options.push(Option { action: :hunt, room, goal: :search }) }
     }
 
     // Going through a door takes a torch, and so does coming back.

@@ -78,3 +78,48 @@ test "a party can be sent for loot that an earlier one left behind" {
   party.trek.look_at(102, Sketch { ..sketch_of(102), has_loot: true })
   expect plan(party, two_floors) == Plan { route: [100, 101, 102], goal: :search, order: 0 }
 }
+
+// The party's map has hiding places in 101 and 102, and in 200, below the stairs.
+fn hunters(orders: Str, torches: Int = 20) -> Party {
+  var party = party_with(orders, torches)
+  for room in 101..=102 {
+    party.trek.look_at(room, Sketch { ..sketch_of(room), is_hiding_place: true })
+  }
+
+  party.trek.look_at(200, Sketch { name: "cellar", open: [101], is_hiding_place: true })
+  party
+}
+
+test "a hunt heads for the nearest hiding place that's left, on the deepest floor reached" {
+  var party = hunters(`[{"do":"hunt"}]`)
+  expect plan(party, two_floors) == Plan { route: [100, 101], goal: :search, order: 0 }
+  party.visited.push(101)
+  expect plan(party, two_floors).route == [100, 101, 102]
+  party.visited.push(201)
+  expect plan(party, two_floors).route == [100, 101, 200]
+  party.visited += [102, 200]
+  expect plan(party, two_floors).order is none
+}
+
+test "a hunt for one room goes past other hiding places" {
+  party = hunters(`[{"do":"hunt","room":102},{"do":"hunt"}]`, torches: 5)
+  expect plan(party, two_floors) == Plan { route: [100, 101, 102], goal: :search, order: 0 }
+}
+
+test "a hunt for one room is passed over if the party shouldn't go there, or can't" {
+  orders = `[{"do":"hunt","room":102},{"do":"hunt"}]`
+  nearest = Plan { route: [100, 101], goal: :search, order: 1 }
+  expect plan(hunters(orders, torches: 4), two_floors) == nearest
+  for room in ["103", "200"] {
+    expect plan(hunters(orders.replace("102", room)), two_floors) == nearest
+  }
+
+  var party = hunters(orders)
+  match each("been in", "fled from", "no hiding place") {
+    "been in" => party.visited.push(102)
+    "fled from" => party.shunned.push(102)
+    else => party.trek.look_at(102, sketch_of(102))
+  }
+
+  expect plan(party, two_floors) == nearest
+}

@@ -229,7 +229,7 @@ test "nothing that's done later in the day changes a turn that was due before it
 test "parties with sensible orders carry out every kind" {
   set_time_limit(120s)
   rest = Order { action: :rest, health_below: 70 }
-  rankings: [[Order; 4]; 3] = [
+  rankings: [[Order; 4]; 4] = [
     [
       Order { action: :flee, outmatched: true },
       rest,
@@ -248,6 +248,12 @@ test "parties with sensible orders carry out every kind" {
       Order { action: :descend, above_floor: 2 },
       Order { action: :force_lock },
     ],
+    [
+      Order { action: :flee, outmatched: true },
+      Order { action: :hunt, loot_at_least: 1 },
+      Order { action: :descend, above_floor: 2 },
+      Order { action: :hunt },
+    ],
   ]
 
   var actions = Set<Action>()
@@ -257,7 +263,8 @@ test "parties with sensible orders carry out every kind" {
     for floor in 2..=4 { state.open_floor(floor, Moment.epoch()) }
     for day in 0..3 {
       for at, orders in rankings {
-        player = Player { first_hero: 1 + 2 * at + day, spare_slots: 0, minutes_late: 0, orders }
+        first_hero = 1 + (2 * at + day) % 8
+        player = Player { first_hero, spare_slots: 0, minutes_late: 0, orders }
         send_down(edit state, at, player, Moment.epoch() + 24h * day)
       }
 
@@ -268,15 +275,43 @@ test "parties with sensible orders carry out every kind" {
   expect actions == Set.of(Action.all)
 }
 
+type Pick = Int where 0 <= it < 40
+
+// Generated orders seldom name a hiding place, and a new player's map has none.
+test "parties that know two floors hunt by the routes that they're given" (
+  seed: Seed,
+  routes: [(Few, [Pick; 3]); 2],
+) {
+  set_time_limit(120s)
+  var state = State {}
+  state.found(seed, Moment.epoch())
+  state.open_floor(2, Moment.epoch())
+  hiding_places = state.dungeon.treasures.all().keys()
+  for at, (spare_slots, picks) in routes {
+    state.charts.put("player {at}", whole_map(state))
+    hunts =
+      picks.map(pick => Order { action: :hunt, room: hiding_places[pick % hiding_places.size] })
+    other = Order { action: if at == 0 { :flee } else { :descend } }
+    orders = [hunts[0], hunts[1], other, hunts[2]]
+    player = Player { first_hero: 4, spare_slots, minutes_late: 0, orders }
+    send_down(edit state, at, player, Moment.epoch())
+  }
+
+  play_day(edit state)
+}
+
+fn whole_map(state: State) -> Chart {
+  var chart = Chart()
+  for room in state.dungeon.rooms.all().keys() { chart.record(room, state.dungeon.sketch(room)) }
+  chart
+}
+
 test "a party that knows the way can reach the deepest floor and get home" {
   var state = State {}
   state.found(7, Moment.epoch())
   for floor in 2..=deepest_floor { state.open_floor(floor, Moment.epoch()) }
   state.dungeon.monsters.clear()
-
-  var chart = Chart()
-  for room in state.dungeon.rooms.all().keys() { chart.record(room, state.dungeon.sketch(room)) }
-  state.charts.put("ann", chart)
+  state.charts.put("ann", whole_map(state))
 
   porters: List<Hero> = [:tam, :gorm, :maud, :brakka]
   bags = porters.map(adventurer => Bag { adventurer, torches: adventurer.bag })
