@@ -83,14 +83,27 @@ fn stock(edit layout: Layout, edit rng: Rng, floor: Floor) {
     // Most treasure is in lairs and dead ends, and the toughest monsters have the best.
     is_dead_end = layout.rooms[room].exits.size == 1
     if rng.below(100) < (if is_lair or is_dead_end { 75 } else { 12 }) {
-      guard_health = layout.monsters.get(room)?.kind.health else 0
-      layout.treasures[room] = Treasure {
-        name: "a {materials[rng.below(materials.size)]} {trinkets[rng.below(trinkets.size)]}",
-        gold: floor * (rng.between(5, 25) + 2 * guard_health),
-        place: :lying_in(room),
-      }
+      layout.treasures[room] = draw_treasure(edit rng, floor, room, layout.monsters.get(room)?.kind)
     }
   }
+}
+
+fn draw_treasure(edit rng: Rng, floor: Floor, room: RoomId, guard: Kind?) -> Treasure {
+  Treasure {
+    name: "a {materials[rng.below(materials.size)]} {trinkets[rng.below(trinkets.size)]}",
+    gold: floor * (rng.between(5, 25) + 2 * (guard?.health else 0)),
+    place: :lying_in(room),
+  }
+}
+
+// The treasure that a restock puts in this room, under this id.
+pub fn refill(seed: Int, room: RoomId, id: Int) -> Treasure {
+  claim result.place == :lying_in(room)
+
+  // The seed's positive streams are for the floors and the turns.
+  var rng = random.stream(seed, -id)
+  floor: Floor = floor_of(room)
+  draw_treasure(edit rng, floor, room, lay_out(seed, floor).monsters.get(room)?.kind)
 }
 
 fn name_rooms(edit rng: Rng, floor: Floor) -> Map<RoomId, Room> {

@@ -34,3 +34,33 @@ test "each room on a floor has its own name, and something to notice" (seed: Int
   expect Set.of(rooms.map(room => room.name)).size == rooms.size
   expect rooms.all(room => not room.detail.is_empty())
 }
+
+type Refills = Int where 1 <= it <= 1_000_000
+
+test "a room's later treasures are drawn by the same rules as its first" (
+  seed: Int,
+  floor: Floor,
+  refills: Refills,
+) {
+  laid_out = lay_out(seed, floor)
+  for room, first in laid_out.treasures {
+    bonus = 2 * (laid_out.monsters.get(room)?.kind.health else 0)
+    for found in [first, refill(seed, room, room + 10_000 * refills)] {
+      expect found.gold % floor == 0 and 5 <= found.gold / floor - bonus <= 25
+      expect found.name.words().list() is ["a", material, trinket]
+        and materials.has(material)
+        and trinkets.has(trinket)
+      expect found.place == :lying_in(room)
+    }
+  }
+}
+
+test "each refill is a fresh draw, and so is each seed's" {
+  in_turn = List.filled_by(300, at => refill(7, 126, 10_126 + 10_000 * at))
+  expect Set.of(in_turn.map(found => found.gold)).size == 21
+  expect Set.of(in_turn.map(found => found.name)).size > 50
+  expect Set.of(List.filled_by(20, seed => refill(seed, 126, 10_126).name)).size > 10
+}
+
+// A seed gives the same first treasures as it did before there were restocks.
+expect lay_out(7, 1).treasures.values().sum(found => found.gold) == 793

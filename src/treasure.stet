@@ -15,10 +15,12 @@ pub data TreasureIndexes {
   room: store.Index<Int>,
   expedition: store.Index<Text>,
   keeper: store.Index<(Text, Text)>,
+  origin: store.Index<Int>,  // the room that it started in
 }
 
 pub TreasureIndexes is store.Indexes<Int, Treasure> {
-  fn add_keys(edit self, _id: Int, treasure: Treasure) {
+  fn add_keys(edit self, id: Int, treasure: Treasure) {
+    @origin.add(id % id_step)
     match treasure.place {
       :lying_in(room) => @room.add(room)
       :carried_by(expedition_id) => @expedition.add(expedition_id)
@@ -30,8 +32,17 @@ pub TreasureIndexes is store.Indexes<Int, Treasure> {
   }
 }
 
-// A treasure's id is the number of the room that it started in.
+// A room's first treasure has the room's number as its id, and each later one's is this much more
+// than the last. It's above every room's number, so no two rooms share an id.
+const id_step = 10_000
+
 pub type Treasures = store.Table<Int, Treasure, store.InMemory, TreasureIndexes>
+
+// The id for this hiding place's next treasure.
+pub fn next_id(treasures: Treasures, room: RoomId) -> Int {
+  latest = treasures.all_with_key(it => it.origin, room).reversed().limit(1).keys().first()
+  (latest else panic("a hiding place has had a treasure")) + id_step
+}
 
 pub spec fn is_at(treasures: Treasures, id: Int, place: Place) -> Bool {
   treasures.row(id) is some(treasure) and treasure.place == place
