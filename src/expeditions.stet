@@ -69,7 +69,7 @@ pub fn depart(
   turn_length = pace.turn_length
   state.outings.insert(player, Outing { party, turn_length, next_turn_at: tx.now + turn_length })
 
-  schedule.cue_next_turn(edit state)
+  schedule.cue_next(edit state)
   id
 }
 

@@ -39,7 +39,7 @@ fn sign_in(request: http.SignInRequest) -> auth.SignIn<Text> {
 fn found_dungeon(seed: Int?) {
   saved_seed = database.change(rules.no_caller(), (state, tx) => {
     if state.dungeon.open_floors() == 0 { state.found(seed else Random.below(1 << 53), tx.now) }
-    schedule.cue_next_turn(edit state)  // The first release saved its cue under a player's id.
+    schedule.cue_next(edit state)  // The first release saved its cue under a player's id.
     state.dungeon.seed
   })
 

@@ -44,10 +44,7 @@ fn is_unplayable(player: Str, at: Moment) -> Bool {
 }
 
 fn is_due(state: State, player: Str, at: Moment, now: Moment) -> Bool {
-  schedule.next_turn(state) is some((next, next_at))
-    and next == player
-    and next_at == at
-    and at <= now
+  schedule.due_turn(state, now) is some((next, next_at)) and next == player and next_at == at
 }
 
 fn fetch(player: Str, at: Moment) {
@@ -86,5 +83,5 @@ fn bring_home(edit state: State, player: Str) {
 
   state.charts.put(player, trek.chart)
   state.outings.remove(player)
-  schedule.cue_next_turn(edit state)
+  schedule.cue_next(edit state)
 }

@@ -1,6 +1,6 @@
 // Plays the turns of all the parties that are out, one at a time, in the order that they fall due.
 // That order decides who reaches a room first. It's kept after the server has been down, when the
-// missed turns are played as if it hadn't.
+// missed turns are played as if it hadn't. Restocks have their places in the same order.
 import random
 import server/http
 import server/jobs
@@ -8,17 +8,19 @@ import server/saved_state { Tx }
 import server/store
 import ./expeditions { Outing }
 import ./grid { camp, deepest_floor }
+import ./restock { Restocks }
 import ./scene { Scene }
 import ./state { database, has_only_earned_rooms, is_moved_in_turn, State }
 import ./treasure
 import ./turn
 
 // If two turns are due together, the party that set out first has its turn first.
-pub data OutingIndexes { queue: store.Index<(Moment, Text)> }
+pub data OutingIndexes { queue: store.Index<(Moment, Text)>, room: store.Index<Int> }
 
 pub OutingIndexes is store.Indexes<Text, Outing> {
   fn add_keys(edit self, _player: Text, outing: Outing) {
     @queue.add((outing.next_turn_at, outing.party.expedition_id))
+    @room.add(outing.party.trek.here)
   }
 }
 
@@ -26,12 +28,15 @@ pub type Outings = store.Table<Text, Outing, store.InMemory, OutingIndexes>
 
 // jobs.when_due may take its rows out of order, so it's only ever shown the head of the queue.
 // It walks forward by time and then by key, and takes seconds to notice a row that's put behind it.
-// So a cue's key is its expedition's id, and each cue sorts after the last, even in a tie.
+// So a turn's key is its expedition's id, and each cue sorts after the last, even in a tie.
 pub data CueIndexes { due: store.Due }
 
 pub CueIndexes is store.Indexes<Text, Moment> {
   fn add_keys(edit self, _expedition_id: Text, at: Moment) { @due.add(at) }
 }
+
+// The key of a cue for restocks. It sorts before any expedition's id, which is in hex.
+const restock_key = "(restock)"
 
 // What a party wrote about one turn, and how it stood afterward.
 pub data Entry { at: Moment, room: Int, torches: Int, health_percent: Int, text: Text }
@@ -40,8 +45,18 @@ pub fn run_in_background(edit router: http.Router<Text>) {
   router.background(() => jobs.when_due(database, state => state.cue.times(it => it.due), on_cue))
 }
 
-fn on_cue(edit state: State, edit tx: Tx, _expedition_id: Str) {
-  if next_turn(state) is some((player, at)) and at <= tx.now { play_turn(edit state, player) }
+fn on_cue(edit state: State, edit tx: Tx, _key: Str) {
+  if due_turn(state, tx.now) is some((player, _)) {
+    play_turn(edit state, player)
+  } else {
+    restock.make_due(edit state, tx.now)
+  }
+}
+
+// Returns the next turn if it can be played now, because it's due and no restock comes before it.
+pub fn due_turn(state: State, now: Moment) -> (Text, Moment)? {
+  (player, at) = try next_turn(state)
+  if at <= now and not restock.any_is_due(state.restocks, at) { (player, at) } else { none }
 }
 
 // Returns the player whose party has the next turn, and when that's due.
@@ -58,22 +73,28 @@ pub fn next_turn(state: State) -> (Text, Moment)? {
 }
 
 // Returns the row that the cue should have.
-fn next_cue(outings: Outings) -> (Text, Moment)? {
+fn next_cue(outings: Outings, restocks: Restocks) -> (Text, Moment)? {
+  for_turn = turn_cue(outings)
+  at = restock.first_time(restocks) else return for_turn
+  if for_turn is some((_, turn_at)) and turn_at < at { for_turn } else { (restock_key, at) }
+}
+
+fn turn_cue(outings: Outings) -> (Text, Moment)? {
   outing = try outings.all_by(it => it.queue).limit(1).values().first()
   (outing.party.expedition_id, outing.next_turn_at)
 }
 
 pub fn is_cued(state: State) -> Bool {
-  (id, at) = next_cue(state.outings) else return state.cue.size() == 0
+  (id, at) = next_cue(state.outings, state.restocks) else return state.cue.size() == 0
   state.cue.size() == 1 and state.cue.get(id) == at
 }
 
-// Call this after any change to the outings.
-pub fn cue_next_turn(edit state: State) {
+// Call this after any change to the outings or the restocks.
+pub fn cue_next(edit state: State) {
   claim is_cued(state)
 
   state.cue.clear()
-  if next_cue(state.outings) is some((id, at)) { state.cue.insert(id, at) }
+  if next_cue(state.outings, state.restocks) is some((id, at)) { state.cue.insert(id, at) }
 }
 
 pub fn play_turn(edit state: State, player: Str) {
@@ -154,5 +175,5 @@ pub fn play_turn(edit state: State, player: Str) {
     state.outings.put(player, outing)
   }
 
-  cue_next_turn(edit state)
+  cue_next(edit state)
 }

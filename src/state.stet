@@ -6,6 +6,7 @@ import ./dungeon { Dungeon }
 import ./expeditions { Expedition, Outing }
 import ./grid { camp, Floor, floor_of, RoomId }
 import ./layout
+import ./restock { Restock, Restocks }
 import ./schedule { CueIndexes, Entry, Outings }
 import ./treasure { Place, Treasure }
 import ./turn { has_reached }
@@ -18,12 +19,13 @@ pub data State {
   dungeon: Dungeon = Dungeon {},
   expeditions: store.Table<(Text, Text), Expedition> = store.Table(),
   outings: Outings = store.Table(),
-  // One row at most, for the expedition whose turn is next.
+  // One row at most, for the turn or the restock that's next.
   cue: store.Table<Text, Moment, store.InMemory, CueIndexes> = store.Table(),
   turns_played: Int = 0,
   journals: store.Table<(Text, Text, Int), Entry> = store.Table(),  // by turn
   charts: store.Table<Text, Chart> = store.Table(),  // as the player's last party left it
   wardens: Wardens = Wardens(),
+  restocks: Restocks = store.Table(),
 }
 
 pub State is store.Tables
@@ -53,8 +55,17 @@ pub State is saved_state.Stored {
 
   fn rules(before: State, after: State, edit tx: Tx) {
     // A new table won't compile until it's listed here.
-    State { dungeon, expeditions, outings, cue: _, turns_played: _, journals, charts, wardens: _ } =
-      after
+    State {
+      dungeon,
+      expeditions,
+      outings,
+      cue: _,
+      turns_played: _,
+      journals,
+      charts,
+      wardens: _,
+      restocks,
+    } = after
 
     opened_by_warden = dungeon.floors.all_changes(before.dungeon.floors, (floor, was, _) => {
       was is none and (floor == 1 or tx.role >= warden_role)
@@ -95,10 +106,11 @@ pub State is saved_state.Stored {
       was is not none
         or now is not some(added)
         or is_newly_laid_out(before.dungeon, dungeon, id, added)
+        or is_due_refill(before, tx.now, id, added)
     })
 
     kept_none_is_copied =
-      tx.keeps_rule("a treasure only appears as its floor is opened", none_is_copied)
+      tx.keeps_rule("a treasure only appears as its floor is opened or restocked", none_is_copied)
     proved require kept_none_is_copied
 
     due = schedule.next_turn(before)
@@ -111,6 +123,40 @@ pub State is saved_state.Stored {
       in_turn,
     )
     proved require kept_in_turn
+
+    restocks_go_first = outings.all_changes(before.outings, (_, was, _) => {
+      was is not some(earlier) or not restock.any_is_due(before.restocks, earlier.next_turn_at)
+    })
+
+    kept_restocks_go_first =
+      tx.keeps_rule("a turn waits for each restock that isn't later", restocks_go_first)
+    proved require kept_restocks_go_first
+
+    restocks_are_made = restocks.all_changes(before.restocks, (floor, was, now) => {
+      if was is some(earlier) and earlier.next_at <= tx.now {
+        until = restock.horizon(before, tx.now)
+        now == earlier.after(until) and restock.empty_hiding_places(after, floor).is_empty()
+      } else {
+        true
+      }
+    })
+
+    kept_restocks_are_made =
+      tx.keeps_rule("a restock that's due is made in full, and never cancelled", restocks_are_made)
+    proved require kept_restocks_are_made
+
+    set_by_warden = restocks.all_changes(before.restocks, (floor, was, now) => {
+      (was is some(earlier) and earlier.next_at <= tx.now)
+        or (tx.role >= warden_role
+          and dungeon.floors.has(floor)
+          and (now is not some(later) or later.next_at > tx.now))
+    })
+
+    kept_set_by_warden = tx.keeps_rule(
+      "only the warden schedules an open floor's restocks, and only ahead",
+      set_by_warden,
+    )
+    proved require kept_set_by_warden
 
     // A proof starts from any rows, so it shows that a right cue stays right. Each start sets it.
     is_cued = schedule.is_cued(after)
@@ -254,6 +300,14 @@ fn is_newly_laid_out(before: Dungeon, after: Dungeon, id: Int, added: Treasure) 
     and after.floors.has(floor)
     and added.place == :lying_in(room)
     and layout.lay_out(after.seed, floor).treasures.get(room) == some(added)
+}
+
+// Whether a restock is next in the order of time, and has just this treasure to add under this id.
+fn is_due_refill(before: State, now: Moment, id: Int, added: Treasure) -> Bool {
+  added.place is :lying_in(room)
+    and restock.is_due(before.restocks, floor_of(room), restock.horizon(before, now))
+    and restock.is_empty_hiding_place(before, room)
+    and restock.next_treasure(before, room) == (id, added)
 }
 
 // Whether this user gave their own party's loot to one of those who brought it home.

@@ -75,7 +75,7 @@ test "no party can jump the queue" {
       outing.turn_length -= shortening
     })
 
-    schedule.cue_next_turn(edit state)
+    schedule.cue_next(edit state)
   })
 }
 
@@ -148,7 +148,7 @@ test "a map never loses a room" {
     expect (chart == outing.party.trek.chart) == is_allowed(out, "", state => {
       expeditions.finish(edit state, "ann", outing, status, noon)
       state.charts.put("ann", chart)
-      schedule.cue_next_turn(edit state)
+      schedule.cue_next(edit state)
     })
   }
 }
@@ -218,6 +218,95 @@ test "opening a floor adds only the treasures that the seed puts there" {
     new_id = unused_id(state, floor)
     state.dungeon.treasures.insert(new_id, Treasure { ..original, place: :lying_in(new_id) })
   })
+}
+
+fn schedule_restock(edit state: State, floor: Floor, next_at: Moment) {
+  state.restocks.put(floor, Restock { every_seconds: 60, next_at })
+  schedule.cue_next(edit state)
+}
+
+test "only the warden schedules an open floor's restocks, and only ahead" {
+  var before = new_state()
+  soon = noon + 1ms
+  expect is_allowed(before, "wanda", warden_role, state => schedule_restock(edit state, 1, soon))
+  expect not is_allowed(before, "ann", state => schedule_restock(edit state, 1, soon))
+  expect not is_allowed(
+    before,
+    "wanda",
+    warden_role,
+    state => schedule_restock(edit state, 2, soon),
+  )
+  expect not is_allowed(
+    before,
+    "wanda",
+    warden_role,
+    state => schedule_restock(edit state, 1, noon),
+  )
+
+  schedule_restock(edit before, 1, soon)
+  for role in [0, warden_role] {
+    expect (role == warden_role) == is_allowed(before, "wanda", role, state => {
+      state.restocks.remove(1)
+      schedule.cue_next(edit state)
+    })
+  }
+}
+
+// Room 126's treasure has been taken, and floor 1 is to be restocked each minute from `next_at`.
+fn awaiting_restock(next_at: Moment) -> State {
+  var state = new_state()
+  treasure.move(edit state.dungeon.treasures, 126, :kept_by("bo", :wren, "e1"))
+  schedule_restock(edit state, 1, next_at)
+  state
+}
+
+test "a restock that's due is made in full, and never cancelled" {
+  before = awaiting_restock(noon)
+  expect is_allowed(before, "", state => restock.make_due(edit state, noon))
+  expect not is_allowed(before, "wanda", warden_role, state => {
+    schedule_restock(edit state, 1, noon + 1m)
+  })
+
+  expect not is_allowed(before, "wanda", warden_role, state => {
+    state.restocks.remove(1)
+    schedule.cue_next(edit state)
+  })
+}
+
+test "a restock goes before a turn that isn't earlier, and after one that is" {
+  lead = each(-1ms, 0ms, 1ms)
+  var before = awaiting_restock(dawn + 10m - lead)
+  _ = send_down(edit before, "ann")
+  expect is_allowed(before, "", state => schedule.play_turn(edit state, "ann")) == (lead < 0ms)
+  expect (lead >= 0ms) == is_allowed(before, "", state => {
+    (id, found) = restock.next_treasure(state, 126)
+    state.dungeon.treasures.insert(id, found)
+  })
+
+  // The restocks that come after the turn may have something to add, so they can't be skipped.
+  expect not is_allowed(before, "", state => {
+    restock.make_due(edit state, noon)
+    schedule_restock(edit state, 1, noon + 1m)
+  })
+}
+
+test "a restock only adds the seed's next treasure to an empty hiding place, once it's due" {
+  before = awaiting_restock(noon)
+  (id, found) = restock.next_treasure(before, 126)
+  expect is_allowed(before, "", state => state.dungeon.treasures.insert(id, found))
+  expect not is_allowed(awaiting_restock(noon + 1ms), "", state => {
+    state.dungeon.treasures.insert(id, found)
+  })
+
+  for (wrong_id, wrong) in [
+    (id, Treasure { ..found, gold: found.gold + 1 }),
+    (id, Treasure { ..found, place: :kept_by("bo", :wren, "e1") }),
+    (20_126, layout.refill(7, 126, 20_126)),
+    (10_115, layout.refill(7, 115, 10_115)),  // Its first treasure is still there.
+    (10_104, layout.refill(7, 104, 10_104)),  // It isn't a hiding place.
+  ] {
+    expect not is_allowed(before, "", state => state.dungeon.treasures.insert(wrong_id, wrong))
+  }
 }
 
 test "a party takes the treasure that it reaches, and no other" {
