@@ -68,8 +68,9 @@ game /expeditions/$id/division --json '{"shares": []}'
 | `GET /expeditions/:id/journal` | An entry for each turn so far |
 | `POST /expeditions/:id/division` | Divides the loot, as in `{"shares": [{"treasure": 124, "to": "wren"}]}`. What you leave out goes, dearest first, to whoever has least of it |
 | `GET /map`, `GET /map/:floor` | The rooms that your parties know, as JSON or as a drawing |
-| `GET /floors` | The open floors, and how many treasures still lie on each |
+| `GET /floors` | The open floors, how many treasures lie on each, and when it's next restocked |
 | `PUT /floors/:floor` | The warden opens the next floor |
+| `PUT`, `DELETE /floors/:floor/restock` | The warden sets or ends a floor's restocks (see Restocking, below) |
 
 ## The map
 
@@ -88,6 +89,14 @@ A room's number is 100 × its floor + 10 × its row + its column. Rows and colum
              ?       ?      [ ]
                              #
                              ?
+
+## Restocking
+
+The warden sends `PUT /floors/1/restock` with `{"from": "2027-01-08T05:00:00Z", "every_seconds": 86400}`. Restocks fall due at `from` and at each interval after it, but only those later than the request. Both fields are needed, and `every_seconds` is from 1 to 2,592,000. Another `PUT` replaces the schedule, and `DELETE` ends it. Both answer with the list of floors, where a scheduled floor has `restock`, with `every_seconds` and `next_at`. Schedules outlast restarts and changes of warden, and a floor without one never fills up.
+
+A restock puts one new treasure in each of the floor's hiding places, unless a treasure lies there or a party is standing there. A dropped treasure counts, and a pack doesn't.
+
+A sealed floor gets 409, with the code `sealed`. A restock that's already due is never cancelled, so until it's made, a change to that floor's schedule gets 409 with the code `restock_due`. That normally lasts an instant, so try again.
 
 ## Orders
 

@@ -1,6 +1,8 @@
 // Helpers for scenes that begin once Ann's first party is home, with the treasures of rooms 103,
 // 115 and 126.
-import server/scenarios { TestClient, anonymous, as_user, wait }
+import json
+import time
+import server/scenarios { Reply, TestClient, anonymous, as_user, checkpoint, wait }
 import ./main
 
 fn sign_in(path: Str, name: Str) -> TestClient {
@@ -8,12 +10,13 @@ fn sign_in(path: Str, name: Str) -> TestClient {
 }
 
 pub fn join(name: Str) -> TestClient { sign_in("/join", name) }
+pub fn log_in(name: Str) -> TestClient { sign_in("/login", name) }
 
 // The scene is given Ann and the warden. A turn takes a second.
 pub fn after_first_trip(scene: fn(TestClient, TestClient)) {
   settings: [Str; 4] = ["SEED=7", "TURN=1s", "WARDEN_NAME=wanda", "WARDEN_PASSWORD=wanda password"]
   scenarios.run(main.main, settings: settings, () => {
-    (ann, warden) = (join("ann"), sign_in("/login", "wanda"))
+    (ann, warden) = (join("ann"), log_in("wanda"))
     expect loot_ids(ann, make_trip(ann, 20, "")) == [103, 115, 126]
     expect treasures_left(ann) == 17
     scene(ann, warden)
@@ -21,7 +24,7 @@ pub fn after_first_trip(scene: fn(TestClient, TestClient)) {
 }
 
 // `orders` is what goes inside the list's brackets.
-pub fn set_out(player: TestClient, torches: Int, orders: Str) -> scenarios.Reply {
+pub fn set_out(player: TestClient, torches: Int, orders: Str) -> Reply {
   brakka = "\{\"adventurer\":\"brakka\",\"torches\":{min(torches, 14)}}"
   osric = "\{\"adventurer\":\"osric\",\"torches\":{max(torches - 14, 0)}}"
   bags = "[{brakka},{osric}," + `{"adventurer":"isolde"},{"adventurer":"gorm"}]`
@@ -37,7 +40,7 @@ pub fn make_trip(player: TestClient, torches: Int, orders: Str) -> Text {
 }
 
 // Returns one field of each item in one of a reply's lists.
-fn ints_in(reply: scenarios.Reply, list: Str, field: Str) -> List<Int> {
+fn ints_in(reply: Reply, list: Str, field: Str) -> List<Int> {
   List.filled_by(reply.int_at("{list}.size"), at => reply.int_at("{list}.{at}.{field}"))
 }
 
@@ -63,4 +66,23 @@ pub fn hiding_places(player: TestClient) -> List<Int> {
 
 pub fn rooms_walked(player: TestClient, trip: Str) -> List<Int> {
   ints_in(player.get("{trip}/journal"), "entries", "room")
+}
+
+pub fn schedule_floor(warden: TestClient, floor: Int, from: Moment, every_seconds: Int) -> Reply {
+  body = json.object().put("from", "{from}").put("every_seconds", every_seconds).finish()
+  warden.put("/floors/{floor}/restock", body)
+}
+
+pub fn time_at(reply: Reply, path: Str) -> Moment {
+  time.parse(reply.text_at(path)) else panic("it's a time")
+}
+
+// The time on the server's clock.
+pub fn time_now() -> Moment { Moment.from_ms(checkpoint().at) }
+
+// Schedules floor 1 for every second, lets this many restocks go by, and ends the schedule.
+pub fn let_restocks_pass(warden: TestClient, count: Int = 1) {
+  expect schedule_floor(warden, 1, time_now() + 500ms, 1).status() == 200
+  wait(1s * count)
+  expect warden.delete("/floors/1/restock").status() == 200
 }

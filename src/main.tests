@@ -495,7 +495,7 @@ fn set_up_player(name: Str) -> Customer {
   Customer {
     people: [player],
     staff: [log_in("wanda")],
-    staff_only: ["/floors/:floor"],
+    staff_only: ["/floors/:floor", "/floors/:floor/restock"],
     leavers: [(spare, spare.new_request("POST", "/logout", ""))],
   }
 }

@@ -1,0 +1,151 @@
+// These tests run the real server, and have the warden schedule restocks.
+import tasks
+import server/scenarios { TestClient, kill, power_loss, set_disk_fault, start, wait }
+import ./first_trip {
+  after_first_trip, loot_ids, schedule_floor, set_out, time_at, time_now, treasures_left,
+}
+
+with scenarios
+
+const path = "/floors/1/restock"
+const year = 24h * 365
+
+test "a schedule fills a floor up once, outlasts a restart, and can be ended" {
+  after_first_trip((ann, warden) => {
+    map = ann.get("/map").body
+    asked_at = time_now()
+    scheduled = schedule_floor(warden, 1, asked_at - year, 1)
+    expect asked_at < time_at(scheduled, "floors.0.restock.next_at") <= time_now() + 1s
+    expect scheduled.int_at("floors.0.treasures_left") == 17
+    wait(2s)
+    expect treasures_left(ann) == 20
+    wait(5s)
+    expect treasures_left(ann) == 20 and ann.get("/map").body == map
+
+    start(["WARDEN_NAME={each("wanda", "walt")}"])
+    expect ann.get("/floors").int_at("floors.0.restock.every_seconds") == 1
+    start(["WARDEN_NAME=wanda"])
+    warden_again = first_trip.log_in("wanda")
+    for _ in 0..2 {
+      ended = warden_again.delete(path)
+      expect ended.status() == 200 and not ended.body.contains("restock")
+    }
+
+    expect not ann.get("/floors").body.contains("restock")
+  })
+}
+
+test "only the warden schedules a floor, and only an open one, with a time and an interval" {
+  after_first_trip((ann, warden) => {
+    from = time_now()
+    expect schedule_floor(ann, 1, from, 1).status() == 403 and ann.delete(path).status() == 403
+    expect schedule_floor(warden, 2, from, 1).status() == 409
+    expect warden.delete("/floors/2/restock").status() == 409
+    expect schedule_floor(warden, 11, from, 1).status() == 404
+    for seconds in [0, 2_592_001] {
+      expect schedule_floor(warden, 1, from, seconds).status() == 400
+    }
+
+    for body in [
+      `{"every_seconds":1}`,
+      `{"from":"2027-01-08T05:00:00Z"}`,
+      `{"from":"tomorrow","every_seconds":1}`,
+    ] {
+      expect warden.put(path, body).status() == 400
+    }
+
+    wait(1h)
+    expect treasures_left(ann) == 17 and not ann.get("/floors").body.contains("restock")
+    expect schedule_floor(warden, 1, from, 2_592_000).status() == 200
+  })
+}
+
+test "a new schedule replaces the last, and begins with its first time after the request" {
+  after_first_trip((ann, warden) => {
+    expect warden.put("/floors/2", "").status() == 200
+    expect schedule_floor(warden, 1, time_now() + 1m, 60).status() == 200
+    for (from, next_at) in [
+      ("0000-01-01T05:00:00Z", "2027-03-02T05:00:00.000Z"),
+      ("9999-12-31T23:59:59Z", "9999-12-31T23:59:59.000Z"),
+      ("2027-01-08T12:00:00+02:00", "2027-03-01T10:00:00.000Z"),
+    ] {
+      reply = warden.put(path, "\{\"from\":\"{from}\",\"every_seconds\":86400}")
+      expect reply.text_at("floors.0.restock.next_at") == next_at
+      expect not reply.json_at("floors.1").contains("restock")
+      wait(2m)
+      expect treasures_left(ann) == 17
+    }
+
+    wait(1h)
+    expect treasures_left(ann) == 20
+    expect ann.get("/floors").text_at("floors.0.restock.next_at") == "2027-03-02T10:00:00.000Z"
+  })
+}
+
+test "a restock that's due can't be cancelled before it's made" {
+  after_first_trip((ann, warden) => {
+    expect schedule_floor(warden, 1, time_now() + 1s, 3_600).status() == 200
+    set_disk_fault(:full)
+    wait(10m)
+    set_disk_fault(:ok)
+    expect warden.delete(path).contains("restock_due")
+    expect schedule_floor(warden, 1, time_now() + year, 1).status() == 409
+    wait(2m)
+    expect treasures_left(ann) == 20 and warden.delete(path).status() == 200
+  })
+}
+
+// Ann's party stands in room 126 from 5 to 6 seconds after it sets out.
+test "a restock comes at its own time among a party's turns, even if the server is down" {
+  (delay, brought, left) = each(
+    (4_500ms, 1, 19),
+    (5s, 1, 19),
+    (5s + 1us, 0, 19),
+    (5_500ms, 0, 19),
+    (6s, 0, 19),
+    (6s + 1us, 0, 20),
+    (6_500ms, 0, 20),
+  )
+  is_killed = each(false, true)
+  after_first_trip((ann, warden) => {
+    sent = set_out(ann, 10, `{"do":"hunt","room":126}`)
+    trip = "/expeditions/{sent.text_at("id")}"
+    from = time_at(sent, "left_at") + delay
+    expect schedule_floor(warden, 1, from, 3_600).status() == 200
+    if is_killed {
+      kill()
+      wait(12s)
+      start([])
+      wait(100ms)
+    } else {
+      wait(100ms)
+      for turn in 1..=10 {
+        wait(1s)
+        expect ann.get("{trip}/journal").int_at("entries.size") == turn
+      }
+    }
+
+    expect ann.get(trip).text_at("status") == "home"
+    expect loot_ids(ann, trip).size == brought and treasures_left(ann) == left
+  })
+}
+
+test "a year of restocks with nothing to add doesn't hold up the turns" {
+  after_first_trip((ann, warden) => {
+    for floor in 1..=10 {
+      expect warden.put("/floors/{floor}", "").status() == 200
+      expect schedule_floor(warden, floor, time_now() + 70ms * floor, 1).status() == 200
+    }
+
+    start(["TURN=24h"])
+    trip = "/expeditions/{set_out(ann, 10, `{"do":"hunt","room":126}`).text_at("id")}"
+    power_loss()
+    wait(year)
+    start([])
+    wait(100ms)
+    ann_again = first_trip.log_in("ann")
+    expect ann_again.get(trip).text_at("status") == "home" and loot_ids(ann_again, trip) == [10_126]
+    expect treasures_left(ann_again) == 20
+    expect time_at(ann_again.get("/floors"), "floors.9.restock.next_at") > time_now() - 100ms
+  })
+}
