@@ -10,7 +10,7 @@ A dungeon game, played over HTTP. Before work, you pick four adventurers, pack t
 ## Running it
 
     stet build
-    TURN=100ms WARDEN_NAME=wanda WARDEN_PASSWORD='a long secret' tmp/main
+    SEED=7 TURN=100ms WARDEN_NAME=wanda WARDEN_PASSWORD='a long secret' tmp/main
 
 | Setting | Meaning | Default |
 |-|-|-|
@@ -56,6 +56,32 @@ sleep 6
 game /expeditions/$id/journal
 game /map/1
 game /expeditions/$id/division --json '{"shares": []}'
+```
+
+Overnight, the warden restocks floor 1. Ann then sends a party to the hiding places on her map, trying room 126 first.
+
+```sh
+warden=$(curl -s 127.0.0.1:8080/login --json '{"name": "wanda", "password": "a long secret"}' | field token)
+token=$warden game /floors/1/restock -X PUT --json '{"from": "2027-01-01T05:00:00Z", "every_seconds": 1}'
+sleep 2
+
+id=$(game /expeditions --json '{
+  "bags": [
+    {"adventurer": "brakka", "torches": 14},
+    {"adventurer": "osric", "torches": 12},
+    {"adventurer": "isolde"},
+    {"adventurer": "gorm"}
+  ],
+  "orders": [
+    {"do": "flee", "health_below": 35},
+    {"do": "hunt", "room": 126},
+    {"do": "hunt"},
+    {"do": "go_home"}
+  ]
+}' | field id)
+
+sleep 3
+game /expeditions/$id
 ```
 
 | Route | What it does |

@@ -2,8 +2,12 @@
 // 115 and 126.
 import json
 import time
+import server/rules
+import server/saved_state
 import server/scenarios { Reply, TestClient, anonymous, as_user, checkpoint, wait }
+import ./chart { Sketch }
 import ./main
+import ./state { database }
 
 fn sign_in(path: Str, name: Str) -> TestClient {
   as_user(name).with_login(anonymous().post(path, "name={name}&password={name}+password", :form))
@@ -12,10 +16,36 @@ fn sign_in(path: Str, name: Str) -> TestClient {
 pub fn join(name: Str) -> TestClient { sign_in("/join", name) }
 pub fn log_in(name: Str) -> TestClient { sign_in("/login", name) }
 
+// Makes every map read as one that an earlier release saved.
+fn forget_hiding_places() {
+  with saved_state.Store = database.open() {
+    database.change(rules.no_caller(), (state, _) => {
+      for (player, saved) in state.charts.all().to_list() {
+        var chart = copy saved
+        for room, sketch in saved.rooms {
+          chart.record(room, Sketch { ..sketch, is_hiding_place: false })
+        }
+
+        state.charts.put(player, chart)
+      }
+    })
+
+    database.close()
+  }
+}
+
+fn main_or_upgrade() -> u8 {
+  if Env.get("OLDER_MAPS") is not none {
+    forget_hiding_places() catch e { panic("{e}") }
+  }
+
+  main.main()
+}
+
 // The scene is given Ann and the warden. A turn takes a second.
 pub fn after_first_trip(scene: fn(TestClient, TestClient)) {
   settings: [Str; 4] = ["SEED=7", "TURN=1s", "WARDEN_NAME=wanda", "WARDEN_PASSWORD=wanda password"]
-  scenarios.run(main.main, settings: settings, () => {
+  scenarios.run(main_or_upgrade, settings: settings, () => {
     (ann, warden) = (join("ann"), log_in("wanda"))
     expect loot_ids(ann, make_trip(ann, 20, "")) == [103, 115, 126]
     expect treasures_left(ann) == 17
