@@ -25,7 +25,7 @@ fn floor_list(state: State) -> FloorList {
   floors = state.dungeon.floors.all().to_list().map(((floor, opened_at)) => {
     treasures_left =
       lying.count(found => found.place is :lying_in(room) and floor_of(room) == floor)
-    scheduled = state.restocks.get(floor)
+    scheduled = state.restocks.get(Floor(floor))
       .map(it => RestockView { every_seconds: it.every_seconds, next_at: it.next_at })
     FloorView { floor, opened_at, treasures_left, restock: scheduled }
   })

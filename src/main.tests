@@ -340,6 +340,8 @@ test "tied turns that were missed are all played as soon as the server starts" w
   })
 }
 
+const every_second = `{"from":"2027-01-01T00:00:00Z","every_seconds":1}`
+
 type Damage =
   | lost_room    // the first of floor 2, so a party's turn panics as it goes down
   | stray_entry  // where the next turn's should go
@@ -387,6 +389,30 @@ test "a party whose turn panics is brought home with its loot, and the others go
     expect journal(bo, other).int_at("entries.size") == 18
       and not journal(bo, other).contains("amiss")
     expect send_down(ann).status() == 201
+  })
+}
+
+test "restocks between several broken turns don't make the others wait any longer" with scenarios {
+  sim.allow_panics(40)
+  scenarios.run(main_on_damaged_data, settings: usual_settings, () => {
+    warden = log_in("wanda")
+    _ = warden.put("/floors/2", "")
+    players = ["ann", "bo", "cy", "di", "ed"].map(name => sign_up(name))
+    start(["DAMAGE=lost_room", "TURN=1m"])
+    expect warden.put("/floors/1/restock", every_second).status() == 200
+
+    // They all try the stairs on their fourth turn, apart from the last.
+    ids = List.filled_by(5, at => {
+      wait(2s)
+      send_down(players[at], if at < 4 { `[{"do":"descend"}]` } else { "[]" }).text_at("id")
+    })
+
+    wait(4m + 70s)
+    for at in 0..4 {
+      expect journal(players[at], ids[at]).contains("Something is amiss")
+    }
+
+    expect journal(players[4], ids[4]).int_at("entries.size") == 5
   })
 }
 

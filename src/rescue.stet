@@ -5,6 +5,7 @@ import tasks
 import server/http
 import server/rules
 import ./grid { camp }
+import ./restock
 import ./schedule { Entry }
 import ./state { database, State }
 
@@ -24,6 +25,9 @@ fn clear_the_queue() {
   while schedule.next_turn(database.state()) is some((player, at)) {
     if Clock.now() - at < patience or not is_unplayable(player, at) { return }
     fetch(player, at)
+
+    // The next turn may be broken too, and it can't be tried while a restock is ahead of it.
+    database.change(rules.no_caller(), (state, tx) => restock.make_due(edit state, tx.now))
   }
 }
 
