@@ -149,3 +149,40 @@ test "a year of restocks with nothing to add doesn't hold up the turns" {
     expect time_at(ann_again.get("/floors"), "floors.9.restock.next_at") > time_now() - 100ms
   })
 }
+
+test "when two parties race for a new treasure while the warden reschedules, one of them gets it" {
+  after_first_trip((ann, warden) => {
+    bo = first_trip.join("bo")
+    _ = first_trip.make_trip(bo, 20, "")
+    first_trip.let_restocks_pass(warden)
+    orders = `{"do":"hunt","room":126}`
+    replies = simulate(only: [], () => tasks.map_index(4, at => match at {
+      0 => set_out(ann, 10, orders)
+      1 => set_out(bo, 10, orders)
+      2 => schedule_floor(warden, 1, time_now() + 1m, 1)
+      else => schedule_floor(warden, 1, time_now() + 1m, 2)
+    }))
+
+    expect replies.map(reply => reply.status()) == [201, 201, 200, 200]
+    wait(2m)
+    (anns, bos) = (replies[0].text_at("id"), replies[1].text_at("id"))
+    expect first_trip.rooms_walked(bo, "/expeditions/{bos}").get(4) == 126
+    expect loot_ids(ann, "/expeditions/{anns}").has(10_126) == (anns < bos)
+    expect loot_ids(bo, "/expeditions/{bos}").has(10_126) == (bos < anns)
+    expect treasures_left(ann) == 20
+  })
+}
+
+test "whatever fails, a restock is made once, and in its place among the turns" {
+  set_time_limit(5m)
+  after_first_trip((ann, warden) => {
+    start(["TURN=1m"])
+    sent = set_out(ann, 10, `{"do":"hunt","room":126}`)
+    trip = "/expeditions/{sent.text_at("id")}"
+    expect schedule_floor(warden, 1, time_at(sent, "left_at") + 5m, 3_600).status() == 200
+    wait(4m + 30s)
+    simulate(() => wait(1m))
+    wait(8m)
+    expect loot_ids(ann, trip) == [10_126] and treasures_left(ann) == 19
+  })
+}

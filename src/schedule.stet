@@ -45,7 +45,7 @@ pub fn run_in_background(edit router: http.Router<Text>) {
   router.background(() => jobs.when_due(database, state => state.cue.times(it => it.due), on_cue))
 }
 
-fn on_cue(edit state: State, edit tx: Tx, _key: Str) {
+pub fn on_cue(edit state: State, edit tx: Tx, _key: Str) {
   if due_turn(state, tx.now) is some((player, _)) {
     play_turn(edit state, player)
   } else {
