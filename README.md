@@ -80,7 +80,7 @@ id=$(game /expeditions --json '{
   ]
 }' | field id)
 
-sleep 3
+sleep 6
 game /expeditions/$id
 ```
 
