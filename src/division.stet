@@ -50,11 +50,12 @@ fn share_out(loot: [(Int, Size)], went: [Hero], wishes: [Share]) -> List<Share> 
 
   claim every item in loot { result.any(share => share.treasure == item.0) }
 
-  var shares = copy wishes
-  for (id, _) in loot.sorted_by(((_, gold)) => -gold) {
+  var shares = copy wishes, purses = went.map(hero => gold_for(hero, wishes, loot))
+  for (id, gold) in loot.sorted_by(((_, worth)) => -worth) {
     if shares.any(share => share.treasure == id) { continue }
-    poorest = went.min_by(hero => gold_for(hero, shares, loot)) else panic("a party has members")
-    shares.push(Share { treasure: id, to: poorest })
+    poorest = purses.find_min_by(purse => purse) else panic("a party has members")
+    purses[poorest] += gold
+    shares.push(Share { treasure: id, to: went[poorest] })
   }
 
   shares

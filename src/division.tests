@@ -16,3 +16,10 @@ test "with no wishes, shares differ by no more than the dearest treasure" (golds
   totals = went.map(hero => gold_for(hero, shares, loot)).sorted()
   expect totals[3] - totals[0] <= (golds.max() else 0)
 }
+
+// Restocked treasure can gather without limit in a lair where parties keep falling.
+test "a hoard of thousands is shared out in turn, starting with the first who went" {
+  loot: List<(Int, Size)> = List.filled_by(5_000, id => (id, Size(10)))
+  went: List<Hero> = [:tam, :wren, :pike, :maud]
+  expect share_out(loot, went, []).all(share => share.to == went[share.treasure % 4])
+}
