@@ -1,5 +1,6 @@
 // Plays a busy day on the built server, with real sockets and files. Every floor is open, each
-// party has the largest bags and the most orders, and the server is killed while they're out.
+// party has the largest bags and the most orders, and the server is killed while they're out. On a
+// second such day, every floor is restocked each second, and the parties hunt.
 import exec
 import json { Json }
 import settings
@@ -10,6 +11,7 @@ data Login is Json { name: Text, password: Text }
 data Session is Json { token: Text }
 data Floor is Json { treasures_left: Int }
 data Floors is Json { floors: List<Floor> }
+data Restock is Json { from: Moment, every_seconds: Int }
 data Treasure is Json { id: Int }
 data Expedition is Json { id: Text, status: Text, loot: List<Treasure> }
 data Entry is Json { at: Moment, room: Int }
@@ -58,8 +60,10 @@ fn treasures_left(api: web.Client) -> Int {
   api.get_json<Floors>("/floors").floors.sum(floor => floor.treasures_left)
 }
 
-fn send_down(api: web.Client, floor: Int) -> Text {
-  orders = `{"do":"rest","health_below":60},`.repeat(26)
+fn send_down(api: web.Client, floor: Int, is_hunting: Bool) -> Text {
+  rest = `{"do":"rest","health_below":60},`
+  hunts = `{"do":"hunt","room":126},`.repeat(24) + `{"do":"hunt"},`
+  orders = (if is_hunting { rest + hunts } else { rest.repeat(26) })
     + `{"do":"flee","health_below":30},{"do":"go_home","health_below":40},`
     + "\{\"do\":\"descend\",\"above_floor\":{floor}},"
     + `{"do":"force_lock"}`
@@ -79,18 +83,9 @@ fn await_return(api: web.Client, id: Str) -> Expedition {
   panic("a party never came back")
 }
 
-fn main() {
-  url = settings.url("URL") else panic("URL isn't set")
-  var server = start()
-  warden = sign_in(url, "/login", "wanda")
-  for floor in 2..=10 {
-    _ = warden.request("/floors/{floor}", web.Request { method: "PUT" })
-  }
-
-  at_dawn = treasures_left(warden)
-
-  players = List.filled_by(player_count, at => sign_in(url, "/join", "player{at}"))
-  ids = List.filled_by(player_count, at => send_down(players[at], 1 + at % 4))
+// Returns the ids of all the treasures that the players then have.
+fn play_day(edit server: exec.Child, players: [web.Client], is_hunting: Bool) -> List<Int> {
+  ids = List.filled_by(player_count, at => send_down(players[at], 1 + at % 4, is_hunting))
   _ = tasks.sleep(10 * turn_length)
   _ = exec.stop(server, :kill, 0s)
   server = start()
@@ -114,8 +109,36 @@ fn main() {
     }
   }
 
+  kept
+}
+
+fn main() {
+  url = settings.url("URL") else panic("URL isn't set")
+  var server = start()
+  warden = sign_in(url, "/login", "wanda")
+  for floor in 2..=10 {
+    _ = warden.request("/floors/{floor}", web.Request { method: "PUT" })
+  }
+
+  at_dawn = treasures_left(warden)
+
+  players = List.filled_by(player_count, at => sign_in(url, "/join", "player{at}"))
+  kept = play_day(edit server, players, is_hunting: false)
   check(not kept.is_empty(), "nobody found anything")
   check(Set.of(kept).size == kept.size, "a treasure is in two places")
   check(kept.size + treasures_left(warden) == at_dawn, "a treasure is lost")
+
+  every_second = Restock { from: Moment.epoch(), every_seconds: 1 }
+  for floor in 1..=10 {
+    request = web.Request { method: "PUT", body: :json(json.encode(every_second)) }
+    _ = warden.request("/floors/{floor}/restock", request)
+  }
+
+  _ = tasks.sleep(2s)
+  check(treasures_left(warden) >= at_dawn, "a hiding place wasn't refilled")
+  kept_later = play_day(edit server, players, is_hunting: true)
+  check(kept_later.any(id => id > 10_000), "nobody found a new treasure")
+  check(Set.of(kept_later).size == kept_later.size, "a treasure is in two places")
+  check(Set.of(kept_later).has_all(Set.of(kept)), "a treasure is lost")
   check(exec.stop(server, :term, 10s) is :exited(0), "the server didn't stop cleanly")
 }
