@@ -43,6 +43,12 @@ pub fn plan(party: Party, outlook: Outlook) -> Plan {
     at < party.orders.size and carries_out(result.goal, party.orders[at].action)
   }
 
+  claim if result.order is some(at) and party.orders[at].action is :hunt {
+    result.route.last() is some(end)
+      and is_worth_hunting(party, end)
+      and (party.orders[at].room is not some(room) or end == room)
+  }
+
   if party.is_homeward { return home_plan(party, :already_homeward) }
   if party.trek.must_turn_back() { return home_plan(party, :low_on_torches) }
 
@@ -66,6 +72,14 @@ pub fn plan(party: Party, outlook: Outlook) -> Plan {
 pub spec fn is_charted(party: Party, planned: Plan) -> Bool {
   planned.route.last() is some(end)
     and party.trek.chart.is_route(planned.route, party.trek.here, end)
+}
+
+// The party's own map has the room as a hiding place, and it's new on this trip and not too deep.
+spec fn is_worth_hunting(party: Party, room: RoomId) -> Bool {
+  party.trek.chart.rooms.get(room) is some(sketch)
+    and sketch.is_hiding_place
+    and not party.visited.has(room)
+    and floor_of(room) <= party.deepest_floor()
 }
 
 // Whether this is the kind of goal that an order asks for.
@@ -98,6 +112,10 @@ fn find_options(party: Party, routes: Map<RoomId, Route>, outlook: Outlook) -> L
     option.action is not some(action) or carries_out(option.goal, action)
   }
 
+  claim every option in result {
+    option.action != :hunt or is_worth_hunting(party, option.room)
+  }
+
   trek = party.trek
   var options = List<Option>()
   if trek.here != camp {
@@ -111,6 +129,10 @@ fn find_options(party: Party, routes: Map<RoomId, Route>, outlook: Outlook) -> L
   from_camp = trek.chart.routes_from(camp, [])
   deepest = party.deepest_floor()
   for room, route in routes {
+    invariant every option in options {
+      option.action != :hunt or is_worth_hunting(party, option.room)
+    }
+
     spare_torches = trek.torches - (route.size - 1) - (from_camp[room].size - 1)
     if spare_torches < 0 or floor_of(room) > deepest { continue }
     if not party.visited.has(room) {
@@ -134,6 +156,8 @@ fn ways_on(party: Party, room: RoomId, deepest: Int, outlook: Outlook) -> List<O
   claim every option in result {
     option.action is not some(action) or carries_out(option.goal, action)
   }
+
+  claim every option in result { option.action != :hunt }
 
   chart = party.trek.chart
   var options = List<Option>()

@@ -46,15 +46,16 @@ pub fn run_in_background(edit router: http.Router<Text>) {
 }
 
 pub fn on_cue(edit state: State, edit tx: Tx, _key: Str) {
-  if due_turn(state, tx.now) is some((player, _)) {
-    play_turn(edit state, player)
-  } else {
-    restock.make_due(edit state, tx.now)
-  }
+  (player, _) = due_turn(state, tx.now) else return restock.make_due(edit state, tx.now)
+  play_turn(edit state, player)
 }
 
 // Returns the next turn if it can be played now, because it's due and no restock comes before it.
 pub fn due_turn(state: State, now: Moment) -> (Text, Moment)? {
+  claim if result is some((_, at)) {
+    result == next_turn(state) and at <= now and not restock.any_is_due(state.restocks, at)
+  }
+
   (player, at) = try next_turn(state)
   if at <= now and not restock.any_is_due(state.restocks, at) { (player, at) } else { none }
 }

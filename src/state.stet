@@ -6,7 +6,7 @@ import ./dungeon { Dungeon }
 import ./expeditions { Expedition, Outing }
 import ./grid { camp, Floor, floor_of, RoomId }
 import ./layout
-import ./restock { Restock, Restocks }
+import ./restock { Restocks }
 import ./schedule { CueIndexes, Entry, Outings }
 import ./treasure { Place, Treasure }
 import ./turn { has_reached }
@@ -106,7 +106,7 @@ pub State is saved_state.Stored {
       was is not none
         or now is not some(added)
         or is_newly_laid_out(before.dungeon, dungeon, id, added)
-        or is_due_refill(before, tx.now, id, added)
+        or restock.is_refill(before, restock.horizon(before, tx.now), id, added)
     })
 
     kept_none_is_copied =
@@ -300,14 +300,6 @@ fn is_newly_laid_out(before: Dungeon, after: Dungeon, id: Int, added: Treasure) 
     and after.floors.has(floor)
     and added.place == :lying_in(room)
     and layout.lay_out(after.seed, floor).treasures.get(room) == some(added)
-}
-
-// Whether a restock is next in the order of time, and has just this treasure to add under this id.
-fn is_due_refill(before: State, now: Moment, id: Int, added: Treasure) -> Bool {
-  added.place is :lying_in(room)
-    and restock.is_due(before.restocks, floor_of(room), restock.horizon(before, now))
-    and restock.is_empty_hiding_place(before, room)
-    and restock.next_treasure(before, room) == (id, added)
 }
 
 // Whether this user gave their own party's loot to one of those who brought it home.

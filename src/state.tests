@@ -7,6 +7,7 @@ import ./heroes { Bag, Hero }
 import ./loot { Pack }
 import ./monsters { Monster }
 import ./orders { Orders }
+import ./restock { Restock }
 import ./treasure
 
 const dawn = Moment.epoch()

@@ -40,6 +40,8 @@ pub type Treasures = store.Table<Int, Treasure, store.InMemory, TreasureIndexes>
 
 // The id for this hiding place's next treasure.
 pub fn next_id(treasures: Treasures, room: RoomId) -> Int {
+  claim result % id_step == room and (room == 0 or result > id_step)
+
   latest = treasures.all_with_key(it => it.origin, room).reversed().limit(1).keys().first()
   (latest else panic("a hiding place has had a treasure")) + id_step
 }
