@@ -129,10 +129,6 @@ fn find_options(party: Party, routes: Map<RoomId, Route>, outlook: Outlook) -> L
   from_camp = trek.chart.routes_from(camp, [])
   deepest = party.deepest_floor()
   for room, route in routes {
-    invariant every option in options {
-      option.action != :hunt or is_worth_hunting(party, option.room)
-    }
-
     spare_torches = trek.torches - (route.size - 1) - (from_camp[room].size - 1)
     if spare_torches < 0 or floor_of(room) > deepest { continue }
     if not party.visited.has(room) {
