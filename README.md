@@ -19,6 +19,8 @@ A dungeon game, played over HTTP. Before work, you pick four adventurers, pack t
 | `WARDEN_NAME`, `WARDEN_PASSWORD` | The only warden, and their only password (see The warden, below) | the accounts stay as they are |
 | `HOST`, `PORT`, `DATA` | Where it listens, and the folder for its data | 127.0.0.1, 8080, data |
 
+Take a backup before you upgrade. This release opens older data, but earlier ones can't open what it saves.
+
 ### The warden
 
 Each start puts the two settings into force before it serves a request, so to take back the warden's key, restart with another password or another name. No route changes a role or a password.
@@ -154,16 +156,25 @@ Proved of a party's turn:
 - It takes the first step of that route. Only a live monster there can stop it, and never on the way home (src/turn.stet).
 - A party always has a way home on its map, and a torch for each step of it. Whenever it moves or its map changes, that way is the shortest on the map (src/trek.stet, src/chart.stet). With fewer than two torches to spare it turns back, and then it keeps going. It follows that way unless a room that it fled from is on it, and never one that its torches don't cover. That it goes around such a room when it can, and doesn't give up while there's still something in reach, is only tested.
 - The order that's chosen is the highest-ranked one that applies, of the actions that are possible (src/orders.stet), and the plan is of the kind that it asks for. What each condition means, which actions are possible and which place is picked are only tested.
+- A hunt's route ends in a room that the party's own map has as a hiding place, that it hasn't been in on this trip, and that isn't deeper than it has been. If the order names a room, it's that one. The planner is never given the dungeon (src/planner.stet).
 - A party that walks into a room and is beaten there keeps no treasure (src/turn.stet).
 - Planning, walking and fighting never loop forever.
 
 Proved of every change that any route or job can make, and checked again as it's saved (src/state.stet):
-- A treasure is one row with one place. None is removed, or has its name or worth altered. A new one only appears as its floor is opened, and is the one that the seed puts in that room.
+- A treasure is one row with one place. None is removed, or has its name or worth altered. A new one only appears as its floor is opened, or in an empty hiding place when its floor's restock is due. Either way, it's the one that the seed puts in that room.
 - A party only acts once its turn is due, and when no other's was due earlier. Each turn is due one turn's length after the last, or after it set out.
+- A turn waits for every restock that's due before it or at the same time, and a restock waits for every earlier turn.
+- A restock that's due is never cancelled or put off. Its schedule only moves on once each of the floor's hiding places has a treasure or a party in it, and never skips a restock that's later than now or than the next turn.
+- Only the warden sets or ends a schedule, only for an open floor, and a new one begins after the request.
 - A party that reaches a room takes all the treasure there, and no other party takes any treasure or pack. With the order of turns, that gives a treasure to whoever reaches it first. A party has reached a room if it walks in and any monster is dead or sneaked past, but not if it runs past, is driven off or is beaten. It can only drop its own treasure, in the next room.
 - Loot is only given out once, by its player, among those who went, after they're home. The record that says so is never removed, and only changes as its party comes back.
 - No change locks an opened door again, adds a lock to an open floor, alters the seed, rewrites a journal, or sends down a party for another player. Only the warden opens a floor below the first, and none is closed again.
 - A player's map only gains the camp, or a room next to their own party. It never loses a room, whether their party sets out, takes a turn, comes home, is beaten or is rescued.
+
+Proved of a restock (src/restock.stet):
+- It leaves every treasure as it was. Each one that it adds has a new id and is alone in a hiding place, where no party is standing.
+- It changes nothing else but the schedules and which event is next, so doors, monsters, packs, maps and the parties' dice are left alone.
+- A schedule's times are whole intervals apart, and it goes on from the first one that's still to come.
 
 Proved of `GET /map` and `GET /map/:floor` (src/privacy.stet):
 - What they show doesn't depend on another player's map or party, or on the dungeon as it is now. That the two handlers ask for the caller's own map is only tested.
@@ -175,9 +186,12 @@ Checked by the compiler (package.stet):
 Checked as each turn runs:
 - A party only steps through a real, unlocked passage, into a room on an open floor. Otherwise the turn panics.
 - It isn't proved that no turn panics. If one does, or the store refuses it, the others wait for about a minute. Its party is then brought home with its loot, and the log says so (src/rescue.stet). Scenes test that with panics, and the rescue itself is tested on generated damage to the party's rows.
+- Nor is it proved that no restock panics. No way to make one panic is known, and there's no rescue for it, so later turns would wait.
 
 Only tested:
 - That a party does what its orders say, by a shortest way, and that its map matches the real dungeon. Parties play whole days together, and each turn is checked against a plain model (src/model.tests). The model covers the first round against a monster, and examples cover the rest.
+- That restocks are made on time, and that a day goes as if each were made by itself, however far behind the server is. Generated days are checked against a plain model (src/restock.tests). Scenes cover ties, crashes and a year of missed restocks.
+- That a schedule has the times that the warden asked for, that a new treasure's name and worth follow the same rules as its room's first, and that a map shows just the hiding places that its parties have seen.
 - That turns come on time, even when they're tied or the server is catching up, and that a tie goes to the party that set out first.
 - That players can't read each other's expeditions or journals, and that no reply gives away where another's party is. They do share the marks that parties leave on the dungeon, and the dice, which every party's turn moves on.
 - That crashes skip and repeat no turn, and that a day goes the same way if the server is down or its disk is full for part of it, even if a floor is opened or a party is sent down before it has caught up.
