@@ -22,6 +22,8 @@ None.
     copies or alters another.
 13. A hunting party uses only its own map, and always has the torches to get home.
 14. Only the warden changes when a floor is restocked, and a restock that's due is never cancelled.
+15. When my party leaves torches, the pack gains exactly those that it puts down, and it loses them.
+16. A party never takes back torches that it has left by an order.
 
 ## Other rules
 - An empty `WARDEN_NAME` or `WARDEN_PASSWORD` counts as not given.
@@ -38,7 +40,7 @@ None.
   were missed while the server was down are made at their own times, among the missed turns.
 - However many restocks have nothing to add, they don't noticeably delay a turn.
 - A map from before there were hiding places shows none in a room until a party looks into it again.
-- In a drawing, stairs and loot are shown in place of a hiding place.
+- In a drawing, stairs are shown in place of loot or a pack, and those in place of a hiding place.
 - Supplies are free, and only bag sizes limit them. A party pools them, and needs two torches to go.
 - Only torches have to cover the way home.
 - A party has at most 30 orders, and a player at most 2,000 expeditions.
@@ -50,9 +52,16 @@ None.
 - A party only sets off for a place that it could get home from. It prefers the deepest floor that
   it has reached, and then the nearest place.
 - `salvage` and `hunt` don't take a party back to a room that it has been in on this trip.
+- A party leaves as many torches as it can without touching those that its shortest way home needs.
+  The order is then done, even if that was fewer than it asked for.
+- In judging whether it could leave any, a party counts only the torches that it's carrying, since a
+  map doesn't say what's in a pack.
+- A party can leave torches beside a monster that it has sneaked past.
+- Once another party has picked up torches that were left, they're its own. If it drops or leaves
+  them in another room, anyone may take them there.
 - With no order to follow and no doorway to explore, it revisits known rooms, and then goes home.
-- A party that has turned back doesn't rest or go out again, even if it finds more torches. It still
-  meets monsters and picks things up.
+- A party that has turned back doesn't rest, follow an order to leave torches or go out again, even
+  if it finds more torches. It still meets monsters and picks things up.
 - Fleeing before the first blow is free. Fleeing later drops a pack, with half of the spare torches,
   rations and lockpicks, and the cheapest treasure. Either way, the party keeps out of that room
   until it has to go through it to get home. It goes around if its torches allow, but saves none for
@@ -62,8 +71,8 @@ None.
 - Nobody dies. If all four go down, the party is carried out, and keeps only its map. Its supplies
   and loot stay where it fell. Adventurers always set out at full health.
 - A party whose turn can't be played comes home with its loot and its map.
-- Packs that are dropped in one room become one. A party takes what fits in its bags, torches first,
-  and leaves the rest. Treasure takes up no space.
+- Packs that are dropped or left in one room become one, named for the last party to add to it. A
+  party takes what fits in its bags, torches first, and leaves the rest. Treasure takes up no space.
 - A monster keeps its wounds. Once it's killed, its room is empty for 20 hours, whatever `TURN` is.
 - The foot of each staircase has no monster or treasure of its own.
 - A journal names the players whose parties opened a door, killed a monster or dropped a pack.
