@@ -128,7 +128,7 @@ A sealed floor gets 409, with the code `sealed`. A restock that's already due is
 
 ## Orders
 
-Each turn burns one torch, and is a step to the next room, a try at a lock, or a rest. The party follows the first order whose conditions all hold and that it can carry out. No order keeps it out once it has fewer than two torches beyond what the way home needs.
+Each turn burns one torch, and is a step to the next room, a try at a lock, a rest, or a stop to leave torches. The party follows the first order whose conditions all hold and that it can carry out. No order keeps it out once it has fewer than two torches beyond what the way home needs.
 
 | `do` | The party |
 |-|-|
@@ -136,6 +136,7 @@ Each turn burns one torch, and is a step to the next room, a try at a lock, or a
 | `descend` | Heads for stairs that it knows. It never goes below floor 1 without this |
 | `salvage` | Heads for a room where its map shows treasure or a pack |
 | `hunt` | Heads for a hiding place on its map that it hasn't been in on this trip. With `"room": 103`, only that room counts |
+| `leave_torches` | Heads for `room`, and spends a turn there putting down `torches`, or as many as it can spare. It does so once in a trip at most |
 | `pick_lock`, `force_lock` | Heads for a locked door to an unknown room. A failed pick snaps a lockpick, and forcing hurts |
 | `rest` | Eats a ration to heal, if anyone's hurt and no monster is in the room |
 | `go_home` | Turns back for good |

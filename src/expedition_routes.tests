@@ -1,8 +1,8 @@
-// These tests run the real server, and send parties hunting.
-import server/scenarios { start }
+// These tests run the real server, and send parties to hunt and to leave torches.
+import server/scenarios { start, TestClient, wait }
 import ./first_trip {
-  after_first_trip, hiding_places, let_restocks_pass, loot_ids, make_trip, rooms_walked, set_out,
-  treasures_left,
+  after_first_trip, hiding_places, join, journal_of, let_restocks_pass, rooms_with, loot_ids,
+  make_trip, rooms_walked, set_out, treasures_left,
 }
 import ./layout
 
@@ -84,5 +84,113 @@ test "a map from before there were hiding places gains them as a party looks aga
     }
 
     expect not hiding_places(ann).has(126)
+  })
+}
+
+// ## Leaving torches
+
+const go_home = `{"do":"go_home"}`
+const salvage = `{"do":"salvage"},{"do":"go_home"}`
+
+fn leave(torches: Int, room: Int) -> Text {
+  "\{\"do\":\"leave_torches\",\"room\":{room},\"torches\":{torches}}"
+}
+
+fn entry_text(player: TestClient, trip: Str, at: Int) -> Text {
+  player.get("{trip}/journal").text_at("entries.{at}.text")
+}
+
+fn leave_eight_in_125(ann: TestClient) -> ignorable Text {
+  make_trip(ann, 20, "{leave(8, 125)},{go_home}")
+}
+
+test "a party spends a turn leaving torches, and the map shows the pack" {
+  after_first_trip((ann, _) => {
+    trip = leave_eight_in_125(ann)
+    expect journal_of(ann, trip)
+      == "122 (19), 123 (18), 124 (17), 125 (16), 125 (7), 124 (6), 123 (5), 122 (4), 0 (3)"
+    expect entry_text(ann, trip, 4) == "We leave 8 torches here for a later party (order 1)."
+    expect ann.get(trip).json_at("orders.0") == leave(8, 125)
+    expect rooms_with(ann, "has_loot") == [125]
+    expect ann.get("/map/1").body.lines()[6][20..23] == "[$]"
+  })
+}
+
+test "the map shows a pack as soon as it's left" {
+  after_first_trip((ann, _) => {
+    _ = set_out(ann, 20, leave(8, 125))
+    wait(4.5s)
+    expect rooms_with(ann, "has_loot").is_empty()
+    wait(1s)
+    expect rooms_with(ann, "has_loot") == [125]
+  })
+}
+
+test "a later party can be sent for the torches" {
+  after_first_trip((ann, _) => {
+    leave_eight_in_125(ann)
+    expect journal_of(ann, make_trip(ann, 10, salvage))
+      == "122 (9), 123 (8), 124 (7), 125 (14), 124 (13), 123 (12), 122 (11), 0 (10)"
+    expect rooms_with(ann, "has_loot").is_empty()
+  })
+}
+
+test "another player's party can take the torches, and the map doesn't give that away" {
+  after_first_trip((ann, _) => {
+    leave_eight_in_125(ann)
+    bob = join("bob")
+    trip = "/expeditions/{set_out(bob, 20, "").text_at("id")}"
+    wait(30s)
+    expect journal_of(bob, trip).starts_with("122 (19), 123 (18), 124 (17), 125 (24), ")
+    expect entry_text(bob, trip, 3).contains("8 torches from a pack that ann's party")
+    expect rooms_with(ann, "has_loot") == [125]
+  })
+}
+
+test "a party picks up what's there before it leaves its own torches" {
+  after_first_trip((ann, _) => {
+    leave_eight_in_125(ann)
+    expect journal_of(ann, make_trip(ann, 20, "{leave(16, 125)},{go_home}"))
+      == "122 (19), 123 (18), 124 (17), 125 (24), 125 (7), 124 (6), 123 (5), 122 (4), 0 (3)"
+    expect journal_of(ann, make_trip(ann, 10, salvage)).contains("124 (7), 125 (22)")
+  })
+}
+
+test "a party leaves no more than it can spare, and doesn't go if that's none" {
+  (torches, journal): (Int, Str) = each(
+    (7, "122 (6), 123 (5), 123 (2), 122 (1), 0 (0)"),
+    (6, "122 (5), 123 (4), 123 (2), 122 (1), 0 (0)"),
+    (5, "122 (4), 0 (3)"),
+  )
+  after_first_trip((ann, _) => {
+    expect journal_of(ann, make_trip(ann, torches, "{leave(72, 123)},{go_home}")) == journal
+  })
+}
+
+// Neither 105 nor 224 is on Ann's map.
+test "an order to leave torches is accepted whatever the map holds, but only follows the map" {
+  after_first_trip((ann, _) => {
+    if_rich = `{"do":"leave_torches","room":123,"torches":2,"loot_at_least":1}`
+    trip = make_trip(ann, 20, "{leave(2, 105)},{leave(2, 224)},{if_rich},{go_home}")
+    expect journal_of(ann, trip) == "122 (19), 0 (18)"
+  })
+}
+
+test "an order to leave torches needs a room and 1 to 72 torches, and no other takes torches" {
+  after_first_trip((ann, _) => {
+    orders: List<Text> = [
+      `{"do":"leave_torches","torches":8}`,
+      `{"do":"leave_torches","room":125}`,
+      `{"do":"leave_torches","room":125,"torches":null}`,
+      `{"do":"leave_torches","room":125,"torches":8,"outmatched":true}`,
+      leave(8, 199),
+      leave(8, 0),
+      leave(0, 125),
+      leave(73, 125),
+      `{"do":"hunt","torches":3}`,
+    ]
+
+    for order in orders { expect set_out(ann, 20, order).status() == 400 }
+    expect set_out(ann, 20, "{leave(1, 100)},{leave(72, 1066)}").status() == 201
   })
 }

@@ -82,11 +82,14 @@ pub fn treasures_left(player: TestClient) -> Int {
   player.get("/floors").int_at("floors.0.treasures_left")
 }
 
-pub fn hiding_places(player: TestClient) -> List<Int> {
+pub fn hiding_places(player: TestClient) -> List<Int> { rooms_with(player, "hiding_place") }
+
+// Returns the rooms for which this field is true on the player's map.
+pub fn rooms_with(player: TestClient, field: Str) -> List<Int> {
   map = player.get("/map")
   var found = List<Int>()
   for at, room in ints_in(map, "rooms", "room") {
-    flag = map.json_at("rooms.{at}.hiding_place")
+    flag = map.json_at("rooms.{at}.{field}")
     expect flag is "true" | "false"
     if flag == "true" { found.push(room) }
   }
@@ -96,6 +99,13 @@ pub fn hiding_places(player: TestClient) -> List<Int> {
 
 pub fn rooms_walked(player: TestClient, trip: Str) -> List<Int> {
   ints_in(player.get("{trip}/journal"), "entries", "room")
+}
+
+// Returns each entry's room and torches, as in "122 (19), 0 (18)".
+pub fn journal_of(player: TestClient, trip: Str) -> Text {
+  journal = player.get("{trip}/journal")
+  (rooms, torches) = (ints_in(journal, "entries", "room"), ints_in(journal, "entries", "torches"))
+  List.filled_by(rooms.size, at => "{rooms[at]} ({torches[at]})").join(", ")
 }
 
 pub fn schedule_floor(warden: TestClient, floor: Int, from: Moment, every_seconds: Int) -> Reply {

@@ -2,7 +2,7 @@
 import ./dungeon { Dungeon }
 import ./grid { RoomId }
 import ./party { Party }
-import ./scene { Scene }
+import ./scene { by_order, Scene }
 import ./treasure { none_at, only_moves }
 
 // The supplies that have been dropped in one room, and whose party dropped the last of them.
@@ -80,6 +80,16 @@ fn unpack(edit party: Party, pack: Pack, edit scene: Scene) -> Pack {
     rations: pack.rations - rations,
     lockpicks: pack.lockpicks - lockpicks,
   }
+}
+
+// Carries out the order in this position, in the party's own room.
+pub fn leave_torches(edit party: Party, edit dungeon: Dungeon, edit scene: Scene, order: Size) {
+  wanted = party.orders[order].torches else panic("an order to leave torches says how many")
+  torches = party.trek.put_down_torches(wanted)
+  pack = Pack { player_name: party.player_name, torches, rations: 0, lockpicks: 0 }
+  leave_pack(edit dungeon, party.trek.here, pack)
+  party.spent_orders.push(order)
+  scene.tell("We leave {contents(pack)} here for a later party{by_order(order)}.")
 }
 
 // A party that runs from a fight drops half of what it can spare, and its cheapest treasure.

@@ -8,8 +8,9 @@ import ./orders { Action, Order }
 import ./party { Party }
 
 // `action` is none for a visit to a known room. `steps` are the rooms that the party may make for
-// on this turn, of which there are several if the rules leave a tie.
-pub data Intent { action: Action?, steps: List<RoomId> }
+// on this turn, of which there are several if the rules leave a tie. `leaves` is the position of an
+// order to leave torches on this turn, and how many.
+pub data Intent { action: Action?, steps: List<RoomId>, leaves: (Size, Int)? = none }
 
 // A room to go to, and perhaps a doorway to go through from there.
 data Target { action: Action?, room: RoomId, beyond: RoomId? = none }
@@ -24,9 +25,10 @@ pub fn intent(party: Party, dungeon: Dungeon, now: Moment) -> Intent {
 
   from_here = distances(known, here, party.shunned)
   targets = all_targets(party, known, dungeon.floors.size()).filter(target => {
-    doorway = if target.beyond is none { 0 } else { 2 }
+    // A doorway takes a torch each way. Leaving torches burns one, and takes at least one more.
+    extra = if target.beyond is none and target.action != :leave_torches { 0 } else { 2 }
     from_here.get(target.room) is some(steps)
-      and steps + doorway + to_camp[target.room] <= party.trek.torches
+      and steps + extra + to_camp[target.room] <= party.trek.torches
   })
 
   var possible = targets.filter_map(target => target.action)
@@ -36,14 +38,21 @@ pub fn intent(party: Party, dungeon: Dungeon, now: Moment) -> Intent {
     possible.push(:rest)
   }
 
-  hunts = targets.filter(target => target.action == :hunt).map(target => Int(target.room))
-  order = ordered(party, dungeon, possible, hunts, none)
+  position = ordered(party, dungeon, possible, targets, none)
+  order = position.map(at => party.orders[at])
   var action = order?.action
   if action is none and possible.has(:explore) { action = :explore }
   if action == :rest { return Intent { action, steps: [] } }
+  if action == :leave_torches
+      and order?.room == Int(here)
+      and order?.torches is some(asked)
+      and position is some(at) {
+    count = min(asked, party.trek.torches - 1 - to_camp[here])
+    return Intent { action, steps: [], leaves: (at, count) }
+  }
 
   wanted = targets.filter(target => if action is none {
-    target.beyond is none
+    target.beyond is none and target.action != :leave_torches
   } else {
     target.action == action and (order?.room is none or order?.room == Int(target.room))
   })
@@ -63,7 +72,8 @@ pub fn intent(party: Party, dungeon: Dungeon, now: Moment) -> Intent {
 
 // What the party should do in its first round against this monster.
 pub fn first_round(party: Party, dungeon: Dungeon, monster: Monster) -> Action {
-  ordered(party, dungeon, [:fight, :flee, :sneak], [], monster)?.action else :fight
+  at = ordered(party, dungeon, [:fight, :flee, :sneak], [], monster) else return :fight
+  party.orders[at].action
 }
 
 // It keeps out of each room that it fled from, oldest first, if it can still get home.
@@ -110,6 +120,7 @@ fn all_targets(party: Party, known: Map<RoomId, Known>, open_floors: Int) -> Lis
   depth = deepest(party)
   for room, seen in known {
     if room / 100 > depth { continue }
+    targets.push(Target { action: :leave_torches, room })
     if not party.visited.has(room) {
       targets.push(Target { action: if seen.has_loot { :salvage } else { none }, room })
       if seen.is_hiding_place { targets.push(Target { action: :hunt, room }) }
@@ -162,21 +173,25 @@ fn steps_toward(
   known[from].open.filter(exit => left.get(exit) == left[from] - 1)
 }
 
+// Returns the position of the order to follow.
 fn ordered(
   party: Party,
   dungeon: Dungeon,
   possible: [Action],
-  hunts: [Int],
+  targets: [Target],
   monster: Monster?,
-) -> Order? {
+) -> Size? {
   health = party.members.sum(member => member.health)
   full_health = party.members.sum(member => member.full_health())
   carried = dungeon.treasures.all()
     .values()
     .filter(found => found.place == :carried_by(party.expedition_id))
-  for order in party.orders {
-    if not possible.has(order.action) { continue }
-    if order.room is some(room) and not hunts.has(room) { continue }
+  for at, order in party.orders {
+    if not possible.has(order.action) or party.spent_orders.has(at) { continue }
+    if order.room is some(room) and not targets.has(Target { action: order.action, room }) {
+      continue
+    }
+
     if order.health_below is some(percent) and 100 * health >= percent * full_health { continue }
     if order.loot_at_least is some(gold) and carried.sum(found => found.gold) < gold { continue }
     if order.above_floor is some(floor) and deepest(party) >= floor { continue }
@@ -186,7 +201,7 @@ fn ordered(
       continue
     }
 
-    return order
+    return at
   }
 
   none

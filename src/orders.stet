@@ -15,10 +15,14 @@ pub type Action =
   | fight
   | flee
   | sneak
+  | leave_torches
 
 pub type Percent = Int where 1 <= it <= 100
 
 pub type RoomNumber = Int where is_room_on_a_floor(it), "no room on floors 1 to 10 has that number"
+
+// The largest four bags hold 72 between them.
+pub type Torches = Int where 1 <= it <= 72
 
 pub data Order {
   action: Action,
@@ -26,11 +30,15 @@ pub data Order {
   loot_at_least: Size? = none,    // in gold
   above_floor: Floor? = none,     // The party hasn't been this deep yet on this expedition.
   outmatched: Bool? = none,       // by the monster that it's facing
-  room: RoomNumber? = none,       // the only hiding place that counts for a hunt
+  room: RoomNumber? = none,       // the only one that counts for a hunt, or where to leave torches
+  torches: Torches? = none,       // how many to leave
 }
   where outmatched is none or action is :fight | :flee | :sneak,
     "outmatched only goes with fight, flee or sneak",
-    room is none or action is :hunt, "room only goes with hunt"
+    room is none or action is :hunt | :leave_torches, "room only goes with hunt or leave_torches",
+    torches is none or action is :leave_torches, "torches only goes with leave_torches",
+    action is not :leave_torches or (room is not none and torches is not none),
+    "leave_torches needs room and torches"
 
 pub Order is Json { action as "do" }
 
@@ -51,24 +59,40 @@ pub fn Order.applies(self, now: Situation) -> Bool {
     and (@outmatched is not some(wanted) or now.is_outmatched == wanted)
 }
 
-fn Order.can_be_done(self, possible: [Action], huntable: [RoomId]) -> Bool {
-  possible.has(@action) and (@room is not some(wanted) or huntable.any(room => room == wanted))
+// Something that a party could do in one room.
+pub data Errand { action: Action, room: RoomId }
+
+fn Order.can_be_done(self, possible: [Action], errands: [Errand]) -> Bool {
+  possible.has(@action)
+    and (@room is not some(room)
+      or errands.any(errand => errand.action == @action and errand.room == room))
 }
 
-// Returns the position of the order to follow. `huntable` are the rooms that a hunt could head for.
+// Returns the position of the order to follow. One that names a room has to match one of `errands`,
+// and those whose positions are in `spent` are passed over.
 pub fn first_to_follow(
   orders: [Order],
   now: Situation,
   possible: [Action],
-  huntable: [RoomId] = [],
+  errands: [Errand] = [],
+  spent: [Size] = [],
 ) -> Size? {
   claim if result is some(at) {
-    at < orders.size and orders[at].can_be_done(possible, huntable) and orders[at].applies(now)
+    at < orders.size
+      and not spent.has(at)
+      and orders[at].can_be_done(possible, errands)
+      and orders[at].applies(now)
   }
 
   claim every at in 0..(result else orders.size) {
-    not (orders[at].can_be_done(possible, huntable) and orders[at].applies(now))
+    spent.has(at) or not (orders[at].can_be_done(possible, errands) and orders[at].applies(now))
   }
 
-  orders.find_where(order => order.can_be_done(possible, huntable) and order.applies(now))
+  for at, order in orders {
+    if not spent.has(at) and order.can_be_done(possible, errands) and order.applies(now) {
+      return at
+    }
+  }
+
+  none
 }

@@ -16,6 +16,7 @@ pub data Party {
   visited: List<RoomId> = [camp],  // on this expedition
   shunned: List<RoomId> = [],      // It has fled from these, and only goes back in to get home.
   is_homeward: Bool = false,       // Once it has turned back, nothing tempts it out again.
+  spent_orders: List<Size> = [],   // the positions of those that it has left torches by
 }
 
 // `level_of` gives the level of a bag's owner.

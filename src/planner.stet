@@ -1,7 +1,7 @@
 // Decides where a party goes next. It's given the party and its chart, and never the dungeon.
 import ./chart { Route }
 import ./grid { camp, floor_of, RoomId }
-import ./orders { Action, first_to_follow, Order }
+import ./orders { Action, Errand, first_to_follow, Order }
 import ./party { Party }
 
 // What the party will do at the end of its route. The rooms here lie beyond a door or stairs.
@@ -11,6 +11,7 @@ pub type Goal =
   | force_lock(RoomId)
   | search
   | rest
+  | leave_torches
   | go_home(Reason)
 
 pub type Reason = low_on_torches | ordered | nothing_in_reach | already_homeward
@@ -35,7 +36,11 @@ pub fn plan(party: Party, outlook: Outlook) -> Plan {
     party.trek.torches < (party.trek.way_home.size - 1) + 2
   }
 
-  claim if result.goal is :go_home(:ordered) | :rest | :pick_lock(_) | :force_lock(_) {
+  claim if result.goal is :go_home(:ordered)
+      | :rest
+      | :leave_torches
+      | :pick_lock(_)
+      | :force_lock(_) {
     result.order is not none
   }
 
@@ -55,8 +60,9 @@ pub fn plan(party: Party, outlook: Outlook) -> Plan {
   routes = party.trek.chart.routes_from(party.trek.here, party.shunned)
   options = find_options(party, routes, outlook)
   possible = options.filter_map(option => option.action)
-  huntable = options.filter(option => option.action == :hunt).map(option => option.room)
-  order = first_to_follow(party.orders, party.situation(outlook.loot), possible, huntable)
+  errands = options.filter_map(option => Errand { action: try option.action, room: option.room })
+  now = party.situation(outlook.loot)
+  order = first_to_follow(party.orders, now, possible, errands, party.spent_orders)
 
   // With no order to follow, it looks for new rooms, and then for what's new in old ones.
   wanted = if order is some(at) { party.orders[at] } else { Order { action: :explore } }
@@ -90,6 +96,7 @@ spec fn carries_out(goal: Goal, action: Action) -> Bool {
     :force_lock(_) => action is :force_lock
     :search => action is :salvage | :hunt
     :rest => action is :rest
+    :leave_torches => action is :leave_torches
     :go_home(reason) => action is :go_home and reason is :ordered
   }
 }
@@ -128,6 +135,7 @@ fn find_options(party: Party, routes: Map<RoomId, Route>, outlook: Outlook) -> L
 
   from_camp = trek.chart.routes_from(camp, [])
   deepest = party.deepest_floor()
+  depots = party.orders.filter(order => order.action is :leave_torches).map(order => order.room)
   for room, route in routes {
     spare_torches = trek.torches - (route.size - 1) - (from_camp[room].size - 1)
     if spare_torches < 0 or floor_of(room) > deepest { continue }
@@ -136,6 +144,11 @@ fn find_options(party: Party, routes: Map<RoomId, Route>, outlook: Outlook) -> L
       action: Action? = if sketch.has_loot { :salvage } else { none }
       options.push(Option { action, room, goal: :search })
       if sketch.is_hiding_place { options.push(Option { action: :hunt, room, goal: :search }) }
+    }
+
+    // Leaving torches burns one, and there has to be another to put down.
+    if spare_torches >= 2 and depots.any(depot => depot == room) {
+      options.push(Option { action: :leave_torches, room, goal: :leave_torches })
     }
 
     // Going through a door takes a torch, and so does coming back.

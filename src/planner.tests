@@ -123,3 +123,29 @@ test "a hunt for one room is passed over if the party shouldn't go there, or can
 
   expect plan(party, two_floors) == nearest
 }
+
+test "an order to leave torches heads for any known room, even one that the party has been in" {
+  var party = party_with(`[{"do":"leave_torches","room":102,"torches":9}]`, torches: 7)
+  party.visited.push(102)
+  expect plan(party, two_floors) == Plan { route: [100, 101, 102], goal: :leave_torches, order: 0 }
+}
+
+test "an order to leave torches is passed over if the party shouldn't go there, or can't" {
+  orders = `[{"do":"leave_torches","room":102,"torches":1},{"do":"go_home"}]`
+  var party = hunters(orders)
+  match each("too few", "unknown", "too deep", "fled from", "cut off", "done") {
+    "too few" => party = hunters(orders, torches: 6)
+    "unknown" => party = hunters(orders.replace("102", "103"))
+    "too deep" => party = hunters(orders.replace("102", "200"))
+    "fled from" => party.shunned.push(102)
+    "cut off" => party.shunned.push(101)
+    else => party.spent_orders.push(0)
+  }
+
+  expect plan(party, two_floors) == Plan { route: [100, camp], goal: :go_home(:ordered), order: 1 }
+}
+
+test "a room to leave torches in isn't one to hunt in" {
+  party = party_with(`[{"do":"hunt","room":102},{"do":"leave_torches","room":102,"torches":1}]`)
+  expect plan(party, two_floors).order == 1
+}

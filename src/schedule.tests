@@ -81,6 +81,16 @@ fn check_obedience(
   expect party.is_homeward == (intent.action == :go_home)
 
   has_moved = party.trek.here != was.trek.here
+  if intent.leaves is some((order, count)) {
+    expect not has_moved and party.spent_orders == was.spent_orders + [order]
+    expect count >= 1 and party.trek.torches == was.trek.torches - 1 - count
+    expect torches_in(after, was.trek.here) == torches_in(before, was.trek.here) + count
+    expect party.trek.chart.rooms[was.trek.here].has_loot
+    expect entry.text.contains(" {count} torch") and entry.text.contains("(order {order + 1})")
+    return actions
+  }
+
+  expect party.spent_orders == was.spent_orders
   if not has_moved and party.shunned == was.shunned {
     is_at_lock = intent.steps.any(room => not is_passable(after, was.trek.here, room))
     expect intent.action == :rest or is_at_lock
@@ -109,6 +119,8 @@ fn check_obedience(
   if first_round == :flee { expect after.dungeon.monsters.get(room) == monster }
   actions + [first_round]
 }
+
+fn torches_in(state: State, room: RoomId) -> Int { state.dungeon.packs.get(room)?.torches else 0 }
 
 fn is_passable(state: State, from: RoomId, to: RoomId) -> Bool {
   state.dungeon.room(from).exits.has(to)
@@ -229,7 +241,7 @@ test "nothing that's done later in the day changes a turn that was due before it
 test "parties with sensible orders carry out every kind" {
   set_time_limit(120s)
   rest = Order { action: :rest, health_below: 70 }
-  rankings: [[Order; 4]; 4] = [
+  rankings: [[Order; 4]; 5] = [
     [
       Order { action: :flee, outmatched: true },
       rest,
@@ -253,6 +265,12 @@ test "parties with sensible orders carry out every kind" {
       Order { action: :hunt, loot_at_least: 1 },
       Order { action: :descend, above_floor: 2 },
       Order { action: :hunt },
+    ],
+    [
+      Order { action: :leave_torches, room: 124, torches: 5 },
+      Order { action: :leave_torches, room: 224, torches: 72 },
+      Order { action: :flee, outmatched: true },
+      Order { action: :descend, above_floor: 2 },
     ],
   ]
 

@@ -118,6 +118,13 @@ pub fn Trek.shed_torches(edit self) -> Size {
   shed
 }
 
+// Gives up this many torches, or all that are spare if that's fewer. Returns how many that is.
+pub fn Trek.put_down_torches(edit self, wanted: Size) -> Size {
+  count = min(wanted, @spare_torches())
+  @torches -= count
+  count
+}
+
 fn plot_way_home(chart: Chart, from: RoomId) -> Route {
   chart.shortest_route(from, camp) else panic("a chart never forgets a way that it had")
 }

@@ -1,5 +1,5 @@
 // Plays one turn of a party in the dungeon. A turn burns one torch, and is a step into the next
-// room, a try at a lock, or a rest.
+// room, a try at a lock, a rest, or a stop to leave torches.
 import ./chart { Chart }
 import ./dungeon { Dungeon }
 import ./encounter { Outcome }
@@ -58,6 +58,12 @@ pub fn play(edit party: Party, edit dungeon: Dungeon, edit scene: Scene) {
       party.trek.linger()
       rest(edit party, edit scene, plan)
     }
+    :leave_torches => {
+      order = plan.order else panic("a party only leaves torches by an order")
+      party.trek.linger()
+      loot.leave_torches(edit party, edit dungeon, edit scene, order)
+      party.trek.look_at(party.trek.here, dungeon.sketch(party.trek.here))
+    }
     :search | :go_home(_) => panic("these goals are in other rooms")
   }
 }
@@ -71,6 +77,7 @@ spec fn follows(plan: Plan, earlier: Party, party: Party, before: Dungeon, now: 
     :enter(room) => went_for(room, earlier, party, before, now)
     :pick_lock(room) | :force_lock(room) => stayed or party.trek.here == room
     :rest => stayed and party.rations == earlier.rations - 1
+    :leave_torches => stayed
     :search | :go_home(_) => false
   }
 }
