@@ -1,5 +1,5 @@
 // These tests run the real server, and send parties to hunt and to leave torches.
-import server/scenarios { start, TestClient, wait }
+import server/scenarios { kill, start, TestClient, wait }
 import ./first_trip {
   after_first_trip, hiding_places, join, journal_of, let_restocks_pass, rooms_with, loot_ids,
   make_trip, rooms_walked, set_out, treasures_left,
@@ -164,6 +164,34 @@ test "a party leaves no more than it can spare, and doesn't go if that's none" {
   )
   after_first_trip((ann, _) => {
     expect journal_of(ann, make_trip(ann, torches, "{leave(72, 123)},{go_home}")) == journal
+  })
+}
+
+const hunt_126 = `{"do":"hunt","room":126}`
+
+test "a party walks back past the torches that it left, even if the server is killed between" {
+  after_first_trip((ann, _) => {
+    trip = "/expeditions/{set_out(ann, 20, "{leave(5, 123)},{hunt_126},{go_home}").text_at("id")}"
+    wait(4.5s)
+    expect rooms_walked(ann, trip).size == 4
+    if each(false, true) {
+      kill()
+      start([])
+    }
+
+    wait(20s)
+    expect journal_of(ann, trip)
+      == "122 (19), 123 (18), 123 (12), 124 (11), 125 (10), 126 (9), 125 (8), 124 (7), 123 (6), 122 (5), 0 (4)"
+    expect rooms_with(ann, "has_loot") == [123]
+  })
+}
+
+test "two orders for one room are each carried out once, and make one pack" {
+  after_first_trip((ann, _) => {
+    trip = make_trip(ann, 26, "{hunt_126},{leave(3, 123)},{leave(4, 123)},{go_home}")
+    expect journal_of(ann, trip)
+      == "122 (25), 123 (24), 124 (23), 125 (22), 126 (21), 125 (20), 124 (19), 123 (18), 123 (14), 123 (9), 122 (8), 0 (7)"
+    expect journal_of(ann, make_trip(ann, 4, salvage)) == "122 (3), 123 (9), 122 (8), 0 (7)"
   })
 }
 

@@ -23,7 +23,8 @@ pub fn carried_gold(party: Party, dungeon: Dungeon) -> Int {
   treasure.worth(treasure.carried_by(dungeon.treasures, party.expedition_id))
 }
 
-// Takes every treasure in the party's room, and as much of a pack as fits in its bags.
+// Takes every treasure in the party's room, and as much of a pack as fits in its bags, unless it
+// has left torches there.
 pub fn gather(edit party: Party, edit dungeon: Dungeon, edit scene: Scene) {
   claim only_moves(
     old dungeon.treasures,
@@ -39,7 +40,7 @@ pub fn gather(edit party: Party, edit dungeon: Dungeon, edit scene: Scene) {
   claim party.trek.here == old party.trek.here
 
   room = party.trek.here
-  if dungeon.packs.get(room) is some(pack) {
+  if not party.depots.has(room) and dungeon.packs.get(room) is some(pack) {
     left = unpack(edit party, pack, edit scene)
     if left.size() == 0 { dungeon.packs.remove(room) } else { dungeon.packs.put(room, left) }
   }
@@ -89,6 +90,7 @@ pub fn leave_torches(edit party: Party, edit dungeon: Dungeon, edit scene: Scene
   pack = Pack { player_name: party.player_name, torches, rations: 0, lockpicks: 0 }
   leave_pack(edit dungeon, party.trek.here, pack)
   party.spent_orders.push(order)
+  party.depots.push_unique(party.trek.here)
   scene.tell("We leave {contents(pack)} here for a later party{by_order(order)}.")
 }
 

@@ -135,7 +135,7 @@ fn find_options(party: Party, routes: Map<RoomId, Route>, outlook: Outlook) -> L
 
   from_camp = trek.chart.routes_from(camp, [])
   deepest = party.deepest_floor()
-  depots = party.orders.filter(order => order.action is :leave_torches).map(order => order.room)
+  named = party.orders.filter(order => order.action is :leave_torches).map(order => order.room)
   for room, route in routes {
     spare_torches = trek.torches - (route.size - 1) - (from_camp[room].size - 1)
     if spare_torches < 0 or floor_of(room) > deepest { continue }
@@ -147,7 +147,7 @@ fn find_options(party: Party, routes: Map<RoomId, Route>, outlook: Outlook) -> L
     }
 
     // Leaving torches burns one, and there has to be another to put down.
-    if spare_torches >= 2 and depots.any(depot => depot == room) {
+    if spare_torches >= 2 and named.any(wanted => wanted == room) {
       options.push(Option { action: :leave_torches, room, goal: :leave_torches })
     }
 

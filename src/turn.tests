@@ -255,3 +255,44 @@ test "what doesn't fit in the bags stays in the pack" {
   expect dungeon.packs.get(hall)
     == Pack { player_name: "ann", torches: 0, rations: 4, lockpicks: 1 }
 }
+
+// Ann's party has left 5 torches in the hall and gone on to the vault.
+fn past_a_depot(edit dungeon: Dungeon) -> Party {
+  dungeon.locks.remove((hall, vault))
+  var party = party_of("ann", dungeon, `[{"do":"leave_torches","room":122,"torches":5}]`)
+  for _ in 0..3 { _ = step(edit party, edit dungeon) }
+  expect party.trek.here == vault and party.trek.torches == 12
+  party
+}
+
+test "where it has left torches, a party takes treasure but nothing from the pack" {
+  var dungeon = small_dungeon(), party = past_a_depot(edit dungeon)
+  added_to = Pack { player_name: "bo", torches: 9, rations: 2, lockpicks: 1 }
+  dungeon.packs.put(hall, added_to)
+  hide(edit dungeon, hall, 30)
+  expect not play_out(edit party, edit dungeon).contains("pack")
+  expect dungeon.packs.get(hall) == added_to and loot.carried_gold(party, dungeon) == 30
+  expect (party.trek.torches, party.rations, party.lockpicks) == (10, 4, 4)
+}
+
+test "a party that has left torches still takes the packs in other rooms" {
+  var dungeon = small_dungeon()
+  dungeon.packs.insert(vault, Pack { player_name: "bo", torches: 0, rations: 2, lockpicks: 0 })
+  expect past_a_depot(edit dungeon).rations == 6
+}
+
+test "torches that are left join what didn't fit in the bags" {
+  var dungeon = small_dungeon()
+  dungeon.packs.insert(hall, Pack { player_name: "bo", torches: 40, rations: 9, lockpicks: 1 })
+  var party = party_of("ann", dungeon, `[{"do":"leave_torches","room":122,"torches":1}]`)
+  expect play_out(edit party, edit dungeon).contains("We leave 1 torch here")
+  expect dungeon.packs.get(hall)
+    == Pack { player_name: "ann", torches: 6, rations: 9, lockpicks: 1 }
+}
+
+test "a party that has turned back leaves no torches" {
+  var dungeon = small_dungeon(), party = past_a_depot(edit dungeon)
+  party.spent_orders.clear()
+  party.is_homeward = true
+  expect not play_out(edit party, edit dungeon).contains("We leave")
+}
