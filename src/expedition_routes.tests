@@ -1,4 +1,5 @@
 // These tests run the real server, and send parties to hunt and to leave torches.
+import tasks
 import server/scenarios { kill, start, TestClient, wait }
 import ./first_trip {
   after_first_trip, hiding_places, join, journal_of, let_restocks_pass, rooms_with, loot_ids,
@@ -192,6 +193,40 @@ test "two orders for one room are each carried out once, and make one pack" {
     expect journal_of(ann, trip)
       == "122 (25), 123 (24), 124 (23), 125 (22), 126 (21), 125 (20), 124 (19), 123 (18), 123 (14), 123 (9), 122 (8), 0 (7)"
     expect journal_of(ann, make_trip(ann, 4, salvage)) == "122 (3), 123 (9), 122 (8), 0 (7)"
+  })
+}
+
+test "when two parties leave torches in one room at once, the pack has both lots" {
+  after_first_trip((ann, _) => {
+    bo = join("bo")
+    _ = make_trip(bo, 20, "")
+    players = [ann, bo]
+    replies = simulate(only: [], () => tasks.map_index(2, at => {
+      set_out(players[at], 20, "{leave(3 + at, 123)},{hunt_126},{go_home}")
+    }))
+
+    wait(20s)
+    for at, reply in replies {
+      expect journal_of(players[at], "/expeditions/{reply.text_at("id")}").ends_with("0 ({6 - at})")
+    }
+
+    expect journal_of(ann, make_trip(ann, 4, salvage)) == "122 (3), 123 (9), 122 (8), 0 (7)"
+  })
+}
+
+test "whatever fails, torches are left once, and aren't taken back" {
+  set_time_limit(5m)
+  after_first_trip((ann, _) => {
+    start(["TURN=1m"])
+    sent = set_out(ann, 20, "{leave(5, 122)},{leave(2, 123)},{go_home}")
+    wait(1m + 30s)
+    simulate(() => wait(1m))
+    wait(8m)
+    expect journal_of(ann, "/expeditions/{sent.text_at("id")}")
+      == "122 (19), 122 (13), 123 (12), 123 (9), 122 (8), 0 (7)"
+
+    start(["TURN=1s"])
+    expect journal_of(ann, make_trip(ann, 4, salvage)) == "122 (8), 123 (9), 122 (8), 0 (7)"
   })
 }
 

@@ -501,10 +501,13 @@ test "whatever fails, a party sets out once, and no turn is skipped or repeated"
   })
 }
 
+// No torches are really left, since a pack rightly names its player to whoever finds it, and the
+// access test would take that for a leak.
 const every_order = """
   [\{"do":"go_home","loot_at_least":1}, \{"do":"flee","outmatched":true}, \{"do":"fight"},
    \{"do":"sneak"}, \{"do":"rest","health_below":60}, \{"do":"salvage"}, \{"do":"pick_lock"},
-   \{"do":"hunt","room":126}, \{"do":"explore"}, \{"do":"force_lock"}, \{"do":"descend","above_floor":2}]
+   \{"do":"hunt","room":126}, \{"do":"leave_torches","room":1066,"torches":1},
+   \{"do":"explore"}, \{"do":"force_lock"}, \{"do":"descend","above_floor":2}]
   """
 
 // The next two tests find each route by themselves. If they can't make a request work, send that

@@ -37,7 +37,7 @@ fn send_down(edit state: State, number: Int, player: Player, dawn: Moment) {
 
 // Plays turns until every party is back, and returns the kinds of thing that they did.
 fn play_day(edit state: State) -> ignorable Set<Action> {
-  var clock = Moment.epoch(), actions = Set<Action>()
+  var clock = Moment.epoch(), actions = Set<Action>(), left_in = Map<Text, List<RoomId>>()
   while next_turn(state) is some((player, at)) {
     expect at >= clock
     clock = at
@@ -51,6 +51,11 @@ fn play_day(edit state: State) -> ignorable Set<Action> {
     was = (before.outings.get(player) else panic("it was out")).party
     intent = model.intent(was, before.dungeon, at)
     entry = state.journals.all().under((player, was.expedition_id)).reversed().limit(1).values()[0]
+    for room in left_in.get_or_insert(player, []) {
+      expect torches_in(state, room) >= torches_in(before, room)
+    }
+
+    if intent.leaves is not none { left_in[player].push(was.trek.here) }
     if state.outings.get(player) is some(outing) {
       check_step(state, was, outing.party)
       actions.extend(check_obedience(before, state, was, outing.party, intent, entry))
@@ -312,6 +317,42 @@ test "parties that know two floors hunt by the routes that they're given" (
     other = Order { action: if at == 0 { :flee } else { :descend } }
     orders = [hunts[0], hunts[1], other, hunts[2]]
     player = Player { first_hero: 4, spare_slots, minutes_late: 0, orders }
+    send_down(edit state, at, player, Moment.epoch())
+  }
+
+  play_day(edit state)
+}
+
+type Depot = Int where 0 <= it < 8
+type Wanted = Int where 1 <= it <= 24
+
+// These rooms are by the stairs, so that parties cross their own packs and each other's.
+const depots: [RoomId; 8] = [122, 123, 124, 125, 114, 224, 234, 244]
+
+test "parties that know two floors leave torches as they're told, and take each other's" (
+  seed: Seed,
+  players: [(Few, [(Depot, Wanted); 3]); 3],
+) {
+  set_time_limit(120s)
+  var state = State {}
+  state.found(seed, Moment.epoch())
+  state.open_floor(2, Moment.epoch())
+  others: [Order; 3] = [
+    Order { action: :descend },
+    Order { action: :flee, health_below: 95 },
+    Order { action: :sneak },
+  ]
+
+  for at, (minutes_late, picks) in players {
+    state.charts.put("player {at}", whole_map(state))
+    leaves = picks.map(((depot, torches)) => Order {
+      action: :leave_torches,
+      room: depots[depot],
+      torches,
+    })
+
+    orders = [leaves[0], leaves[1], others[at], leaves[2]]
+    player = Player { first_hero: 4, spare_slots: 2, minutes_late, orders }
     send_down(edit state, at, player, Moment.epoch())
   }
 
