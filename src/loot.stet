@@ -10,6 +10,15 @@ pub data Pack { player_name: Text, torches: Size, rations: Size, lockpicks: Size
 
 pub fn Pack.size(self) -> Int { @torches + @rations + @lockpicks }
 
+// Whether a room still has every torch, ration and lockpick that it had.
+pub fn is_intact(was: Pack?, now: Pack?) -> Bool {
+  earlier = was else return true
+  now is some(later)
+    and later.torches >= earlier.torches
+    and later.rations >= earlier.rations
+    and later.lockpicks >= earlier.lockpicks
+}
+
 // No pack has gone, or had anything taken from it.
 pub spec fn packs_only_grow(before: Dungeon, after: Dungeon) -> Bool {
   every room: Int {

@@ -6,6 +6,7 @@ import ./dungeon { Dungeon }
 import ./expeditions { Expedition, Outing }
 import ./grid { camp, Floor, floor_of, RoomId }
 import ./layout
+import ./loot
 import ./restock { Restocks }
 import ./schedule { CueIndexes, Entry, Outings }
 import ./treasure { Place, Treasure }
@@ -172,6 +173,26 @@ pub State is saved_state.Stored {
     kept_packs_stay =
       tx.keeps_rule("a pack stays until a party that's there picks it up", packs_stay)
     proved require kept_packs_stay
+
+    torches_add_up = outings.all_changes(before.outings, (_, was, now) => {
+      was is not some(earlier)
+        or now is not some(later)
+        or turn.leaves_fairly(earlier.party, later.party, before.dungeon, dungeon)
+    })
+
+    kept_torches_add_up =
+      tx.keeps_rule("a pack gains just the torches that a party leaves", torches_add_up)
+    proved require kept_torches_add_up
+
+    none_is_taken_back = dungeon.packs.all_changes(before.dungeon.packs, (room, was, now) => {
+      loot.is_intact(was, now)
+        or (mover(before) is some((_, outing))
+          and not outing.party.depots.any(depot => depot == room))
+    })
+
+    kept_none_is_taken_back =
+      tx.keeps_rule("a party takes nothing from a pack that it left torches in", none_is_taken_back)
+    proved require kept_none_is_taken_back
 
     moves_fairly = dungeon.treasures.all_changes(before.dungeon.treasures, (_, was, now) => {
       was is not some(earlier)

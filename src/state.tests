@@ -407,6 +407,61 @@ test "a pack stays until a party that's there picks it up" {
   })
 }
 
+const leave_five = `[{"do":"leave_torches","room":122,"torches":5}]`
+
+test "a pack gains just the torches that a party leaves" {
+  var before = new_state()
+  _ = send_down(edit before, "ann", leave_five)
+  schedule.play_turn(edit before, "ann")
+  for torches in 4..=6 {
+    expect (torches == 5) == is_allowed(before, "", state => {
+      schedule.play_turn(edit state, "ann")
+      _ = state.dungeon.packs.update(122, pack => { pack.torches = torches })
+    })
+  }
+
+  expect not is_allowed(before, "", state => {
+    schedule.play_turn(edit state, "ann")
+    _ = state.outings.update("ann", outing => outing.party.trek.gain_torches(5))
+  })
+}
+
+test "a party takes nothing from a pack that it left torches in, and can't forget where that is" {
+  var before = new_state()
+  before.dungeon.monsters.clear()
+  _ = send_down(edit before, "ann", leave_five)
+  schedule.play_turn(edit before, "ann")
+  for _ in 0..2 {
+    expect not is_allowed(before, "", state => {
+      schedule.play_turn(edit state, "ann")
+      _ = state.outings.update("ann", outing => outing.party.depots.clear())
+    })
+
+    schedule.play_turn(edit before, "ann")
+  }
+
+  // Its next step is back into room 122.
+  _ = before.outings.update("ann", outing => { outing.party.is_homeward = true })
+  pack = Pack { player_name: "bo", torches: 5, rations: 1, lockpicks: 1 }
+  before.dungeon.packs.put(122, pack)
+  expect is_allowed(before, "", state => schedule.play_turn(edit state, "ann"))
+  for less in [
+    Pack { ..pack, torches: 4, rations: 9 },
+    Pack { ..pack, rations: 0 },
+    Pack { ..pack, lockpicks: 0 },
+  ] {
+    expect not is_allowed(before, "", state => {
+      schedule.play_turn(edit state, "ann")
+      state.dungeon.packs.put(122, less)
+    })
+  }
+
+  expect not is_allowed(before, "", state => {
+    schedule.play_turn(edit state, "ann")
+    state.dungeon.packs.remove(122)
+  })
+}
+
 test "loot is divided once, by its player, among those who came home with it" {
   var before = new_state()
   (id, expedition) = approach_treasure(edit before)

@@ -146,6 +146,20 @@ pub spec fn takes_nothing(
   }
 }
 
+// If a turn spent an order to leave torches, the party stayed where it was, and the pack there
+// gained all the torches that it lost, apart from the one that it burned. That room is then one of
+// its depots, and no room ever stops being one.
+pub fn leaves_fairly(earlier: Party, party: Party, before: Dungeon, after: Dungeon) -> Bool {
+  if party.spent_orders == earlier.spent_orders { return party.depots == earlier.depots }
+  room = earlier.trek.here
+  gained = (after.packs.get(room)?.torches else 0) - (before.packs.get(room)?.torches else 0)
+  party.trek.here == room
+    and gained > 0
+    and gained == earlier.trek.torches - 1 - party.trek.torches
+    and party.depots.has(room)
+    and earlier.depots.all(depot => party.depots.has(depot))
+}
+
 fn announce_return(party: Party, edit scene: Scene, reason: Reason, plan: Plan) {
   torches = party.trek.torches.with_noun("torch", "torches")
   steps = (plan.route.size - 1).with_noun("step", "steps")
