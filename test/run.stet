@@ -1,6 +1,7 @@
 // Plays a busy day on the built server, with real sockets and files. Every floor is open, each
 // party has the largest bags and the most orders, and the server is killed while they're out. On a
-// second such day, every floor is restocked each second, and the parties hunt.
+// second such day, every floor is restocked each second, and the parties hunt. On a third, they
+// leave torches.
 import exec
 import json { Json }
 import settings
@@ -14,7 +15,7 @@ data Floors is Json { floors: List<Floor> }
 data Restock is Json { from: Moment, every_seconds: Int }
 data Treasure is Json { id: Int }
 data Expedition is Json { id: Text, status: Text, loot: List<Treasure> }
-data Entry is Json { at: Moment, room: Int }
+data Entry is Json { at: Moment, room: Int, text: Text }
 data Journal is Json { entries: List<Entry> }
 data Adventurer is Json { treasures: List<Treasure> }
 data Company is Json { adventurers: List<Adventurer> }
@@ -60,10 +61,20 @@ fn treasures_left(api: web.Client) -> Int {
   api.get_json<Floors>("/floors").floors.sum(floor => floor.treasures_left)
 }
 
-fn send_down(api: web.Client, floor: Int, is_hunting: Bool) -> Text {
+type Day = exploring | hunting | leaving_torches
+
+// A party's first 26 orders.
+fn orders_for(day: Day) -> Text {
   rest = `{"do":"rest","health_below":60},`
-  hunts = `{"do":"hunt","room":126},`.repeat(24) + `{"do":"hunt"},`
-  orders = (if is_hunting { rest + hunts } else { rest.repeat(26) })
+  match day {
+    :exploring => rest.repeat(26)
+    :hunting => rest + `{"do":"hunt","room":126},`.repeat(24) + `{"do":"hunt"},`
+    :leaving_torches => `{"do":"leave_torches","room":122,"torches":1},`.repeat(26)
+  }
+}
+
+fn send_down(api: web.Client, floor: Int, day: Day) -> Text {
+  orders = orders_for(day)
     + `{"do":"flee","health_below":30},{"do":"go_home","health_below":40},`
     + "\{\"do\":\"descend\",\"above_floor\":{floor}},"
     + `{"do":"force_lock"}`
@@ -84,8 +95,8 @@ fn await_return(api: web.Client, id: Str) -> Expedition {
 }
 
 // Returns the ids of all the treasures that the players then have.
-fn play_day(edit server: exec.Child, players: [web.Client], is_hunting: Bool) -> List<Int> {
-  ids = List.filled_by(player_count, at => send_down(players[at], 1 + at % 4, is_hunting))
+fn play_day(edit server: exec.Child, players: [web.Client], day: Day) -> List<Int> {
+  ids = List.filled_by(player_count, at => send_down(players[at], 1 + at % 4, day))
   _ = tasks.sleep(10 * turn_length)
   _ = exec.stop(server, :kill, 0s)
   server = start()
@@ -101,6 +112,18 @@ fn play_day(edit server: exec.Child, players: [web.Client], is_hunting: Bool) ->
       check(
         entries[turn].at - entries[turn - 1].at == turn_length,
         "a turn was skipped or repeated",
+      )
+    }
+
+    if day is :leaving_torches {
+      check(
+        entries.count(entry => entry.text.starts_with("We leave 1 torch")) == 26,
+        "an order to leave torches was skipped or repeated",
+      )
+
+      check(
+        not entries[1..].any(entry => entry.room == 122 and entry.text.contains("from a pack")),
+        "a party took its own torches back",
       )
     }
 
@@ -123,7 +146,7 @@ fn main() {
   at_dawn = treasures_left(warden)
 
   players = List.filled_by(player_count, at => sign_in(url, "/join", "player{at}"))
-  kept = play_day(edit server, players, is_hunting: false)
+  kept = play_day(edit server, players, :exploring)
   check(not kept.is_empty(), "nobody found anything")
   check(Set.of(kept).size == kept.size, "a treasure is in two places")
   check(kept.size + treasures_left(warden) == at_dawn, "a treasure is lost")
@@ -136,9 +159,11 @@ fn main() {
 
   _ = tasks.sleep(2s)
   check(treasures_left(warden) >= at_dawn, "a hiding place wasn't refilled")
-  kept_later = play_day(edit server, players, is_hunting: true)
+  kept_later = play_day(edit server, players, :hunting)
   check(kept_later.any(id => id > 10_000), "nobody found a new treasure")
   check(Set.of(kept_later).size == kept_later.size, "a treasure is in two places")
   check(Set.of(kept_later).has_all(Set.of(kept)), "a treasure is lost")
+
+  _ = play_day(edit server, players, :leaving_torches)
   check(exec.stop(server, :term, 10s) is :exited(0), "the server didn't stop cleanly")
 }
