@@ -23,7 +23,8 @@ pub fn is_intact(was: Pack?, now: Pack?) -> Bool {
 pub spec fn packs_only_grow(before: Dungeon, after: Dungeon) -> Bool {
   every room: Int {
     after.packs.row(room) == before.packs.row(room)
-      or (after.packs.row(room)?.size() else 0) > (before.packs.row(room)?.size() else 0)
+      or ((after.packs.row(room)?.size() else 0) > (before.packs.row(room)?.size() else 0)
+        and is_intact(before.packs.row(room), after.packs.row(room)))
   }
 }
 
@@ -46,6 +47,7 @@ pub fn gather(edit party: Party, edit dungeon: Dungeon, edit scene: Scene) {
     room == party.trek.here or dungeon.packs.row(room) == (old dungeon).packs.row(room)
   }
 
+  claim if party.depots.has(party.trek.here) { identical(dungeon.packs, old dungeon.packs) }
   claim party.trek.here == old party.trek.here
 
   room = party.trek.here
@@ -94,6 +96,12 @@ fn unpack(edit party: Party, pack: Pack, edit scene: Scene) -> Pack {
 
 // Carries out the order in this position, in the party's own room.
 pub fn leave_torches(edit party: Party, edit dungeon: Dungeon, edit scene: Scene, order: Size) {
+  claim party.orders[order].torches is some(asked)
+    and party.trek.torches == old party.trek.torches - min(asked, (old party).trek.spare_torches())
+  claim (dungeon.packs.row(party.trek.here)?.torches else 0) + party.trek.torches
+    == ((old dungeon).packs.row(party.trek.here)?.torches else 0) + old party.trek.torches
+  claim packs_only_grow(old dungeon, dungeon)
+
   wanted = party.orders[order].torches else panic("an order to leave torches says how many")
   torches = party.trek.put_down_torches(wanted)
   pack = Pack { player_name: party.player_name, torches, rations: 0, lockpicks: 0 }

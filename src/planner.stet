@@ -54,6 +54,15 @@ pub fn plan(party: Party, outlook: Outlook) -> Plan {
       and (party.orders[at].room is not some(room) or end == room)
   }
 
+  claim if result.goal is :leave_torches {
+    result.order is some(at)
+      and not party.spent_orders.has(at)
+      and result.route.last() is some(end)
+      and party.orders[at].room is some(room)
+      and end == room
+      and floor_of(end) <= party.deepest_floor()
+  }
+
   if party.is_homeward { return home_plan(party, :already_homeward) }
   if party.trek.must_turn_back() { return home_plan(party, :low_on_torches) }
 
@@ -123,6 +132,11 @@ fn find_options(party: Party, routes: Map<RoomId, Route>, outlook: Outlook) -> L
     option.action != :hunt or is_worth_hunting(party, option.room)
   }
 
+  claim every option in result {
+    option.goal is not :leave_torches
+      or (option.action == :leave_torches and floor_of(option.room) <= party.deepest_floor())
+  }
+
   trek = party.trek
   var options = List<Option>()
   if trek.here != camp {
@@ -166,7 +180,7 @@ fn ways_on(party: Party, room: RoomId, deepest: Int, outlook: Outlook) -> List<O
     option.action is not some(action) or carries_out(option.goal, action)
   }
 
-  claim every option in result { option.action != :hunt }
+  claim every option in result { option.action != :hunt and option.goal is not :leave_torches }
 
   chart = party.trek.chart
   var options = List<Option>()

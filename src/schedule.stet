@@ -114,6 +114,12 @@ pub fn play_turn(edit state: State, player: Str) {
     none => state.charts.row(player) is some(chart) and chart.has_rooms_of(earlier.party.trek.chart)
   }
 
+  // It loses just the torches that it leaves, and never takes them back.
+  claim (old state).outings.row(player) is some(earlier)
+    and turn.spares_its_depots(earlier.party, old state.dungeon, state.dungeon)
+    and (state.outings.row(player) is not some(later)
+      or turn.leaves_fairly(earlier.party, later.party, old state.dungeon, state.dungeon))
+
   // It takes just what it reaches. The last two claims say that again in the rules' own terms.
   claim (old state).outings.row(player) is some(earlier) and match state.outings.row(player) {
     some(later) => turn.loots_fairly(

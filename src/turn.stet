@@ -4,7 +4,7 @@ import ./chart { Chart }
 import ./dungeon { Dungeon }
 import ./encounter { Outcome }
 import ./grid { camp, floor_of, RoomId }
-import ./loot { packs_only_grow }
+import ./loot { is_intact, packs_only_grow }
 import ./party { Party }
 import ./planner { Outlook, Plan, Reason }
 import ./scene { by_order, Scene }
@@ -17,6 +17,8 @@ pub fn play(edit party: Party, edit dungeon: Dungeon, edit scene: Scene) {
   claim loots_fairly(old party, party, old dungeon, dungeon, scene.now)
   claim learns_only_next_door(old party.trek, party.trek.chart, old dungeon)
   claim party.trek.chart.has_rooms_of(old party.trek.chart)
+  claim leaves_fairly(old party, party, old dungeon, dungeon)
+  claim spares_its_depots(old party, old dungeon, dungeon)
   claim any planner.plan(_, _) returned planned {
     follows(planned, old party, party, old dungeon, scene.now)
   }
@@ -71,15 +73,29 @@ pub fn play(edit party: Party, edit dungeon: Dungeon, edit scene: Scene) {
 // The party has taken the next step of its route, or if it was at the end, has tried its goal.
 spec fn follows(plan: Plan, earlier: Party, party: Party, before: Dungeon, now: Moment) -> Bool {
   if party.is_homeward != (plan.goal is :go_home(_)) { return false }
+  is_leaving = plan.goal is :leave_torches and plan.route.size == 1
+  if not is_leaving and party.spent_orders != earlier.spent_orders { return false }
   if plan.route.get(1) is some(next) { return went_for(next, earlier, party, before, now) }
   stayed = party.trek.here == earlier.trek.here
   match plan.goal {
     :enter(room) => went_for(room, earlier, party, before, now)
     :pick_lock(room) | :force_lock(room) => stayed or party.trek.here == room
     :rest => stayed and party.rations == earlier.rations - 1
-    :leave_torches => stayed
+    :leave_torches => stayed and plan.order is some(at) and has_left_torches(at, earlier, party)
     :search | :go_home(_) => false
   }
+}
+
+// The party has spent this order, for the first time and in the room that it names. After burning a
+// torch, it has put down as many as were asked for, or else kept no more than its way home needed.
+spec fn has_left_torches(order: Size, earlier: Party, party: Party) -> Bool {
+  party.spent_orders == earlier.spent_orders + [order]
+    and not earlier.spent_orders.has(order)
+    and earlier.orders.get(order)?.room is some(room)
+    and room == party.trek.here
+    and earlier.orders.get(order)?.torches is some(asked)
+    and (party.trek.torches == earlier.trek.torches - 1 - asked
+      or earlier.trek.torches - 1 - asked < party.trek.torches <= earlier.trek.way_home.size - 1)
 }
 
 // The party is in this room, unless it was outward bound and a monster there drove it off.
@@ -160,6 +176,11 @@ pub fn leaves_fairly(earlier: Party, party: Party, before: Dungeon, after: Dunge
     and earlier.depots.all(depot => party.depots.has(depot))
 }
 
+// Nothing has gone from the pack in any room where the party had left torches.
+pub spec fn spares_its_depots(earlier: Party, before: Dungeon, after: Dungeon) -> Bool {
+  every room in earlier.depots { is_intact(before.packs.row(room), after.packs.row(room)) }
+}
+
 fn announce_return(party: Party, edit scene: Scene, reason: Reason, plan: Plan) {
   torches = party.trek.torches.with_noun("torch", "torches")
   steps = (plan.route.size - 1).with_noun("step", "steps")
@@ -178,6 +199,7 @@ fn enter(edit party: Party, edit dungeon: Dungeon, edit scene: Scene, room: Room
   claim loots_fairly(old party, party, old dungeon, dungeon, scene.now)
   claim learns_only_next_door(old party.trek, party.trek.chart, old dungeon)
   claim party.trek.chart.has_rooms_of(old party.trek.chart)
+  claim spares_its_depots(old party, old dungeon, dungeon)
   claim went_for(room, old party, party, old dungeon, scene.now)
 
   // A beaten party's loot can't be divided, so any that it kept would be lost for good.
