@@ -146,7 +146,7 @@ The conditions are `health_below` (a percentage of the whole party's health), `l
 
 Rank several hunts, each with a `room`, to give a route of your own. Any room on floors 1 to 10 is accepted. The party passes over the order if that isn't a hiding place on its map, is deeper than it has yet been on this trip, is one that it has been in or fled from on this trip, or if it couldn't get there and home.
 
-`leave_torches` stocks a room for a later party, as in `{"do": "leave_torches", "room": 125, "torches": 8}`. Both fields are needed. `room` takes the same numbers as for a hunt, and `torches` is from 1 to 72. The party picks up what's there as it arrives, and keeps the torches that its way home needs. It passes over the order if the room isn't on its map, is deeper than it has yet been on this trip or is one that it has fled from on this trip, or if it could leave none. The torches join any pack that's there, and any other party can take them. The one that left them takes nothing from that pack for the rest of its trip, though it still takes treasure there.
+`leave_torches` supplies a room for a later party, as in `{"do": "leave_torches", "room": 125, "torches": 8}`. Both fields are needed. `room` takes the same numbers as for a hunt, and `torches` is from 1 to 72. The party picks up what's there as it arrives, and keeps the torches that its way home needs. It passes over the order if the room isn't on its map, is deeper than it has yet been on this trip or is one that it has fled from on this trip, or if it could leave none. The torches join any pack that's there, and any other party can take them. The one that left them takes nothing from that pack for the rest of its trip, though it still takes treasure there.
 
 Gold raises an adventurer's level, and so their health and might: 50 for level 2, 200 for level 3, 450 for level 4, and so on. NOTES.md has the finer rules.
 
@@ -158,8 +158,9 @@ Proved of a party's turn:
 - Every route that a party plans starts where it stands, and has only rooms and passages that are on its map (src/planner.stet).
 - It takes the first step of that route. Only a live monster there can stop it, and never on the way home (src/turn.stet).
 - A party always has a way home on its map, and a torch for each step of it. Whenever it moves or its map changes, that way is the shortest on the map (src/trek.stet, src/chart.stet). With fewer than two torches to spare it turns back, and then it keeps going. It follows that way unless a room that it fled from is on it, and never one that its torches don't cover. That it goes around such a room when it can, and doesn't give up while there's still something in reach, is only tested.
-- The order that's chosen is the highest-ranked one that applies, of the actions that are possible (src/orders.stet), and the plan is of the kind that it asks for. What each condition means, which actions are possible and which place is picked are only tested.
+- The order that's chosen is the highest-ranked one that applies and hasn't been used up, of the actions that are possible (src/orders.stet), and the plan is of the kind that it asks for. What each condition means, which actions are possible and which place is picked are only tested.
 - A hunt's route ends in a room that the party's own map has as a hiding place, that it hasn't been in on this trip, and that isn't deeper than it has been. If the order names a room, it's that one. The planner is never given the dungeon (src/planner.stet).
+- An order to leave torches is carried out once in a trip at most, in the room that it names, and no deeper than the party has been. The party puts down as many as it asks for, or else all that its way home doesn't need (src/planner.stet, src/turn.stet). That it passes over a room that it fled from, or that it couldn't reach with a torch to leave, is only tested.
 - A party that walks into a room and is beaten there keeps no treasure (src/turn.stet).
 - Planning, walking and fighting never loop forever.
 
@@ -170,6 +171,7 @@ Proved of every change that any route or job can make, and checked again as it's
 - A restock that's due is never cancelled or put off. Its schedule only moves on once each of the floor's hiding places has a treasure or a party in it, and never skips a restock that's later than now or than the next turn.
 - Only the warden sets or ends a schedule, only for an open floor, and a new one begins after the request.
 - A party that reaches a room takes all the treasure there, and no other party takes any treasure or pack. With the order of turns, that gives a treasure to whoever reaches it first. A party has reached a room if it walks in and any monster is dead or sneaked past, but not if it runs past, is driven off or is beaten. It can only drop its own treasure, in the next room.
+- When a party leaves torches, the pack in its room gains exactly those that the party loses, apart from the one that the turn burns. For the rest of its trip, none of that party's turns takes a torch, a ration or a lockpick from that pack.
 - Loot is only given out once, by its player, among those who went, after they're home. The record that says so is never removed, and only changes as its party comes back.
 - No change locks an opened door again, adds a lock to an open floor, alters the seed, rewrites a journal, or sends down a party for another player. Only the warden opens a floor below the first, and none is closed again.
 - A player's map only gains the camp, or a room next to their own party. It never loses a room, whether their party sets out, takes a turn, comes home, is beaten or is rescued.
@@ -195,6 +197,7 @@ Only tested:
 - That a party does what its orders say, by a shortest way, and that its map matches the real dungeon. Parties play whole days together, and each turn is checked against a plain model (src/model.tests). The model covers the first round against a monster, and examples cover the rest.
 - That restocks are made on time, and that a day goes as if each were made by itself, however far behind the server is. Generated days are checked against a plain model (src/restock.tests). Scenes cover ties, crashes and a year of missed restocks.
 - That a schedule has the times that the warden asked for, that a new treasure's name and worth follow the same rules as its room's first, and that a map shows just the hiding places that its parties have seen.
+- That torches that are left show on the map at once, that the journal says how many and by which order, and that other parties can take them. Scenes cover two parties that leave them together, and crashes.
 - That turns come on time, even when they're tied or the server is catching up, and that a tie goes to the party that set out first.
 - That players can't read each other's expeditions or journals, and that no reply gives away where another's party is. They do share the marks that parties leave on the dungeon, and the dice, which every party's turn moves on.
 - That crashes skip and repeat no turn, and that a day goes the same way if the server is down or its disk is full for part of it, even if a floor is opened or a party is sent down before it has caught up.
