@@ -157,29 +157,33 @@ The proofs take the store's word for how its tables behave, and that rows read b
 Proved of a party's turn:
 - Every route that a party plans starts where it stands, and has only rooms and passages that are on its map (src/planner.stet).
 - It takes the first step of that route. Only a live monster there can stop it, and never on the way home (src/turn.stet).
-- A party always has a way home on its map, and a torch for each step of it. Whenever it moves or its map changes, that way is the shortest on the map (src/trek.stet, src/chart.stet). With fewer than two torches to spare it turns back, and then it keeps going. It follows that way unless a room that it fled from is on it, and never one that its torches don't cover. That it goes around such a room when it can, and doesn't give up while there's still something in reach, is only tested.
-- The order that's chosen is the highest-ranked one that applies and hasn't been used up, of the actions that are possible (src/orders.stet), and the plan is of the kind that it asks for. What each condition means, which actions are possible and which place is picked are only tested.
+- A party always has a way home on its map, and a torch for each step of it. Whenever it moves or its map changes, that way is the shortest on the map (src/trek.stet, src/chart.stet).
+- With fewer than two torches to spare, it turns back for good. It goes home by that shortest way, unless a room that it fled from is on it, and any detour is one that its torches cover. That it takes a detour when it can, and doesn't give up while there's still something in reach, is only tested.
+- A party follows the highest-ranked order that applies, can be carried out and hasn't been used up. Only two parts of that are proved: the search down the list finds that order (src/orders.stet), and a plan that names an order is of the kind that it asks for. That the party acts on the order that was found is only tested, as are what each condition means, which orders can be carried out and which place is picked.
 - A hunt's route ends in a room that the party's own map has as a hiding place, that it hasn't been in on this trip, and that isn't deeper than it has been. If the order names a room, it's that one. The planner is never given the dungeon (src/planner.stet).
 - An order to leave torches is carried out once in a trip at most, in the room that it names, and no deeper than the party has been. The party puts down as many as it asks for, or else all that its way home doesn't need (src/planner.stet, src/turn.stet). That it passes over a room that it fled from, or that it couldn't reach with a torch to leave, is only tested.
 - A party that walks into a room and is beaten there keeps no treasure (src/turn.stet).
 - Planning, walking and fighting never loop forever.
 
+Where these rules speak of the rooms that a party has been in or fled from, or of how deep it has been, they go by its own record of the trip. That it keeps that record right is only tested.
+
 Proved of every change that any route or job can make, and checked again as it's saved (src/state.stet):
 - A treasure is one row with one place. None is removed, or has its name or worth altered. A new one only appears as its floor is opened, or in an empty hiding place when its floor's restock is due. Either way, it's the one that the seed puts in that room.
-- A party only acts once its turn is due, and when no other's was due earlier. Each turn is due one turn's length after the last, or after it set out.
+- A party only acts once its turn is due, and when no other's was due earlier. Its first turn is due one turn's length after it sets out, and the rest are that far apart.
 - A turn waits for every restock that's due before it or at the same time, and a restock waits for every earlier turn.
-- A restock that's due is never cancelled or put off. Its schedule only moves on once each of the floor's hiding places has a treasure or a party in it, and never skips a restock that's later than now or than the next turn.
+- A restock that's due is never cancelled or put off. It only counts as made once each of the floor's hiding places has a treasure or a party in it. Missed restocks are made as one only if no turn falls between them.
 - Only the warden sets or ends a schedule, only for an open floor, and a new one begins after the request.
-- A party that reaches a room takes all the treasure there, and no other party takes any treasure or pack. With the order of turns, that gives a treasure to whoever reaches it first. A party has reached a room if it walks in and any monster is dead or sneaked past, but not if it runs past, is driven off or is beaten. It can only drop its own treasure, in the next room.
-- When a party leaves torches, the pack in its room gains exactly those that the party loses, apart from the one that the turn burns. For the rest of its trip, none of that party's turns takes a torch, a ration or a lockpick from that pack.
-- Loot is only given out once, by its player, among those who went, after they're home. The record that says so is never removed, and only changes as its party comes back.
+- A party that reaches a room takes all the treasure there, and no party takes treasure or a pack from a room that it hasn't just reached. With the order of turns, that gives a treasure to whoever reaches it first. A party has reached a room if it walks in and any monster is dead or sneaked past, but not if it runs past, is driven off or is beaten.
+- A party can only drop its own treasure, and only in the room next to where its turn began.
+- When a party leaves torches, the pack in its room gains exactly those that the party loses, apart from the one that the turn burns. For the rest of its trip, that party takes nothing from that pack. The count is only proved for putting torches down. That a pack loses just what a party picks up is only tested.
+- Loot is only given out once, by its player, among those who went, and only if the expedition's status is `home`. An expedition is never removed, and its status only changes as its trip ends. That a trip ends at the right time, and with the right status, is only tested.
 - No change locks an opened door again, adds a lock to an open floor, alters the seed, rewrites a journal, or sends down a party for another player. Only the warden opens a floor below the first, and none is closed again.
 - A player's map only gains the camp, or a room next to their own party. It never loses a room, whether their party sets out, takes a turn, comes home, is beaten or is rescued.
 
 Proved of a restock (src/restock.stet):
 - It leaves every treasure as it was. Each one that it adds has a new id and is alone in a hiding place, where no party is standing.
 - It changes nothing else but the schedules and which event is next, so doors, monsters, packs, maps and the parties' dice are left alone.
-- A schedule's times are whole intervals apart, and it goes on from the first one that's still to come.
+- A schedule's times stay whole intervals apart, so a late restock doesn't shift the later ones.
 
 Proved of `GET /map` and `GET /map/:floor` (src/privacy.stet):
 - What they show doesn't depend on another player's map or party, or on the dungeon as it is now. That the two handlers ask for the caller's own map is only tested.
