@@ -3,7 +3,7 @@ import tasks
 import server/scenarios { kill, start, TestClient, wait }
 import ./first_trip {
   after_first_trip, hiding_places, join, journal_of, let_restocks_pass, rooms_with, loot_ids,
-  make_trip, rooms_walked, set_out, treasures_left,
+  make_trip, rooms_walked, schedule_floor, set_out, time_at, treasures_left,
 }
 import ./layout
 
@@ -184,6 +184,29 @@ test "a party walks back past the torches that it left, even if the server is ki
     expect journal_of(ann, trip)
       == "122 (19), 123 (18), 123 (12), 124 (11), 125 (10), 126 (9), 125 (8), 124 (7), 123 (6), 122 (5), 0 (4)"
     expect rooms_with(ann, "has_loot") == [123]
+  })
+}
+
+test "a party that stocks a deeper room leaves an earlier stock alone on its way home" {
+  after_first_trip((ann, _) => {
+    _ = make_trip(ann, 54, "{leave(40, 124)},{go_home}")
+    expect journal_of(ann, make_trip(ann, 54, "{leave(40, 126)},{go_home}"))
+      == "122 (53), 123 (52), 124 (54), 125 (53), 126 (52), 126 (11), 125 (10), 124 (9), 123 (8), 122 (7), 0 (6)"
+    expect rooms_with(ann, "has_loot") == [124, 126]
+    expect journal_of(ann, make_trip(ann, 10, salvage)).starts_with("122 (9), 123 (8), 124 (44), ")
+  })
+}
+
+test "on the step that it turns back, a party takes a room's treasure but not its pack" {
+  after_first_trip((ann, warden) => {
+    _ = make_trip(ann, 26, "{leave(8, 103)},{go_home}")
+    sent = set_out(ann, 54, "{leave(1, 104)},{go_home}")
+    trip = "/expeditions/{sent.text_at("id")}"
+    expect schedule_floor(warden, 1, time_at(sent, "left_at") + 7.5s, 3_600).status() == 200
+    wait(20s)
+    expect journal_of(ann, trip)
+      == "122 (53), 123 (52), 124 (51), 114 (50), 113 (49), 103 (54), 104 (53), 104 (51), 103 (50), 113 (49), 114 (48), 124 (47), 123 (46), 122 (45), 0 (44)"
+    expect loot_ids(ann, trip) == [10_103] and rooms_with(ann, "has_loot") == [103, 104]
   })
 }
 

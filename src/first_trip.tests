@@ -6,6 +6,7 @@ import server/rules
 import server/saved_state
 import server/scenarios { Reply, TestClient, anonymous, as_user, checkpoint, wait }
 import ./chart { Sketch }
+import ./heroes { Bag, Hero }
 import ./main
 import ./state { database }
 
@@ -55,10 +56,16 @@ pub fn after_first_trip(scene: fn(TestClient, TestClient)) {
 
 // `orders` is what goes inside the list's brackets.
 pub fn set_out(player: TestClient, torches: Int, orders: Str) -> Reply {
-  brakka = "\{\"adventurer\":\"brakka\",\"torches\":{min(torches, 14)}}"
-  osric = "\{\"adventurer\":\"osric\",\"torches\":{max(torches - 14, 0)}}"
-  bags = "[{brakka},{osric}," + `{"adventurer":"isolde"},{"adventurer":"gorm"}]`
-  player.post("/expeditions", "\{\"bags\":{bags},\"orders\":[{orders}]}")
+  four: List<Hero> = [:brakka, :osric, :isolde, :gorm]
+  var bags = List<Bag>(), unpacked = torches
+  for adventurer in four {
+    packed = min(unpacked, adventurer.bag)
+    bags.push(Bag { adventurer, torches: packed })
+    unpacked -= packed
+  }
+
+  expect unpacked == 0
+  player.post("/expeditions", "\{\"bags\":{json.encode(bags)},\"orders\":[{orders}]}")
 }
 
 // Returns the expedition's path, once the party is home.
