@@ -8,6 +8,7 @@ import server/saved_state { Tx }
 import server/store
 import ./expeditions { Outing }
 import ./grid { camp, deepest_floor }
+import ./loot
 import ./restock { Restocks }
 import ./scene { Scene }
 import ./state { database, has_only_earned_rooms, is_moved_in_turn, State }
@@ -119,6 +120,11 @@ pub fn play_turn(edit state: State, player: Str) {
     and turn.spares_its_depots(earlier.party, old state.dungeon, state.dungeon)
     and (state.outings.row(player) is not some(later)
       or turn.leaves_fairly(earlier.party, later.party, old state.dungeon, state.dungeon))
+
+  // Once it has turned back, it takes nothing from any pack.
+  claim loot.packs_only_grow(old state.dungeon, state.dungeon)
+    or ((old state).outings.row(player)?.party.is_homeward == false
+      and state.outings.row(player)?.party.is_homeward == false)
 
   // It takes just what it reaches. The last two claims say that again in the rules' own terms.
   claim (old state).outings.row(player) is some(earlier) and match state.outings.row(player) {

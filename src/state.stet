@@ -194,6 +194,14 @@ pub State is saved_state.Stored {
       tx.keeps_rule("a party takes nothing from a pack that it left torches in", none_is_taken_back)
     proved require kept_none_is_taken_back
 
+    none_is_taken_home = dungeon.packs.all_changes(before.dungeon.packs, (_, was, now) => {
+      loot.is_intact(was, now) or is_mover_outward_bound(before, after)
+    })
+
+    kept_none_is_taken_home =
+      tx.keeps_rule("a party that has turned back takes nothing from a pack", none_is_taken_home)
+    proved require kept_none_is_taken_home
+
     moves_fairly = dungeon.treasures.all_changes(before.dungeon.treasures, (_, was, now) => {
       was is not some(earlier)
         or now is not some(later)
@@ -357,6 +365,14 @@ fn visitor(before: State, after: State, room: Int) -> Text? {
   } else {
     none
   }
+}
+
+// Whether the party that has this change's turn hadn't turned back before it, and still hasn't.
+fn is_mover_outward_bound(before: State, after: State) -> Bool {
+  mover(before) is some((player, earlier))
+    and not earlier.party.is_homeward
+    and after.outings.get(player) is some(later)
+    and not later.party.is_homeward
 }
 
 // The outing whose turn is next, and its player.

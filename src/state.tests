@@ -342,7 +342,7 @@ fn approach_lair(edit state: State, orders: Str) -> (Int, Text) {
   (id, expedition)
 }
 
-test "a party that sneaks past a monster takes what's there, and one that runs past takes nothing" {
+test "a party that sneaks past a monster takes its treasure, and one that runs past doesn't" {
   var before = new_state(), sneaks = 0
   (id, expedition) = approach_lair(edit before, `[{"do":"sneak"},{"do":"flee"}]`)
   lair = layout.landing(1)
@@ -355,7 +355,7 @@ test "a party that sneaks past a monster takes what's there, and one that runs p
 
     (taken, left) = (Place.carried_by(expedition), Place.lying_in(lair))
     expect after.dungeon.treasures.get(id)?.place == if is_unseen { taken } else { left }
-    expect after.dungeon.packs.has(lair) != is_unseen
+    expect after.dungeon.packs.has(lair)
     for place in [taken, left] {
       expect ((place == taken) == is_unseen) == is_allowed(before, "", state => {
         schedule.play_turn(edit state, "ann")
@@ -363,7 +363,7 @@ test "a party that sneaks past a monster takes what's there, and one that runs p
       })
     }
 
-    expect is_unseen == is_allowed(before, "", state => {
+    expect not is_allowed(before, "", state => {
       schedule.play_turn(edit state, "ann")
       state.dungeon.packs.remove(lair)
     })
@@ -380,6 +380,13 @@ test "a party that's bruised by forcing a door can still sneak past, and take wh
   before.dungeon.locks.put((min(hall, lair), max(hall, lair)), :locked)
   before.dungeon.monsters.put(lair, Monster { kind: :rat, floor: 1 })
   treasure.move(edit before.dungeon.treasures, id, :lying_in(lair))
+  before.dungeon.packs.insert(lair, Pack {
+    player_name: "bo",
+    torches: 1,
+    rations: 0,
+    lockpicks: 0,
+  })
+
   schedule.play_turn(edit before, "ann")
   for _ in 0..12 {
     before.turns_played += 1  // for other dice
@@ -388,6 +395,7 @@ test "a party that's bruised by forcing a door can still sneak past, and take wh
       if state.journals.all().values()[1].text.contains("We sneak by it") {
         sneaks += 1
         expect state.dungeon.treasures.get(id)?.place == :carried_by(expedition)
+        expect not state.dungeon.packs.has(lair)
       }
     })
   }
@@ -426,6 +434,15 @@ test "a pack gains just the torches that a party leaves" {
   })
 }
 
+// Each has less of one thing, though the first has more in all.
+fn lesser_packs(pack: Pack) -> [Pack; 3] {
+  [
+    Pack { ..pack, torches: pack.torches - 1, rations: pack.rations + 8 },
+    Pack { ..pack, rations: 0 },
+    Pack { ..pack, lockpicks: 0 },
+  ]
+}
+
 test "a party takes nothing from a pack that it left torches in, and can't forget where that is" {
   var before = new_state()
   before.dungeon.monsters.clear()
@@ -440,16 +457,12 @@ test "a party takes nothing from a pack that it left torches in, and can't forge
     schedule.play_turn(edit before, "ann")
   }
 
-  // Its next step is back into room 122.
-  _ = before.outings.update("ann", outing => { outing.party.is_homeward = true })
+  // Its next step is back into room 122, to leave more, so it hasn't turned back.
+  _ = before.outings.update("ann", outing => outing.party.orders.push(outing.party.orders[0]))
   pack = Pack { player_name: "bo", torches: 5, rations: 1, lockpicks: 1 }
   before.dungeon.packs.put(122, pack)
   expect is_allowed(before, "", state => schedule.play_turn(edit state, "ann"))
-  for less in [
-    Pack { ..pack, torches: 4, rations: 9 },
-    Pack { ..pack, rations: 0 },
-    Pack { ..pack, lockpicks: 0 },
-  ] {
+  for less in lesser_packs(pack) {
     expect not is_allowed(before, "", state => {
       schedule.play_turn(edit state, "ann")
       state.dungeon.packs.put(122, less)
@@ -460,6 +473,35 @@ test "a party takes nothing from a pack that it left torches in, and can't forge
     schedule.play_turn(edit state, "ann")
     state.dungeon.packs.remove(122)
   })
+}
+
+test "a party takes nothing from a pack, from the step on which it turns back" {
+  var before = new_state(), chart = Chart()
+  before.dungeon.monsters.clear()
+  for room in 122..=124 { chart.record(room, before.dungeon.sketch(room)) }
+  before.charts.put("ann", chart)
+  _ = send_down(
+    edit before,
+    "ann",
+    `[{"do":"leave_torches","room":124,"torches":1},{"do":"go_home"}]`,
+  )
+  for _ in 0..4 { schedule.play_turn(edit before, "ann") }
+
+  // It turns back as it steps into room 123, and 122 is next.
+  pack = Pack { player_name: each("ann", "bo"), torches: 5, rations: 1, lockpicks: 1 }
+  for room in [123, 122] {
+    before.dungeon.packs.put(room, pack)
+    expect is_allowed(before, "", state => schedule.play_turn(edit state, "ann"))
+    for less in lesser_packs(pack) {
+      expect not is_allowed(before, "", state => {
+        schedule.play_turn(edit state, "ann")
+        state.dungeon.packs.put(room, less)
+      })
+    }
+
+    schedule.play_turn(edit before, "ann")
+    expect before.outings.get("ann")?.party.trek.here == RoomId(room)
+  }
 }
 
 test "loot is divided once, by its player, among those who came home with it" {

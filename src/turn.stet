@@ -19,6 +19,8 @@ pub fn play(edit party: Party, edit dungeon: Dungeon, edit scene: Scene) {
   claim party.trek.chart.has_rooms_of(old party.trek.chart)
   claim leaves_fairly(old party, party, old dungeon, dungeon)
   claim spares_its_depots(old party, old dungeon, dungeon)
+  claim if old party.is_homeward { party.is_homeward }
+  claim if party.is_homeward { packs_only_grow(old dungeon, dungeon) }
   claim any planner.plan(_, _) returned planned {
     follows(planned, old party, party, old dungeon, scene.now)
   }
@@ -200,6 +202,7 @@ fn enter(edit party: Party, edit dungeon: Dungeon, edit scene: Scene, room: Room
   claim learns_only_next_door(old party.trek, party.trek.chart, old dungeon)
   claim party.trek.chart.has_rooms_of(old party.trek.chart)
   claim spares_its_depots(old party, old dungeon, dungeon)
+  claim if party.is_homeward { packs_only_grow(old dungeon, dungeon) }
   claim went_for(room, old party, party, old dungeon, scene.now)
 
   // A beaten party's loot can't be divided, so any that it kept would be lost for good.

@@ -270,9 +270,14 @@ test "where it has left torches, a party takes treasure but nothing from the pac
   added_to = Pack { player_name: "bo", torches: 9, rations: 2, lockpicks: 1 }
   dungeon.packs.put(hall, added_to)
   hide(edit dungeon, hall, 30)
-  expect not play_out(edit party, edit dungeon).contains("pack")
+
+  // It comes back to leave more, or else on its way home.
+  is_outward = each(true, false)
+  if is_outward { party.spent_orders.clear() }
+  expect not step(edit party, edit dungeon).contains("pack")
+  expect party.trek.here == hall and party.is_homeward != is_outward
   expect dungeon.packs.get(hall) == added_to and loot.carried_gold(party, dungeon) == 30
-  expect (party.trek.torches, party.rations, party.lockpicks) == (10, 4, 4)
+  expect (party.trek.torches, party.rations, party.lockpicks) == (11, 4, 4)
 }
 
 test "a party that has left torches still takes the packs in other rooms" {
