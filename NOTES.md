@@ -23,7 +23,9 @@ None.
 13. A hunting party uses only its own map, and always has the torches to get home.
 14. Only the warden changes when a floor is restocked, and a restock that's due is never cancelled.
 15. When my party leaves torches, the pack gains exactly those that it puts down, and it loses them.
-16. A party never takes back torches that it has left by an order.
+16. Once my party has left torches in a room, it takes nothing from that room's pack for the rest of
+    its trip. Any that another party picks up are its own, and may come back to mine in another room.
+17. A party that has turned back takes nothing from any pack.
 
 ## Other rules
 - An empty `WARDEN_NAME` or `WARDEN_PASSWORD` counts as not given.
@@ -57,11 +59,9 @@ None.
 - In judging whether it could leave any, a party counts only the torches that it's carrying, since a
   map doesn't say what's in a pack.
 - A party can leave torches beside a monster that it has sneaked past.
-- Once another party has picked up torches that were left, they're its own. If it drops or leaves
-  them in another room, anyone may take them there.
 - With no order to follow and no doorway to explore, it revisits known rooms, and then goes home.
-- A party that has turned back doesn't rest, follow an order to leave torches or go out again, even
-  if it finds more torches. It still meets monsters and picks things up.
+- A party that has turned back doesn't rest, follow an order to leave torches or go out again. It
+  still meets monsters and takes treasure.
 - Fleeing before the first blow is free. Fleeing later drops a pack, with half of the spare torches,
   rations and lockpicks, and the cheapest treasure. Either way, the party keeps out of that room
   until it has to go through it to get home. It goes around if its torches allow, but saves none for

@@ -34,7 +34,7 @@ pub fn carried_gold(party: Party, dungeon: Dungeon) -> Int {
 }
 
 // Takes every treasure in the party's room, and as much of a pack as fits in its bags, unless it
-// has left torches there.
+// has turned back or has left torches there.
 pub fn gather(edit party: Party, edit dungeon: Dungeon, edit scene: Scene) {
   claim only_moves(
     old dungeon.treasures,
@@ -47,11 +47,16 @@ pub fn gather(edit party: Party, edit dungeon: Dungeon, edit scene: Scene) {
     room == party.trek.here or dungeon.packs.row(room) == (old dungeon).packs.row(room)
   }
 
-  claim if party.depots.has(party.trek.here) { identical(dungeon.packs, old dungeon.packs) }
+  claim if party.is_homeward or party.depots.has(party.trek.here) {
+    identical(dungeon.packs, old dungeon.packs)
+  }
+
   claim party.trek.here == old party.trek.here
 
   room = party.trek.here
-  if not party.depots.has(room) and dungeon.packs.get(room) is some(pack) {
+  if not party.is_homeward
+      and not party.depots.has(room)
+      and dungeon.packs.get(room) is some(pack) {
     left = unpack(edit party, pack, edit scene)
     if left.size() == 0 { dungeon.packs.remove(room) } else { dungeon.packs.put(room, left) }
   }

@@ -15,7 +15,7 @@ pub data Party {
   lockpicks: Size,
   visited: List<RoomId> = [camp],  // on this expedition
   shunned: List<RoomId> = [],  // It has fled from these, and only goes back in to get home.
-  is_homeward: Bool = false,  // Once it has turned back, nothing tempts it out again.
+  is_homeward: Bool = false,  // Once it has turned back, it stays so, and leaves packs alone.
   spent_orders: List<Size> = [],  // the positions of those that it has left torches by
   depots: List<RoomId> = [],  // It has left torches in these, and takes nothing from their packs.
 }
