@@ -6,6 +6,7 @@ import ./first_trip {
   make_trip, rooms_walked, schedule_floor, set_out, time_at, treasures_left,
 }
 import ./layout
+import ./main
 
 with scenarios
 
@@ -208,6 +209,39 @@ test "on the step that it turns back, a party takes a room's treasure but not it
       == "122 (53), 123 (52), 124 (51), 114 (50), 113 (49), 103 (54), 104 (53), 104 (51), 103 (50), 113 (49), 114 (48), 124 (47), 123 (46), 122 (45), 0 (44)"
     expect loot_ids(ann, trip) == [10_103] and rooms_with(ann, "has_loot") == [103, 104]
   })
+}
+
+// In this dungeon, the short way to room 106 is past monsters in 124 and 126. Ann's map also has a
+// way around them. Returns the journal of a party that's to flee, and to leave all that it can
+// there.
+fn stock_106(torches: Int) -> Text {
+  var journal = ""
+  scenarios.run(main.main, settings: ["SEED=22", "TURN=1s"], () => {
+    (ann, flee) = (join("ann"), `{"do":"flee"}`)
+    _ = make_trip(ann, 54, flee)
+    _ = make_trip(ann, 54, `{"do":"sneak"},` + flee)
+    trip = make_trip(ann, torches, "{flee},{leave(72, 106)},{go_home}")
+    expect entry_text(ann, trip, 2).contains("We back out")
+    entries = ann.get("{trip}/journal")
+    for at in 0..entries.int_at("entries.size") {
+      expect entries.int_at("entries.{at}.health_percent") == 100
+    }
+
+    journal = journal_of(ann, trip)
+  })
+
+  journal
+}
+
+test "a party that leaves torches keeps enough to go home around the monster that it fled from" {
+  way_around = "106 (11), 116 (10), 115 (9), 114 (8), 113 (7), 103 (6), 102 (5), 101 (4), 111 (3), 121 (2), 122 (1), 0 (0)"
+  expect stock_106(torches: 40).ends_with("106 (26), {way_around}")
+  expect stock_106(torches: 27).ends_with("106 (13), {way_around}")
+}
+
+test "a party passes over an order to leave torches if the way around a monster needs them all" {
+  expect stock_106(torches: 26) == "122 (25), 123 (24), 123 (23), 122 (22), 0 (21)"
+  expect stock_106(torches: 25) == "122 (24), 123 (23), 123 (22), 122 (21), 0 (20)"
 }
 
 test "two orders for one room are each carried out once, and make one pack" {
