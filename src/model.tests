@@ -23,12 +23,22 @@ pub fn intent(party: Party, dungeon: Dungeon, now: Moment) -> Intent {
   going_home = Intent { action: :go_home, steps: steps_home(party, known) }
   if party.is_homeward or party.trek.torches - to_camp[here] < 2 { return going_home }
 
+  // Where it leaves torches, it keeps enough to go around all that it fled from, if it knows a way.
+  var to_keep = copy to_camp
+  for room, steps in distances(known, camp, party.shunned) { to_keep[room] = steps }
+
   from_here = distances(known, here, party.shunned)
   targets = all_targets(party, known, dungeon.floors.size()).filter(target => {
-    // A doorway takes a torch each way. Leaving torches burns one, and takes at least one more.
-    extra = if target.beyond is none and target.action != :leave_torches { 0 } else { 2 }
-    from_here.get(target.room) is some(steps)
-      and steps + extra + to_camp[target.room] <= party.trek.torches
+    steps = from_here.get(target.room) else return false
+
+    // Leaving torches burns one, and takes at least one more. A doorway takes a torch each way.
+    afterward = if target.action == :leave_torches {
+      2 + to_keep[target.room]
+    } else {
+      to_camp[target.room] + if target.beyond is none { 0 } else { 2 }
+    }
+
+    steps + afterward <= party.trek.torches
   })
 
   var possible = targets.filter_map(target => target.action)
@@ -47,7 +57,7 @@ pub fn intent(party: Party, dungeon: Dungeon, now: Moment) -> Intent {
       and order?.room == Int(here)
       and order?.torches is some(asked)
       and position is some(at) {
-    count = min(asked, party.trek.torches - 1 - to_camp[here])
+    count = min(asked, party.trek.torches - 1 - to_keep[here])
     return Intent { action, steps: [], leaves: (at, count) }
   }
 

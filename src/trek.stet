@@ -45,6 +45,19 @@ pub spec fn Trek.is_next_on_a_way_home(self, room: RoomId) -> Bool {
   any route: List<RoomId> { @gets_home_by(route) and route.size > 1 and route[1] == room }
 }
 
+// Whether this is a known way home that stays out of all these rooms.
+pub spec fn Trek.is_way_around(self, route: [RoomId], lairs: [RoomId]) -> Bool {
+  @chart.is_route(route, @here, camp) and every room in route { not lairs.has(room) }
+}
+
+pub spec fn Trek.knows_a_way_around(self, lairs: [RoomId]) -> Bool {
+  any route: List<RoomId> { @is_way_around(route, lairs) }
+}
+
+pub spec fn Trek.can_go_around(self, lairs: [RoomId]) -> Bool {
+  any route: List<RoomId> { @is_way_around(route, lairs) and route.size - 1 <= @torches }
+}
+
 // Returns the shortest way home that keeps out of these rooms, as far as the torches allow. If it
 // has to choose between two, it keeps out of the earlier.
 pub fn Trek.way_home_around(self, lairs: [RoomId]) -> Route {

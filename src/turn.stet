@@ -27,6 +27,12 @@ pub fn play(edit party: Party, edit dungeon: Dungeon, edit scene: Scene) {
 
   claim planner.plan.calls.size == 1
 
+  // Leaving torches never costs it a way around the rooms that it has fled from.
+  claim if party.spent_orders != old party.spent_orders
+      and (old party).trek.knows_a_way_around((old party).shunned) {
+    party.trek.can_go_around((old party).shunned)
+  }
+
   // Another party may have been through since the last turn.
   party.trek.look_at(party.trek.here, dungeon.sketch(party.trek.here))
 

@@ -4,8 +4,9 @@ import ./chart { Chart }
 import ./heroes { Bag, Hero }
 import ./layout { Room }
 import ./loot { Pack }
+import ./model
 import ./monsters { Monster }
-import ./orders { Orders }
+import ./orders { Order, Orders, Torches }
 import ./treasure { Treasure }
 
 const dawn = Moment.epoch()
@@ -143,37 +144,83 @@ fn can_get_home(dungeon: Dungeon, from: RoomId, torches: Int, avoiding: [RoomId]
   reached.has(camp)
 }
 
+fn room_in(spot: Spot) -> RoomId { grid.room_at(1, spot / 7, spot % 7) }
+
+// Floor 1, with no locks or monsters.
+fn open_dungeon(seed: Int) -> Dungeon {
+  var dungeon = Dungeon {}
+  dungeon.pitch_camp(seed)
+  dungeon.open_floor(1, dawn)
+  dungeon.locks.clear()
+  dungeon.monsters.clear()
+  dungeon
+}
+
+// A party that knows every room, has walked to `start` and is under an order to go home.
+fn party_at(dungeon: Dungeon, start: Spot, spare_torches: Spare) -> Party {
+  var chart = Chart()
+  for room in dungeon.rooms.all().keys() { chart.record(room, dungeon.sketch(room)) }
+
+  way_in = chart.shortest_route(camp, room_in(start)) else panic("every room can be reached")
+  var party = party_of("ann", dungeon, `[{"do":"go_home"}]`)
+  party.trek = Trek.set_out(chart, dungeon.sketch(camp), 2 * (way_in.size - 1) + spare_torches)
+  for room in way_in[1..] { party.trek.walk(room, dungeon.sketch(room)) }
+  party
+}
+
 test "a party only goes back into a room that it fled from if it has to" (
   seed: Int,
   start: Spot,
   lairs: [Spot; 6],
   spare_torches: Spare,
 ) {
-  var dungeon = Dungeon {}
-  dungeon.pitch_camp(seed)
-  dungeon.open_floor(1, dawn)
-  dungeon.locks.clear()
-  dungeon.monsters.clear()
-  rooms = dungeon.rooms.all().after(camp).keys()
-  var chart = Chart()
-  for room in dungeon.rooms.all().keys() { chart.record(room, dungeon.sketch(room)) }
-
-  way_in = chart.shortest_route(camp, rooms[start]) else panic("every room can be reached")
-  var party = party_of("ann", dungeon, `[{"do":"go_home"}]`)
-  party.trek = Trek.set_out(chart, dungeon.sketch(camp), 2 * (way_in.size - 1) + spare_torches)
-  for room in way_in[1..] { party.trek.walk(room, dungeon.sketch(room)) }
-  party.shunned = lairs.filter(lair => lair != start).map(lair => rooms[lair])
+  var dungeon = open_dungeon(seed), party = party_at(dungeon, start, spare_torches)
+  party.shunned = lairs.filter(lair => lair != start).map(lair => room_in(lair))
   torches = party.trek.torches
 
   _ = play_out(edit party, edit dungeon)
   kept_out_of = party.shunned.filter(lair => not party.visited.has(lair))
   for lair in party.shunned.filter(lair => party.visited.has(lair)) {
-    expect not can_get_home(dungeon, rooms[start], torches, kept_out_of + [lair])
+    expect not can_get_home(dungeon, room_in(start), torches, kept_out_of + [lair])
   }
 
   // Nor does it go further out of its way than it has to.
   steps = torches - party.trek.torches
-  expect not can_get_home(dungeon, rooms[start], steps - 1, kept_out_of)
+  expect not can_get_home(dungeon, room_in(start), steps - 1, kept_out_of)
+}
+
+test "leaving torches never costs a party its way around the rooms that it fled from" (
+  seed: Int,
+  start: Spot,
+  lairs: [Spot; 2],
+  spare_torches: Spare,
+  stocks: [(Spot, Torches); 2],
+) {
+  var dungeon = open_dungeon(seed), party = party_at(dungeon, start, spare_torches)
+
+  // It has fled from a room on its shortest way home, and from one anywhere.
+  (here, way_home) = (room_in(start), copy party.trek.way_home)
+  fled = [way_home[lairs[0] % way_home.size], room_in(lairs[1])]
+  party.shunned = fled.filter(lair => lair != here and lair != camp)
+  could_go_around = can_get_home(dungeon, here, party.trek.torches, party.shunned)
+
+  // It leaves torches where it stands or next door, and then goes home.
+  nearby = [here] + dungeon.room(here).exits.filter(exit => floor_of(exit) == 1)
+  for (spot, torches) in stocks {
+    party.orders.insert(0, Order {
+      action: :leave_torches,
+      room: nearby[spot % nearby.size],
+      torches,
+    })
+  }
+
+  while party.trek.here != camp {
+    (was, intent) = (copy party, model.intent(party, dungeon, dawn))
+    _ = step(edit party, edit dungeon)
+    expect party.is_homeward == (intent.action == :go_home)
+    expect party.trek.torches == was.trek.torches - 1 - (intent.leaves?.1 else 0)
+    expect not (could_go_around and party.shunned.has(party.trek.here))
+  }
 }
 
 test "a monster that one party kills is dead for the next" {
