@@ -26,6 +26,7 @@ None.
 16. Once my party has left torches in a room, it takes nothing from that room's pack for the rest of
     its trip. Any that another party picks up are its own, and may come back to mine in another room.
 17. A party that has turned back takes nothing from any pack.
+18. Leaving torches never costs my party a way around the rooms that it fled from.
 
 ## Other rules
 - An empty `WARDEN_NAME` or `WARDEN_PASSWORD` counts as not given.
@@ -54,8 +55,9 @@ None.
 - A party only sets off for a place that it could get home from. It prefers the deepest floor that
   it has reached, and then the nearest place.
 - `salvage` and `hunt` don't take a party back to a room that it has been in on this trip.
-- A party leaves as many torches as it can without touching those that its shortest way home needs.
-  The order is then done, even if that was fewer than it asked for.
+- An order to leave torches is done once the party has left any, even if it asked for more.
+- The torches that a party keeps for a way around aren't set aside, so its other orders, or
+  exploring, may then spend them. A room that it flees from later isn't allowed for either.
 - In judging whether it could leave any, a party counts only the torches that it's carrying, since a
   map doesn't say what's in a pack.
 - A party can leave torches beside a monster that it has sneaked past.
@@ -64,8 +66,9 @@ None.
   still meets monsters and takes treasure.
 - Fleeing before the first blow is free. Fleeing later drops a pack, with half of the spare torches,
   rations and lockpicks, and the cheapest treasure. Either way, the party keeps out of that room
-  until it has to go through it to get home. It goes around if its torches allow, but saves none for
-  that. If it can only avoid one of two such rooms, it avoids the one that it fled from first.
+  until it has to go through it to get home. It goes around if its torches allow, but only keeps
+  any for that when it leaves torches. If it can only avoid one of two such rooms, it avoids the one
+  that it fled from first.
 - A party that's driven off hasn't reached the treasure. It has to kill the monster or sneak past.
 - A homeward party that flees runs past the monster. It takes a blow, and picks up nothing there.
 - Nobody dies. If all four go down, the party is carried out, and keeps only its map. Its supplies

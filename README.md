@@ -146,7 +146,7 @@ The conditions are `health_below` (a percentage of the whole party's health), `l
 
 Rank several hunts, each with a `room`, to give a route of your own. Any room on floors 1 to 10 is accepted. The party passes over the order if that isn't a hiding place on its map, is deeper than it has yet been on this trip, is one that it has been in or fled from on this trip, or if it couldn't get there and home.
 
-`leave_torches` supplies a room for a later party, as in `{"do": "leave_torches", "room": 125, "torches": 8}`. Both fields are needed. `room` takes the same numbers as for a hunt, and `torches` is from 1 to 72. The party picks up what's there as it arrives, and keeps the torches that its way home needs. It passes over the order if the room isn't on its map, is deeper than it has yet been on this trip or is one that it has fled from on this trip, or if it could leave none. The torches join any pack that's there, and any other party can take them on its way out. The one that left them takes nothing from that pack for the rest of its trip, though it still takes treasure there.
+`leave_torches` supplies a room for a later party, as in `{"do": "leave_torches", "room": 125, "torches": 8}`. Both fields are needed. `room` takes the same numbers as for a hunt, and `torches` is from 1 to 72. The party picks up what's there as it arrives. It keeps enough torches for the shortest known way home that stays out of every room that it has fled from on this trip, or if it knows no such way, for the shortest of all. It passes over the order if the room isn't on its map, is deeper than it has yet been on this trip or is one that it has fled from on this trip, or if it could leave none. The torches join any pack that's there, and any other party can take them on its way out. The one that left them takes nothing from that pack for the rest of its trip, though it still takes treasure there.
 
 From the step on which it turns back, a party takes nothing from any pack, whoever left or dropped it, and even if the torches would pay for a way around a monster. It still takes treasure.
 

@@ -38,6 +38,11 @@ pub spec fn Chart.is_route(self, route: [RoomId], from: RoomId, to: RoomId) -> B
     and (every i in 1..route.size { @joins(route[i - 1], route[i]) })
 }
 
+// No step of the route goes into one of these rooms.
+pub spec fn keeps_out(route: [RoomId], shunned: [RoomId]) -> Bool {
+  every i in 1..route.size { not shunned.has(route[i]) }
+}
+
 pub spec fn Chart.has_rooms_of(self, earlier: Chart) -> Bool {
   every room, _ in earlier.rooms { @rooms.has(room) }
 }
@@ -88,6 +93,7 @@ pub fn Chart.record(edit self, room: RoomId, take seen: Sketch) {
 pub fn Chart.routes_from(self, start: RoomId, shunned: [RoomId]) -> Map<RoomId, Route> {
   require @knows(start)
   claim every room, route in result { @is_route(route, start, room) }
+  claim every _, route in result { keeps_out(route, shunned) }
 
   // Together these mean that no route is missed, and none is longer than it has to be.
   claim result.has(start) and result[start].size == 1
@@ -99,6 +105,7 @@ pub fn Chart.routes_from(self, start: RoomId, shunned: [RoomId]) -> Map<RoomId, 
   while not frontier.is_empty() {
     invariant routes.has(start) and routes[start].size == 1
     invariant every room, route in routes { @is_route(route, start, room) and route.size <= length }
+    invariant every _, route in routes { keeps_out(route, shunned) }
     invariant every room in frontier { routes.has(room) and routes[room].size == length }
     invariant every room, _ in routes { frontier.has(room) or @is_settled(routes, room, shunned) }
     decreases (max(room_limit - routes.size, 0), frontier.size)
@@ -112,6 +119,7 @@ pub fn Chart.routes_from(self, start: RoomId, shunned: [RoomId]) -> Map<RoomId, 
         @is_route(route, start, other) and route.size <= length + 1
       }
 
+      invariant every _, route in routes { keeps_out(route, shunned) }
       invariant every other in frontier { routes.has(other) and routes[other].size == length }
       invariant every other in reached { routes.has(other) and routes[other].size == length + 1 }
       invariant every other, _ in routes {
@@ -139,7 +147,9 @@ fn Chart.branch_out(
 ) -> List<RoomId> {
   proved require routes.has(room)
     and every other, route in routes { @is_route(route, start, other) }
+  proved require every _, route in routes { keeps_out(route, shunned) }
   claim every other, route in routes { @is_route(route, start, other) }
+  claim every _, route in routes { keeps_out(route, shunned) }
   claim every other, route in old routes { routes.has(other) and routes[other].size == route.size }
   claim every other, _ in routes { (old routes).has(other) or result.has(other) }
   claim routes.size == (old routes).size + result.size
@@ -179,18 +189,22 @@ spec fn Chart.is_settled(
   }
 }
 
-pub fn Chart.shortest_route(self, from: RoomId, to: RoomId) -> Route? {
+pub fn Chart.shortest_route(self, from: RoomId, to: RoomId, shunned: [RoomId] = []) -> Route? {
   require @knows(from)
-  claim if result is some(route) { @is_route(route, from, to) }
+  claim if result is some(route) { @is_route(route, from, to) and keeps_out(route, shunned) }
   claim every other: List<RoomId> {
-    if @is_route(other, from, to) { result is some(route) and route.size <= other.size }
+    if @is_route(other, from, to) and keeps_out(other, shunned) {
+      result is some(route) and route.size <= other.size
+    }
   }
 
-  routes = @routes_from(from, [])
+  routes = @routes_from(from, shunned)
   prove every other: List<RoomId> {
-    if @is_route(other, from, to) { routes.has(to) and routes[to].size <= other.size }
+    if @is_route(other, from, to) and keeps_out(other, shunned) {
+      routes.has(to) and routes[to].size <= other.size
+    }
   } by {
-    none_is_shorter(self, routes, other, from, to)
+    none_is_shorter(self, routes, other, from, to, shunned)
   }
 
   routes.get(to)
@@ -202,10 +216,11 @@ proof fn none_is_shorter(
   other: [RoomId],
   from: RoomId,
   to: RoomId,
+  shunned: [RoomId],
 ) {
   require routes.has(from) and routes[from].size == 1
-  require every room, _ in routes { chart.is_settled(routes, room, []) }
-  require chart.is_route(other, from, to)
+  require every room, _ in routes { chart.is_settled(routes, room, shunned) }
+  require chart.is_route(other, from, to) and keeps_out(other, shunned)
   claim routes.has(to) and routes[to].size <= other.size
 
   prove every i in 0..other.size { routes.has(other[i]) and routes[other[i]].size <= i + 1 }

@@ -102,13 +102,16 @@ fn unpack(edit party: Party, pack: Pack, edit scene: Scene) -> Pack {
 // Carries out the order in this position, in the party's own room.
 pub fn leave_torches(edit party: Party, edit dungeon: Dungeon, edit scene: Scene, order: Size) {
   claim party.orders[order].torches is some(asked)
-    and party.trek.torches == old party.trek.torches - min(asked, (old party).trek.spare_torches())
+    and (party.trek.torches == old party.trek.torches - asked
+      or (party.trek.torches > old party.trek.torches - asked
+        and party.trek.has_none_to_leave(party.shunned)))
+  claim if party.trek.knows_a_way_around(party.shunned) { party.trek.can_go_around(party.shunned) }
   claim (dungeon.packs.row(party.trek.here)?.torches else 0) + party.trek.torches
     == ((old dungeon).packs.row(party.trek.here)?.torches else 0) + old party.trek.torches
   claim packs_only_grow(old dungeon, dungeon)
 
   wanted = party.orders[order].torches else panic("an order to leave torches says how many")
-  torches = party.trek.put_down_torches(wanted)
+  torches = party.trek.put_down_torches(wanted, party.shunned)
   pack = Pack { player_name: party.player_name, torches, rations: 0, lockpicks: 0 }
   leave_pack(edit dungeon, party.trek.here, pack)
   party.spent_orders.push(order)

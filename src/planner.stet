@@ -150,6 +150,14 @@ fn find_options(party: Party, routes: Map<RoomId, Route>, outlook: Outlook) -> L
   from_camp = trek.chart.routes_from(camp, [])
   deepest = party.deepest_floor()
   named = party.orders.filter(order => order.action is :leave_torches).map(order => order.room)
+
+  // Only an order to leave torches has to allow for going around the rooms that it fled from.
+  detours = if named.is_empty() or party.shunned.is_empty() {
+    Map<RoomId, Route>()
+  } else {
+    trek.chart.routes_from(camp, party.shunned)
+  }
+
   for room, route in routes {
     spare_torches = trek.torches - (route.size - 1) - (from_camp[room].size - 1)
     if spare_torches < 0 or floor_of(room) > deepest { continue }
@@ -161,8 +169,11 @@ fn find_options(party: Party, routes: Map<RoomId, Route>, outlook: Outlook) -> L
     }
 
     // Leaving torches burns one, and there has to be another to put down.
-    if spare_torches >= 2 and named.any(wanted => wanted == room) {
-      options.push(Option { action: :leave_torches, room, goal: :leave_torches })
+    if named.any(wanted => wanted == room) {
+      way_back = detours.get(room) else from_camp[room]
+      if trek.torches - (route.size - 1) - (way_back.size - 1) >= 2 {
+        options.push(Option { action: :leave_torches, room, goal: :leave_torches })
+      }
     }
 
     // Going through a door takes a torch, and so does coming back.

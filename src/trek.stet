@@ -1,7 +1,7 @@
 // Where a party is, what it knows, and how many torches it has. Every turn burns one torch. Only
 // this module can move a party or use up its torches, so no other can strand it.
 import server/store
-import ./chart { Chart, Route, route_is_kept, Sketch }
+import ./chart { Chart, keeps_out, Route, route_is_kept, Sketch }
 import ./grid { camp, RoomId }
 
 pub type Trek {
@@ -47,7 +47,7 @@ pub spec fn Trek.is_next_on_a_way_home(self, room: RoomId) -> Bool {
 
 // Whether this is a known way home that stays out of all these rooms.
 pub spec fn Trek.is_way_around(self, route: [RoomId], lairs: [RoomId]) -> Bool {
-  @chart.is_route(route, @here, camp) and every room in route { not lairs.has(room) }
+  @chart.is_route(route, @here, camp) and keeps_out(route, lairs)
 }
 
 pub spec fn Trek.knows_a_way_around(self, lairs: [RoomId]) -> Bool {
@@ -56,6 +56,18 @@ pub spec fn Trek.knows_a_way_around(self, lairs: [RoomId]) -> Bool {
 
 pub spec fn Trek.can_go_around(self, lairs: [RoomId]) -> Bool {
   any route: List<RoomId> { @is_way_around(route, lairs) and route.size - 1 <= @torches }
+}
+
+// It needs every torch, either for its way home or for the shortest way around these rooms.
+pub spec fn Trek.has_none_to_leave(self, lairs: [RoomId]) -> Bool {
+  @torches <= @way_home.size - 1
+    or (@knows_a_way_around(lairs) and @needs_all_to_go_around(lairs, @torches))
+}
+
+pub spec fn Trek.needs_all_to_go_around(self, lairs: [RoomId], torches: Int) -> Bool {
+  every route: List<RoomId> {
+    if @is_way_around(route, lairs) { torches <= route.size - 1 }
+  }
 }
 
 // Returns the shortest way home that keeps out of these rooms, as far as the torches allow. If it
@@ -131,9 +143,20 @@ pub fn Trek.shed_torches(edit self) -> Size {
   shed
 }
 
-// Gives up this many torches, or all that are spare if that's fewer. Returns how many that is.
-pub fn Trek.put_down_torches(edit self, wanted: Size) -> Size {
-  count = min(wanted, @spare_torches())
+// Gives up this many torches, or as many as it can without touching those that the shortest way
+// home around these rooms needs. If it knows no such way, it only keeps those for `way_home`.
+// Returns how many it gave up.
+pub fn Trek.put_down_torches(edit self, wanted: Size, lairs: [RoomId]) -> Size {
+  claim @torches + result == old @torches
+  claim result == wanted or (result < wanted and @has_none_to_leave(lairs))
+  claim if @knows_a_way_around(lairs) { @can_go_around(lairs) }
+
+  var spare = @spare_torches()
+  if @chart.shortest_route(@here, camp, lairs) is some(detour) {
+    spare = min(spare, @torches - (detour.size - 1))
+  }
+
+  count = min(wanted, spare)
   @torches -= count
   count
 }

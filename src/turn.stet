@@ -95,7 +95,7 @@ spec fn follows(plan: Plan, earlier: Party, party: Party, before: Dungeon, now: 
 }
 
 // The party has spent this order, for the first time and in the room that it names. After burning a
-// torch, it has put down as many as were asked for, or else kept no more than its way home needed.
+// torch, it has put down as many as were asked for, or else kept no more than it needed.
 spec fn has_left_torches(order: Size, earlier: Party, party: Party) -> Bool {
   party.spent_orders == earlier.spent_orders + [order]
     and not earlier.spent_orders.has(order)
@@ -103,7 +103,16 @@ spec fn has_left_torches(order: Size, earlier: Party, party: Party) -> Bool {
     and room == party.trek.here
     and earlier.orders.get(order)?.torches is some(asked)
     and (party.trek.torches == earlier.trek.torches - 1 - asked
-      or earlier.trek.torches - 1 - asked < party.trek.torches <= earlier.trek.way_home.size - 1)
+      or (party.trek.torches > earlier.trek.torches - 1 - asked
+        and has_kept_no_more(earlier, party)))
+}
+
+// It has no more torches than its way home needed, or if it knows a way around the rooms that it
+// fled from, than the shortest of those did.
+spec fn has_kept_no_more(earlier: Party, party: Party) -> Bool {
+  party.trek.torches <= earlier.trek.way_home.size - 1
+    or (party.trek.knows_a_way_around(earlier.shunned)
+      and earlier.trek.needs_all_to_go_around(earlier.shunned, party.trek.torches))
 }
 
 // The party is in this room, unless it was outward bound and a monster there drove it off.

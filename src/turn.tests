@@ -342,6 +342,13 @@ test "torches that are left join what didn't fit in the bags" {
     == Pack { player_name: "ann", torches: 6, rations: 9, lockpicks: 1 }
 }
 
+test "a party that knows no way around a room that it fled from keeps just its shortest way's torches" {
+  var dungeon = small_dungeon(), party = past_a_depot(edit dungeon)
+  party.shunned.push(hall)
+  party.orders.push(Order { action: :leave_torches, room: vault, torches: 72 })
+  expect step(edit party, edit dungeon).contains("We leave 9 torches") and party.trek.torches == 2
+}
+
 test "a party that has turned back leaves no torches" {
   var dungeon = small_dungeon(), party = past_a_depot(edit dungeon)
   party.spent_orders.clear()
