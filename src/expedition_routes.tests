@@ -128,6 +128,15 @@ test "the map shows a pack as soon as it's left" {
   })
 }
 
+test "the drawing shows a stock at the stairs, until it's taken" {
+  after_first_trip((ann, _) => {
+    _ = make_trip(ann, 20, "{leave(8, 124)},{leave(2, 122)},{go_home}")
+    expect ann.get("/map/1").body.lines()[6] == "        $<$-[ ]-$>$-[ ]-[*]"
+    _ = make_trip(ann, 10, salvage)
+    expect ann.get("/map/1").body.lines()[6] == "        [<]-[ ]-[>]-[ ]-[*]"
+  })
+}
+
 test "a later party can be sent for the torches" {
   after_first_trip((ann, _) => {
     leave_eight_in_125(ann)
