@@ -28,3 +28,16 @@ test "each room on a map is drawn, on any floor" (seed: u16, floor: Floor) {
     expect grid_lines.sum(line => line.count("[")) == chart.rooms.size
   }
 }
+
+test "a room's mark shows both its stairs and its loot, and is in the legend" {
+  (stairs, arrow): (List<RoomId>, Str) = each(([], ""), ([100], "<"), ([300], ">"))
+  (has_loot, is_hiding_place) = (each(false, true), each(false, true))
+  var chart = Chart()
+  chart.record(200, Sketch { name: "nook", open: stairs, has_loot, is_hiding_place })
+  lines = draw(chart, 2).lines()
+  mark = lines[2]
+  expect mark.size == 3 and mark.contains("$") == has_loot
+  expect ["<", ">"].all(shown => mark.contains(shown) == (shown == arrow))
+  expect mark.contains("*") == (is_hiding_place and not has_loot and stairs.is_empty())
+  expect mark == "[ ]" or lines[lines.size - 1].contains(mark)
+}
