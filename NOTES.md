@@ -43,7 +43,6 @@ None.
   were missed while the server was down are made at their own times, among the missed turns.
 - However many restocks have nothing to add, they don't noticeably delay a turn.
 - A map from before there were hiding places shows none in a room until a party looks into it again.
-- In a drawing, stairs are shown in place of loot or a pack, and those in place of a hiding place.
 - Supplies are free, and only bag sizes limit them. A party pools them, and needs two torches to go.
 - Only torches have to cover the way home.
 - A party has at most 30 orders, and a player at most 2,000 expeditions.

@@ -102,7 +102,7 @@ game /expeditions/$id
 
 ## The map
 
-A hiding place is a room that had a treasure when its floor opened. A party can tell one whenever it looks into it, and `GET /map` then has `hiding_place` true for that room. The drawing shows it as `[*]`, unless it has stairs or loot to show there.
+A hiding place is a room that had a treasure when its floor opened. A party can tell one whenever it looks into it, and `GET /map` then has `hiding_place` true for that room. The drawing shows it as `[*]`, unless it has stairs or loot to show there. A room with treasure or a pack has `has_loot` true, and is drawn as `[$]`, or as `$<$` or `$>$` if it also has stairs.
 
 A room's number is 100 × its floor + 10 × its row + its column. Rows and columns count from 0 to 6, starting at the drawing's top left. Row 0 is the third line, with a line of doors between each row and the next, and each column is four characters wide. Rows and columns where you know no room are blank, but still count. So these hiding places are 103, 115 and 126:
 

@@ -2,7 +2,7 @@
 import ./chart { Chart }
 import ./grid { Floor, floor_of, room_at, RoomId, side }
 
-const legend = "[<] stairs up   [>] stairs down   [$] loot left behind   [*] hiding place   # locked   ? unexplored"
+const legend = "[<] stairs up   [>] stairs down   [$] loot left behind   $<$ $>$ stairs with loot   [*] hiding place   # locked   ? unexplored"
 
 pub fn draw(chart: Chart, floor: Floor) -> Text {
   var lines: List<Text> = ["Floor {floor}", ""]
@@ -34,8 +34,14 @@ fn draw_room(chart: Chart, room: RoomId) -> Str {
     return if is_glimpsed { " ? " } else { "   " }
   }
 
-  if sketch.open.any(exit => floor_of(exit) > floor_of(room)) { return "[>]" }
-  if sketch.open.any(exit => floor_of(exit) < floor_of(room)) { return "[<]" }
+  if sketch.open.any(exit => floor_of(exit) > floor_of(room)) {
+    return if sketch.has_loot { "$>$" } else { "[>]" }
+  }
+
+  if sketch.open.any(exit => floor_of(exit) < floor_of(room)) {
+    return if sketch.has_loot { "$<$" } else { "[<]" }
+  }
+
   if sketch.has_loot { return "[$]" }
   if sketch.is_hiding_place { "[*]" } else { "[ ]" }
 }
