@@ -8,6 +8,7 @@ import server/scenarios {
   Reply, TestClient, anonymous, as_user, checkpoint, kill, power_loss, set_disk_fault, start, wait,
 }
 import server/two_worlds
+import ./first_trip { set_out, time_at, time_now }
 import ./layout
 
 const usual_settings: [Str; 3] = ["SEED=7", "WARDEN_NAME=wanda", "WARDEN_PASSWORD=wanda password"]
@@ -413,6 +414,44 @@ test "restocks between several broken turns don't make the others wait any longe
     }
 
     expect journal(players[4], ids[4]).int_at("entries.size") == 5
+  })
+}
+
+// Watches a party that has just set out until its trip is over, and returns the longest that one of
+// its turns was seen to be overdue.
+fn worst_delay(player: TestClient, sent: Reply, turn_length: Duration) -> Duration {
+  var worst = 0s
+  loop {
+    read = journal(player, sent.text_at("id"))
+    if read.text_at("status") != "exploring" { return worst }
+    due = time_at(sent, "left_at") + turn_length * (read.int_at("entries.size") + 1)
+    worst = max(worst, time_now() - due)
+    expect worst < 10m
+    wait(1s)
+  }
+}
+
+fn was_rescued(player: TestClient, sent: Reply) -> Bool {
+  journal(player, sent.text_at("id")).contains("Something is amiss")
+}
+
+test "six broken turns hold up another party for about a minute in all" with scenarios {
+  sim.allow_panics(100)
+  scenarios.run(main_on_damaged_data, settings: usual_settings, () => {
+    _ = log_in("wanda").put("/floors/2", "")
+    start(["DAMAGE=lost_room", "TURN=5s"])
+    stuck = List.filled_by(6, at => {
+      player = sign_up("player{at}")
+      wait(1.1s)
+      (player, set_out(player, 20, `{"do":"descend"}`))
+    })
+
+    start(["TURN=1s"])
+    ann = sign_up("ann")
+    sent = set_out(ann, 54, `{"do":"flee"}`)
+    expect worst_delay(ann, sent, 1s) <= 61s
+    expect not was_rescued(ann, sent)
+    expect stuck.all(((player, theirs)) => was_rescued(player, theirs))
   })
 }
 
