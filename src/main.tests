@@ -455,6 +455,48 @@ test "six broken turns hold up another party for about a minute in all" with sce
   })
 }
 
+type Pause = Int where 0 <= it <= 9  // in seconds
+
+// A party that's sent down the stairs has a broken turn there. The rest have sound turns among
+// them.
+data Departure { pause: Pause, descends: Bool }
+
+test "however broken turns, sound ones and restocks fall, none is much over a minute late" (
+  departures: [Departure; 8],
+  is_restocked: Bool,
+  was_down: Bool,
+) with scenarios {
+  set_time_limit(5m)
+  sim.allow_panics(200)
+  scenarios.run(main_on_damaged_data, settings: usual_settings, () => {
+    warden = log_in("wanda")
+    _ = warden.put("/floors/2", "")
+    start(["DAMAGE=lost_room", "TURN=10s"])
+    if is_restocked {
+      expect warden.put("/floors/1/restock", every_second).status() == 200
+    }
+
+    others = List.filled_by(departures.size, at => {
+      player = sign_up("player{at}")
+      wait(1s * departures[at].pause)
+      (player, set_out(player, 12, if departures[at].descends { `{"do":"descend"}` } else { "" }))
+    })
+
+    kill()
+    if was_down { wait(5m) }
+    start(["TURN=3s"])
+    ann = sign_up("ann")
+    sent = set_out(ann, 54, `{"do":"flee"}`)
+    expect worst_delay(ann, sent, 3s) <= 61s
+    expect not was_rescued(ann, sent)
+
+    wait(3m)
+    for at, (player, theirs) in others {
+      expect was_rescued(player, theirs) == departures[at].descends
+    }
+  })
+}
+
 test "the others go on if one party's journal can't take its next entry" with scenarios {
   sim.allow_panics(20)
   scenarios.run(main_on_damaged_data, settings: usual_settings, () => {
