@@ -12,8 +12,8 @@ None.
 6. Only I can read my journal and map or divide my loot, and it's divided once, among those who
    went.
 7. Only the warden opens floors, and no party gets into a floor before then.
-8. My party's turns come on time, even in a tie. Another party's broken turn holds them up for about
-   a minute, and never for good.
+8. My party's turns come on time, even in a tie. However many turns are broken, mine are at most
+   about a minute late, and my party is only brought home once its own turn has been seen to fail.
 9. My map never loses a room, however my party's trip ends.
 10. After a start that names a warden, only someone who has logged in with that name and that
     password can open a floor.

@@ -196,7 +196,7 @@ Checked by the compiler (package.stet):
 
 Checked as each turn runs:
 - A party only steps through a real, unlocked passage, into a room on an open floor. Otherwise the turn panics.
-- It isn't proved that no turn panics. If one does, or the store refuses it, the others wait for about a minute. Its party is then brought home with its loot, and the log says so (src/rescue.stet). Scenes test that with panics, and the rescue itself is tested on generated damage to the party's rows.
+- It isn't proved that no turn panics. If one does, or the store refuses it, its party is brought home with its loot, and the log says so (src/rescue.stet). The others are at most about a minute late, however many turns are broken. Scenes test that with panics, in generated mixes of broken turns, sound ones and restocks, and the rescue itself is tested on generated damage to the party's rows.
 - Nor is it proved that no restock panics. No way to make one panic is known, and there's no rescue for it, so later turns would wait.
 
 Only tested:

@@ -465,6 +465,7 @@ test "however broken turns, sound ones and restocks fall, none is much over a mi
   departures: [Departure; 8],
   is_restocked: Bool,
   was_down: Bool,
+  is_disk_slow: Bool,
 ) with scenarios {
   set_time_limit(5m)
   sim.allow_panics(200)
@@ -485,6 +486,7 @@ test "however broken turns, sound ones and restocks fall, none is much over a mi
     kill()
     if was_down { wait(5m) }
     start(["TURN=3s"])
+    if is_disk_slow { set_disk_fault(:slow(10ms)) }
     ann = sign_up("ann")
     sent = set_out(ann, 54, `{"do":"flee"}`)
     expect worst_delay(ann, sent, 3s) <= 61s

@@ -18,16 +18,22 @@ pub fn run_in_background(edit router: http.Router<Text>) {
 }
 
 // A late turn may only be waiting for the disk, or for the server to catch up after a stop. So a
-// party is only fetched once its turn has been seen to fail.
+// party is only fetched once its turn has been seen to fail. This goes on through all the late
+// turns, since a broken one that it left would hold everyone up until its next round.
 fn clear_the_queue() {
   claim before fetch(player, at) { last is_unplayable(player, at) returned true }
 
-  while schedule.next_turn(database.state()) is some((player, at)) {
-    if Clock.now() - at < patience or not is_unplayable(player, at) { return }
-    fetch(player, at)
+  while schedule.next_turn(database.state()) is some((player, at))
+      and Clock.now() - at >= patience {
+    // The turn can't be tried while a restock is ahead of it.
+    if restock.any_is_due(database.state().restocks, at) {
+      database.change(rules.no_caller(), (state, tx) => restock.make_due(edit state, tx.now))
+    }
 
-    // The next turn may be broken too, and it can't be tried while a restock is ahead of it.
-    database.change(rules.no_caller(), (state, tx) => restock.make_due(edit state, tx.now))
+    if is_unplayable(player, at) { fetch(player, at) }
+
+    // If it's still the next one, nothing can be saved just now.
+    if schedule.next_turn(database.state()) == some((player, at)) { return }
   }
 }
 
