@@ -1,6 +1,6 @@
-// These tests run the real server, and have the warden schedule restocks.
+// These tests run the real server, and have the warden open floors and schedule restocks.
 import tasks
-import server/scenarios { TestClient, kill, power_loss, set_disk_fault, start, wait }
+import server/scenarios { TestClient, kill, move_clock, power_loss, set_disk_fault, start, wait }
 import ./first_trip {
   after_first_trip, loot_ids, schedule_floor, set_out, time_at, time_now, treasures_left,
 }
@@ -9,6 +9,25 @@ with scenarios
 
 const path = "/floors/1/restock"
 const year = 24h * 365
+
+test "a floor that's listed as open is open to a new party, though the clock has gone back" {
+  (setback, is_restarted) = each((year, true), (1h, false))
+  after_first_trip((_, warden) => {
+    expect warden.put("/floors/2", "").status() == 200
+    if is_restarted { kill() }
+    move_clock(-setback)
+    if is_restarted { start([]) } else { wait(3s) }
+    ann = first_trip.log_in("ann")  // Her token is from the future.
+    expect ann.get("/floors").int_at("floors.size") == 2
+
+    for player in [ann, first_trip.join("bo")] {
+      trip = "/expeditions/{set_out(player, 20, `{"do":"descend"}`).text_at("id")}"
+      wait(4.5s)
+      expect first_trip.journal_of(player, trip) == "122 (19), 123 (18), 124 (17), 224 (16)"
+      expect not player.get("{trip}/journal").contains("seal")
+    }
+  })
+}
 
 test "a schedule fills a floor up once, outlasts a restart, and can be ended" {
   after_first_trip((ann, warden) => {
