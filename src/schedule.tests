@@ -4,6 +4,7 @@ import ./chart { Chart }
 import ./expeditions { Pace }
 import ./grid { floor_of, RoomId }
 import ./heroes { Bag, Hero }
+import ./layout
 import ./model
 import ./orders { Action, Order }
 import ./party { Party }
@@ -240,6 +241,57 @@ test "nothing that's done later in the day changes a turn that was due before it
   set_time_limit(120s)
   expect journals_after(seed, deeds, is_behind: true)
     == journals_after(seed, deeds, is_behind: false)
+}
+
+// The clock may have been set to anything between one of these and the next. The warden opens some
+// floors before the party sets out, and two more before any of its turns is played.
+test "a party finds open each floor that was as it set out, and a later one from its opening" (
+  seed: Seed,
+  clock_at_openings: [Minutes; 5],
+  opened_first: Few,
+  clock_at_departure: Minutes,
+  is_mapped: Bool,
+) {
+  set_time_limit(120s)
+  var state = State {}
+  state.found(seed, Moment.epoch())
+  opened_at = clock_at_openings.map(minutes => Moment.epoch() + 1m * minutes)  // from floor 2
+  (open_at_first, left_at) = (1 + opened_first, Moment.epoch() + 1m * clock_at_departure)
+  var later = copy state
+  for floor in 2..=open_at_first + 2 { later.open_floor(floor, opened_at[floor - 2]) }
+  if is_mapped { state.charts.put("player 0", whole_map(later)) }
+
+  for floor in 2..=open_at_first { state.open_floor(floor, opened_at[floor - 2]) }
+  orders = [Order { action: :descend }; 4]
+  send_down(
+    edit state,
+    0,
+    Player { first_hero: 4, spare_slots: 0, minutes_late: 0, orders },
+    left_at,
+  )
+  for floor in open_at_first + 1..=open_at_first + 2 {
+    state.open_floor(floor, opened_at[floor - 2])
+  }
+
+  state.dungeon.monsters.clear()
+  while next_turn(state) is some((player, _)) { play_turn(edit state, player) }
+
+  entries = state.journals.all().values()
+  for entry in entries {
+    floor = floor_of(entry.room)
+    expect floor <= open_at_first or opened_at[floor - 2] <= entry.at
+    expect floor >= open_at_first or not entry.text.contains("the warden's seal")
+  }
+
+  // A party that knows the way goes down a floor in three turns, if it's open from the first.
+  for floor in 2..=open_at_first + 2 {
+    if not is_mapped
+        or (floor > open_at_first and opened_at[floor - 2] > entries[3 * floor - 5].at) {
+      break
+    }
+
+    expect entries[3 * floor - 3].room == layout.landing(floor)
+  }
 }
 
 // Generated orders often send a party straight home, or never apply. These keep it busy.
