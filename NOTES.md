@@ -27,6 +27,7 @@ None.
     its trip. Any that another party picks up are its own, and may come back to mine in another room.
 17. A party that has turned back takes nothing from any pack.
 18. Leaving torches never costs my party a way around the rooms that it fled from.
+19. Every floor that's open when my party sets out is open to it, whatever the clock did.
 
 ## Other rules
 - An empty `WARDEN_NAME` or `WARDEN_PASSWORD` counts as not given.
@@ -48,7 +49,9 @@ None.
 - A party has at most 30 orders, and a player at most 2,000 expeditions.
 - If two turns are due at the same moment, the party that set out first goes first.
 - Turns that were missed while the server was down are played when it starts, with their own times.
-  A floor that has been opened since is still sealed for them.
+- A floor that's opened during a party's trip is still sealed for its turns that were due earlier.
+- A party that was already out at the upgrade that brought rule 19 has no record of which floors were
+  open as it left. So for the rest of that trip, each floor is only open to it from its `opened_at`.
 - A party keeps the turn length that it set out with, even if `TURN` changes.
 - Each party starts with all that its player's earlier ones mapped. Players don't share maps.
 - A party only sets off for a place that it could get home from. It prefers the deepest floor that

@@ -5,6 +5,7 @@ import ./grid { camp, Floor, passage, RoomId }
 import ./layout { Room }
 import ./loot { Pack }
 import ./monsters { Monster }
+import ./party { Party }
 import ./treasure { Treasures }
 
 pub type Lock = locked | opened_by(Text)  // a player's name
@@ -24,9 +25,16 @@ pub Dungeon is store.Tables
 // Floors are opened in order, so this is also the deepest one that's open.
 pub fn Dungeon.open_floors(self) -> Size { @floors.size() }
 
-// A turn that's played late has to ask this, since the warden may have opened more in the meantime.
-pub fn Dungeon.open_floors_at(self, time: Moment) -> Size {
-  for floor in 2..=@open_floors() {
+// How many floors are open to this party, for a turn that's due at `time`. One that's played late
+// can't use a floor that has been opened in the meantime. But the clock may have gone back, so it
+// has no say over those that were open as the party set out.
+pub fn Dungeon.floors_open_to(self, party: Party, time: Moment) -> Size {
+  claim min(party.floors_at_start, @open_floors()) <= result <= @open_floors()
+  claim every floor in party.floors_at_start + 1..result + 1 {
+    @floors.row(floor) is not some(opened_at) or opened_at <= time
+  }
+
+  for floor in party.floors_at_start + 1..=@open_floors() {
     if @floors.get(floor) is some(opened_at) and opened_at > time { return floor - 1 }
   }
 

@@ -12,7 +12,7 @@ fn party_with(orders: Str) -> Party {
   heroes: List<Hero> = [:brakka, :osric, :pike, :maud]
   bags = heroes.map(adventurer => Bag { adventurer, torches: 5 })
   camp = Sketch { name: "camp", open: [] }
-  Party("e1", "ann", bags, json.decode<Orders>(orders), Chart(), camp, _ => 1)
+  Party("e1", "ann", bags, json.decode<Orders>(orders), Chart(), camp, 1, _ => 1)
 }
 
 fn outcome(take party: Party, take monster: Monster, seed: Int) -> Outcome {

@@ -63,6 +63,7 @@ pub fn depart(
     orders,
     chart,
     state.dungeon.sketch(camp),
+    state.dungeon.open_floors(),
     bag => division.level_of(state, player, bag.adventurer),
   )
   state.expeditions.insert((player, id), Expedition { bags, orders, left_at: tx.now })

@@ -18,6 +18,7 @@ pub data Party {
   is_homeward: Bool = false,  // Once it has turned back, it stays so, and leaves packs alone.
   spent_orders: List<Size> = [],  // the positions of those that it has left torches by
   depots: List<RoomId> = [],  // It has left torches in these, and takes nothing from their packs.
+  floors_at_start: Size = 1,  // how many were open as it set out
 }
 
 // `level_of` gives the level of a bag's owner.
@@ -28,6 +29,7 @@ pub fn Party.new(
   orders: Orders,
   chart: Chart,
   camp_sketch: Sketch,
+  floors_at_start: Size,
   level_of: fn(Bag) -> Int,
 ) -> Party {
   Party {
@@ -38,6 +40,7 @@ pub fn Party.new(
     trek: Trek.set_out(chart, camp_sketch, bags.sum(bag => bag.torches)),
     rations: bags.sum(bag => bag.rations),
     lockpicks: bags.sum(bag => bag.lockpicks),
+    floors_at_start,
   }
 }
 

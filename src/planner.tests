@@ -22,7 +22,8 @@ fn party_with(orders: Str, torches: Int = 20) -> Party {
   var chart = Chart()
   for room in 100..=102 { chart.record(room, sketch_of(room)) }
   bags = [Bag { adventurer: :tam, torches: torches + 1, rations: 1, lockpicks: 1 }]
-  var party = Party("e1", "ann", bags, json.decode<Orders>(orders), chart, sketch_of(camp), _ => 1)
+  var party =
+    Party("e1", "ann", bags, json.decode<Orders>(orders), chart, sketch_of(camp), 1, _ => 1)
   party.trek.walk(100, sketch_of(100))
   party.visited.push(100)
   party

@@ -87,6 +87,15 @@ pub State is saved_state.Stored {
     kept_sent_by_player = tx.keeps_rule("only its player sends a party down", sent_by_player)
     proved require kept_sent_by_player
 
+    floors_are_counted = outings.all_changes(before.outings, (_, was, now) => {
+      now is not some(later)
+        or later.party.floors_at_start == (was?.party.floors_at_start else dungeon.open_floors())
+    })
+
+    kept_floors_are_counted =
+      tx.keeps_rule("a party keeps the floors that were open as it set out", floors_are_counted)
+    proved require kept_floors_are_counted
+
     journals_stand = journals.all_old_rows(before.journals, _ => false)
     kept_journals_stand = tx.keeps_rule("a journal is only added to", journals_stand)
     proved require kept_journals_stand

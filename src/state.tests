@@ -49,6 +49,26 @@ test "only its player sends a party down" {
   expect not is_allowed(new_state(), "bo", state => { _ = send_down(edit state, "ann", at: noon) })
 }
 
+test "a party keeps the floors that were open as it set out" {
+  var before = new_state()
+  before.open_floor(2, noon + 1h)
+  for floors in 1..=3 {
+    expect (floors == 2) == is_allowed(before, "ann", state => {
+      _ = send_down(edit state, "ann", at: noon)
+      _ = state.outings.update("ann", outing => { outing.party.floors_at_start = floors })
+    })
+  }
+
+  _ = send_down(edit before, "ann")
+  before.open_floor(3, dawn)
+  for floors in 1..=3 {
+    expect (floors == 2) == is_allowed(before, "", state => {
+      schedule.play_turn(edit state, "ann")
+      _ = state.outings.update("ann", outing => { outing.party.floors_at_start = floors })
+    })
+  }
+}
+
 test "a party only acts when its turn is due, and all earlier turns are over" {
   var before = new_state()
   _ = send_down(edit before, "bo")

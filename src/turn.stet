@@ -37,7 +37,7 @@ pub fn play(edit party: Party, edit dungeon: Dungeon, edit scene: Scene) {
   party.trek.look_at(party.trek.here, dungeon.sketch(party.trek.here))
 
   plan = planner.plan(party, Outlook {
-    open_floors: dungeon.open_floors_at(scene.now),
+    open_floors: dungeon.floors_open_to(party, scene.now),
     loot: loot.carried_gold(party, dungeon),
     is_monster_here: dungeon.live_monster(party.trek.here, scene.now) is not none,
   })
@@ -306,7 +306,7 @@ fn announce_arrival(party: Party, dungeon: Dungeon, edit scene: Scene, room: Roo
   )
 
   if is_new and dungeon.room(room).exits.any(exit => floor_of(exit) > floor_of(room)) {
-    is_sealed = floor_of(room) == dungeon.open_floors_at(scene.now)
+    is_sealed = floor_of(room) == dungeon.floors_open_to(party, scene.now)
     scene.tell(
       if is_sealed {
         "The stairs down bear the warden's seal."

@@ -28,7 +28,16 @@ fn small_dungeon() -> Dungeon {
 fn party_of(name: Str, dungeon: Dungeon, orders: Str) -> Party {
   heroes: List<Hero> = [:brakka, :gorm, :wren, :maud]
   bags = heroes.map(adventurer => Bag { adventurer, torches: 5, rations: 1, lockpicks: 1 })
-  Party("{name}-1", name, bags, json.decode<Orders>(orders), Chart(), dungeon.sketch(camp), _ => 1)
+  Party(
+    "{name}-1",
+    name,
+    bags,
+    json.decode<Orders>(orders),
+    Chart(),
+    dungeon.sketch(camp),
+    1,
+    _ => 1,
+  )
 }
 
 // Plays one turn, and returns its story.
