@@ -70,6 +70,25 @@ pub spec fn Trek.needs_all_to_go_around(self, lairs: [RoomId], torches: Int) -> 
   }
 }
 
+// A party that stays where it is and forgets nothing still knows each way around.
+pub proof fn ways_around_are_kept(earlier: Trek, later: Trek, lairs: [RoomId]) {
+  require later.here == earlier.here and later.chart.extends(earlier.chart)
+  claim if earlier.knows_a_way_around(lairs) { later.knows_a_way_around(lairs) }
+  claim if earlier.can_go_around(lairs) and later.torches == earlier.torches {
+    later.can_go_around(lairs)
+  }
+
+  claim if later.needs_all_to_go_around(lairs, later.torches) {
+    earlier.needs_all_to_go_around(lairs, later.torches)
+  }
+
+  prove every route: List<RoomId> {
+    if earlier.is_way_around(route, lairs) { later.is_way_around(route, lairs) }
+  } by {
+    route_is_kept(earlier.chart, later.chart, route, earlier.here, camp)
+  }
+}
+
 // Returns the shortest way home that keeps out of these rooms, as far as the torches allow. If it
 // has to choose between two, it keeps out of the earlier.
 pub fn Trek.way_home_around(self, lairs: [RoomId]) -> Route {
@@ -125,6 +144,7 @@ pub fn Trek.linger(edit self) {
 pub fn Trek.look_at(edit self, room: RoomId, seen: Sketch) {
   claim @here == old @here and @torches == old @torches and @way_home.size <= (old @way_home).size
   claim @has_shortest_way()
+  claim @chart.extends(old @chart) and @chart.has_rooms_of(old @chart)
 
   var chart = copy @chart
   chart.record(room, seen)

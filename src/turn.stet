@@ -9,7 +9,7 @@ import ./party { Party }
 import ./planner { Outlook, Plan, Reason }
 import ./scene { by_order, Scene }
 import ./treasure { is_at, none_at, only_moves }
-import ./trek { Trek }
+import ./trek { Trek, ways_around_are_kept }
 
 pub fn play(edit party: Party, edit dungeon: Dungeon, edit scene: Scene) {
   require not party.is_beaten()
@@ -72,7 +72,10 @@ pub fn play(edit party: Party, edit dungeon: Dungeon, edit scene: Scene) {
       order = plan.order else panic("a party only leaves torches by an order")
       party.trek.linger()
       loot.leave_torches(edit party, edit dungeon, edit scene, order)
+      spec unlooked = party.trek
       party.trek.look_at(party.trek.here, dungeon.sketch(party.trek.here))
+      proof ways_around_are_kept((old party).trek, unlooked, party.shunned)
+      proof ways_around_are_kept(unlooked, party.trek, party.shunned)
     }
     :search | :go_home(_) => panic("these goals are in other rooms")
   }
