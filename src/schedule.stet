@@ -115,6 +115,11 @@ pub fn play_turn(edit state: State, player: Str) {
     none => state.charts.row(player) is some(chart) and chart.has_rooms_of(earlier.party.trek.chart)
   }
 
+  // It keeps its count of the floors that were open as it set out.
+  claim (old state).outings.row(player) is some(earlier)
+    and (state.outings.row(player) is not some(later)
+      or later.party.floors_at_start == earlier.party.floors_at_start)
+
   // It loses just the torches that it leaves, and never takes them back.
   claim (old state).outings.row(player) is some(earlier)
     and turn.spares_its_depots(earlier.party, old state.dungeon, state.dungeon)
@@ -126,7 +131,7 @@ pub fn play_turn(edit state: State, player: Str) {
     or ((old state).outings.row(player)?.party.is_homeward == false
       and state.outings.row(player)?.party.is_homeward == false)
 
-  // It takes just what it reaches. The last two claims say that again in the rules' own terms.
+  // It takes just what it reaches. The two claims after this say so in the rules' own terms.
   claim (old state).outings.row(player) is some(earlier) and match state.outings.row(player) {
     some(later) => turn.loots_fairly(
       earlier.party,
@@ -157,6 +162,11 @@ pub fn play_turn(edit state: State, player: Str) {
       }
     }
   }
+
+  // It alters no treasure and locks no door. Without these, the rules' proofs have to look inside a
+  // whole turn, which swamps the rest of them.
+  claim treasure.none_is_altered(old state.dungeon.treasures, state.dungeon.treasures)
+  claim turn.only_unlocks(old state.dungeon, state.dungeon)
 
   var outing = state.outings.get(player) else panic("a party that's cued is out")
   (id, now) = (copy outing.party.expedition_id, outing.next_turn_at)

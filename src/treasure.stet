@@ -61,6 +61,15 @@ pub spec fn only_moves(before: Treasures, after: Treasures, from: Place, to: Pla
   }
 }
 
+// Every treasure is still there, with the same name and worth.
+pub spec fn none_is_altered(before: Treasures, after: Treasures) -> Bool {
+  every id: Int {
+    if before.row(id) is some(earlier) {
+      after.row(id) is some(later) and later.name == earlier.name and later.gold == earlier.gold
+    }
+  }
+}
+
 pub fn lying_in(treasures: Treasures, room: RoomId) -> List<(Int, Treasure)> {
   claim every (id, _) in result { is_at(treasures, id, :lying_in(room)) }
   claim if none_at(treasures, :lying_in(room)) { result.is_empty() }

@@ -8,7 +8,7 @@ import ./loot { is_intact, packs_only_grow }
 import ./party { Party }
 import ./planner { Outlook, Plan, Reason }
 import ./scene { by_order, Scene }
-import ./treasure { is_at, none_at, only_moves }
+import ./treasure { is_at, none_at, none_is_altered, only_moves }
 import ./trek { Trek, ways_around_are_kept }
 
 pub fn play(edit party: Party, edit dungeon: Dungeon, edit scene: Scene) {
@@ -19,6 +19,8 @@ pub fn play(edit party: Party, edit dungeon: Dungeon, edit scene: Scene) {
   claim party.trek.chart.has_rooms_of(old party.trek.chart)
   claim leaves_fairly(old party, party, old dungeon, dungeon)
   claim spares_its_depots(old party, old dungeon, dungeon)
+  claim none_is_altered(old dungeon.treasures, dungeon.treasures)
+  claim only_unlocks(old dungeon, dungeon)
   claim if old party.is_homeward { party.is_homeward }
   claim if party.is_homeward { packs_only_grow(old dungeon, dungeon) }
   claim any planner.plan(_, _) returned planned {
@@ -132,6 +134,12 @@ pub spec fn learns_only_next_door(earlier: Trek, chart: Chart, dungeon: Dungeon)
   }
 }
 
+pub spec fn only_unlocks(before: Dungeon, after: Dungeon) -> Bool {
+  every door: (Int, Int) {
+    after.locks.row(door) == before.locks.row(door) or before.locks.row(door) is some(:locked)
+  }
+}
+
 // Whether a turn brought the party into a room on its feet, and not running past a monster. Only a
 // homeward party does that, and it always takes a blow, which one that sneaks past never does.
 pub fn has_reached(earlier: Party, party: Party, dungeon: Dungeon, now: Moment) -> Bool {
@@ -221,6 +229,7 @@ fn enter(edit party: Party, edit dungeon: Dungeon, edit scene: Scene, room: Room
   claim party.trek.chart.has_rooms_of(old party.trek.chart)
   claim spares_its_depots(old party, old dungeon, dungeon)
   claim if party.is_homeward { packs_only_grow(old dungeon, dungeon) }
+  claim none_is_altered(old dungeon.treasures, dungeon.treasures)
   claim went_for(room, old party, party, old dungeon, scene.now)
 
   // A beaten party's loot can't be divided, so any that it kept would be lost for good.
