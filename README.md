@@ -165,7 +165,9 @@ Proved of a party's turn:
 - With fewer than two torches to spare, it turns back for good. It goes home by that shortest way, unless a room that it fled from is on it, and any detour is one that its torches cover. That it takes a detour when it can, and doesn't give up while there's still something in reach, is only tested.
 - A party follows the highest-ranked order that applies, can be carried out and hasn't been used up. Only two parts of that are proved: the search down the list finds that order (src/orders.stet), and a plan that names an order is of the kind that it asks for. That the party acts on the order that was found is only tested, as are what each condition means, which orders can be carried out and which place is picked.
 - A hunt's route ends in a room that the party's own map has as a hiding place, that it hasn't been in on this trip, and that isn't deeper than it has been. If the order names a room, it's that one. The planner is never given the dungeon (src/planner.stet).
-- An order to leave torches is carried out once in a trip at most, in the room that it names, and no deeper than the party has been. The party puts down as many as it asks for, or else all that its way home doesn't need (src/planner.stet, src/turn.stet). That it passes over a room that it fled from, or that it couldn't reach with a torch to leave, is only tested.
+- An order to leave torches is carried out once in a trip at most, in the room that it names, and no deeper than the party has been. The party puts down as many as it asks for, or else all that neither its shortest way home nor its shortest way around the rooms that it fled from needs (src/planner.stet, src/turn.stet). That it passes over a room that it fled from, or that it couldn't reach with a torch to leave, is only tested.
+- If a party knows a way home that stays out of every room that it has fled from, it has the torches for such a way just after it leaves any (src/turn.stet). That it has enough to begin with is checked as it puts them down, and the turn would panic otherwise.
+- Each floor in a party's count of those that were open as it set out is open to it, whatever the time. A later one is only open to it from its own time (src/dungeon.stet). That its plans and its journal go by that is only tested, with clocks that go back.
 - A party that walks into a room and is beaten there keeps no treasure (src/turn.stet).
 - Planning, walking and fighting never loop forever.
 
@@ -180,6 +182,8 @@ Proved of every change that any route or job can make, and checked again as it's
 - A party that reaches a room takes all the treasure there, and no party takes treasure or a pack from a room that it hasn't just reached. With the order of turns, that gives a treasure to whoever reaches it first. A party has reached a room if it walks in and any monster is dead or sneaked past, but not if it runs past, is driven off or is beaten.
 - A party can only drop its own treasure, and only in the room next to where its turn began.
 - When a party leaves torches, the pack in its room gains exactly those that the party loses, apart from the one that the turn burns. For the rest of its trip, that party takes nothing from that pack. The count is only proved for putting torches down. That a pack loses just what a party picks up is only tested.
+- From the step on which it turns back, a party takes nothing from any pack.
+- A party sets out with the right count of open floors, and that count never changes.
 - Loot is only given out once, by its player, among those who went, and only if the expedition's status is `home`. An expedition is never removed, and its status only changes as its trip ends. That a trip ends at the right time, and with the right status, is only tested.
 - No change locks an opened door again, adds a lock to an open floor, alters the seed, rewrites a journal, or sends down a party for another player. Only the warden opens a floor below the first, and none is closed again.
 - A player's map only gains the camp, or a room next to their own party. It never loses a room, whether their party sets out, takes a turn, comes home, is beaten or is rescued.
@@ -191,7 +195,7 @@ Proved of a restock (src/restock.stet):
 
 Proved of `GET /map` and `GET /map/:floor` (src/privacy.stet):
 - What they show doesn't depend on another player's map or party, or on the dungeon as it is now. That the two handlers ask for the caller's own map is only tested.
-- `GET /map` lists every room on the map (src/company_routes.stet). That the drawing shows them all is only tested.
+- `GET /map` lists every room on the map (src/company_routes.stet). That the drawing shows them all, with their stairs and loot, is only tested.
 
 Checked by the compiler (package.stet):
 - Only src/warden.stet can call the functions that change a role or a password, and only src/main.stet can have it do so.
@@ -209,7 +213,7 @@ Only tested:
 - That turns come on time, even when they're tied or the server is catching up, and that a tie goes to the party that set out first.
 - That players can't read each other's expeditions or journals, and that no reply gives away where another's party is. They do share the marks that parties leave on the dungeon, and the dice, which every party's turn moves on.
 - That crashes skip and repeat no turn, and that a day goes the same way if the server is down or its disk is full for part of it, even if a floor is opened or a party is sent down before it has caught up.
-- That rooms and their passages never change, that a map keeps its passages between trips, and that a party only goes down to a floor that was open at the time of its turn.
+- That rooms and their passages never change, that a map keeps its passages between trips, and that a party only goes down to a floor that was open as it set out, or at the time of its turn.
 - Who the warden is after a start, which passwords and tokens then work, and that no setting takes over a player's account. Generated histories of starts are checked against a plain model, and a start is tried with crashes and other faults (src/warden.tests).
 - That valid requests are accepted.
 - Fights, how long a monster stays dead, locks, rests, what a fleeing or beaten party drops, the even split of loot, and levels.
