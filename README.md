@@ -19,7 +19,7 @@ A dungeon game, played over HTTP. Before work, you pick four adventurers, pack t
 | `WARDEN_NAME`, `WARDEN_PASSWORD` | The only warden, and their only password (see The warden, below) | the accounts stay as they are |
 | `HOST`, `PORT`, `DATA` | Where it listens, and the folder for its data | 127.0.0.1, 8080, data |
 
-If the clock goes back, parties that are out, restocks and dead monsters wait for it to catch up, however long that takes. A player can't send another party meanwhile. A floor that's open is still open to every party that sets out.
+If the clock goes back, parties that are out, restocks and dead monsters wait for it to catch up, however long that takes. A player whose party is waiting can't send another. A floor that's open is still open to every party that sets out.
 
 Take a backup before you upgrade. This release opens older data, but earlier ones can't open what it saves.
 
