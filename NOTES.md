@@ -24,7 +24,8 @@ None.
 14. Only the warden changes when a floor is restocked, and a restock that's due is never cancelled.
 15. When my party leaves torches, the pack gains exactly those that it puts down, and it loses them.
 16. Once my party has left torches in a room, it takes nothing from that room's pack for the rest of
-    its trip. Any that another party picks up are its own, and may come back to mine in another room.
+    its trip. Any that another party picks up are that party's own, and may come back to mine in
+    another room.
 17. A party that has turned back takes nothing from any pack.
 18. Leaving torches never costs my party a way around the rooms that it fled from.
 19. Every floor that's open when my party sets out is open to it, whatever the clock did.
@@ -50,8 +51,8 @@ None.
 - If two turns are due at the same moment, the party that set out first goes first.
 - Turns that were missed while the server was down are played when it starts, with their own times.
 - A floor that's opened during a party's trip is still sealed for its turns that were due earlier.
-- A party that was already out at the upgrade that brought rule 19 has no record of which floors were
-  open as it left. So for the rest of that trip, each floor is only open to it from its `opened_at`.
+- A party that was already out at the upgrade that brought rule 19 has no record of which floors
+  were open as it left. For the rest of that trip, a floor is only open to it from its `opened_at`.
 - A party keeps the turn length that it set out with, even if `TURN` changes.
 - Each party starts with all that its player's earlier ones mapped. Players don't share maps.
 - A party only sets off for a place that it could get home from. It prefers the deepest floor that
