@@ -1,10 +1,10 @@
 import json
 import random
 import ./chart { Chart, Sketch }
+import ./fixtures { dawn }
 import ./heroes { Bag, Hero }
 import ./orders { Orders }
 
-const dawn = Moment.epoch()
 const rat = Monster { kind: :rat, floor: 1 }
 const giant = Monster { kind: :ogre, floor: 10 }
 

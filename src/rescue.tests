@@ -1,13 +1,5 @@
-import server/saved_state
-import ./expeditions { Pace }
-import ./heroes { Bag, Hero }
-
-fn send_down(edit state: State, player: Str, at: Moment) -> Text {
-  var tx = saved_state.fake_tx(player, at)
-  four: List<Hero> = [:brakka, :osric, :gorm, :wren]
-  bags = four.map(adventurer => Bag { adventurer, torches: 10 })
-  expeditions.depart(edit state, edit tx, player, bags, [], Pace { turn_length: 10m })
-}
+import ./fixtures { dawn, keeps_the_rules, new_state, send_down }
+import ./heroes
 
 // Something that could be wrong with the rows that a party's turn reads.
 type Damage =
@@ -19,12 +11,10 @@ type Damage =
   | members(List<heroes.Member>)
 
 test "a party can be brought home whatever is wrong with its rows" (damages: List<Damage>) {
-  var state = State {}
-  dawn = Moment.epoch()
-  state.found(7, dawn)
-  id = send_down(edit state, "ann", dawn)
+  var state = new_state()
+  id = send_down(edit state, "ann")
   schedule.play_turn(edit state, "ann")
-  _ = send_down(edit state, "bo", dawn + 15m)
+  send_down(edit state, "bo", at: dawn + 15m)
 
   entry = state.journals.all().values()[0]
   for damage in damages {
@@ -41,9 +31,7 @@ test "a party can be brought home whatever is wrong with its rows" (damages: Lis
 
   before = copy state
   bring_home(edit state, "ann")
-  var tx = saved_state.fake_tx("", dawn + 1h)
-  saved_state.run_rules(before, state, edit tx)
-  expect tx.broken_rule is none
+  expect keeps_the_rules(before, state, dawn + 1h)
   expect schedule.next_turn(state) is some(("bo", _))
   expect state.expeditions.get(("ann", id))?.status == :home or damages.has(:no_record)
   expect state.journals.all().values().count(each => each.text.contains("Something is amiss")) == 1

@@ -1,8 +1,7 @@
 // Plays generated days twice: as the server does, and by a plain model that makes each restock by
 // itself, on time, as README.md says.
 import server/saved_state
-import ./chart { Chart }
-import ./expeditions { Pace }
+import ./fixtures { dawn, keeps_the_rules, new_state, send_down, whole_map }
 import ./heroes { Bag, Hero }
 import ./loot { Pack }
 import ./orders { Order }
@@ -26,7 +25,7 @@ const turn_length = 2m
 // Its state has no schedules, and only plays the turns.
 type Model {
   state: State,
-  now: Moment = Moment.epoch(),
+  now: Moment = dawn,
   schedules: Map<Int, (Moment, Duration)> = Map(),
   refills: Map<Int, Int> = Map(),  // by room
 }
@@ -56,7 +55,7 @@ fn Model.restock(edit self, floor: Floor) {
 
 // Follows the cue as jobs.when_due does, and checks each change against the rules.
 fn catch_up(edit state: State, now: Moment) {
-  var last = (Moment.epoch(), copy "")
+  var last = (dawn, copy "")
   while state.cue.all().to_list().first() is some((key, at)) and at <= now {
     expect (at, key) > last
     last = (at, key)
@@ -64,13 +63,13 @@ fn catch_up(edit state: State, now: Moment) {
     before = copy state
     var tx = saved_state.fake_tx("", now)
     schedule.on_cue(edit state, edit tx, key)
-    saved_state.run_rules(before, state, edit tx)
-    expect tx.broken_rule is none
+    expect keeps_the_rules(before, state, now)
   }
 }
 
-// They all know both floors. One hunts on each, and one drops its loot as it flees.
-fn send_down(edit state: State, edit model: Model, number: Player) {
+// Sends a party down, and copies it into the model. The players all know both floors. One hunts on
+// each, and one drops its loot as it flees.
+fn join_the_day(edit state: State, edit model: Model, number: Player) {
   player = "player {number}"
   if state.outings.has(player) { return }
   rankings: [Order; 3] = [
@@ -82,11 +81,7 @@ fn send_down(edit state: State, edit model: Model, number: Player) {
   four: List<Hero> = [:brakka, :osric, :gorm, :pike]
   bags = four.map(adventurer => Bag { adventurer, torches: 4 })
   orders = [rankings[number], Order { action: :hunt }]
-  var tx = saved_state.fake_tx(player, model.now)
-
-  // Fakes that are made at the same moment give the same ids, which real changes never do.
-  for _ in 0..number { _ = tx.new_id() }
-  id = expeditions.depart(edit state, edit tx, player, bags, copy orders[..], Pace { turn_length })
+  id = send_down(edit state, player, orders, bags, model.now, turn_length)
   model.state.outings.insert(player, state.outings.get(player) else panic("it has set out"))
   model.state.expeditions.insert(
     (player, id),
@@ -96,7 +91,7 @@ fn send_down(edit state: State, edit model: Model, number: Player) {
 
 fn act(edit state: State, edit model: Model, deed: Deed) {
   match deed {
-    :sends_down(player) => send_down(edit state, edit model, player)
+    :sends_down(player) => join_the_day(edit state, edit model, player)
     :schedules(floor, minutes_ago, every) => if not is_due(state.restocks, floor, model.now) {
       from = model.now - 1m * minutes_ago
       state.restocks.put(
@@ -116,14 +111,12 @@ fn act(edit state: State, edit model: Model, deed: Deed) {
 
 // Returns how many treasures were added.
 fn compare_days(seed: Seed, steps: [Step]) -> ignorable Int {
-  var state = State {}, chart = Chart()
-  state.found(seed, Moment.epoch())
-  state.open_floor(2, Moment.epoch())
-  for room in state.dungeon.rooms.all().keys() { chart.record(room, state.dungeon.sketch(room)) }
+  var state = new_state(seed, floors: 2)
+  chart = whole_map(state.dungeon)
   for number in 0..3 { state.charts.put("player {number}", chart) }
 
   var model = Model { state: copy state }
-  for number in 0..3 { send_down(edit state, edit model, number) }
+  for number in 0..3 { join_the_day(edit state, edit model, number) }
   for step in steps {
     for _ in 0..step.pause { model.pass_a_minute() }
     if not step.is_behind { catch_up(edit state, model.now) }
@@ -163,12 +156,11 @@ test "the model's days have treasure to add on both floors" {
 }
 
 test "a restock passes over a room with a dropped treasure, and not one with a pack" {
-  var state = State {}
-  state.found(7, Moment.epoch())
+  var state = new_state()
   treasure.move(edit state.dungeon.treasures, 115, :carried_by("e1"))
   treasure.move(edit state.dungeon.treasures, 126, :lying_in(115))
   state.dungeon.packs.insert(126, Pack { player_name: "bo", torches: 1, rations: 0, lockpicks: 0 })
-  state.restocks.put(1, Restock { every_seconds: 1, next_at: Moment.epoch() })
-  make_due(edit state, Moment.epoch() + 1h)
+  state.restocks.put(1, Restock { every_seconds: 1, next_at: dawn })
+  make_due(edit state, dawn + 1h)
   expect state.dungeon.treasures.all().after(199).keys() == [10_126]
 }

@@ -1,7 +1,6 @@
 // Plays whole days with generated parties, and checks every turn against the spec's words. The
 // checks read the stored rows, and use none of the game's own route finding.
-import ./chart { Chart }
-import ./expeditions { Pace }
+import ./fixtures { dawn, keeps_the_rules, new_state, send_down, whole_map }
 import ./grid { floor_of, RoomId }
 import ./heroes { Bag, Hero }
 import ./layout
@@ -15,39 +14,27 @@ type Bulk = Int where 1 <= it <= 8
 
 data Player { first_hero: Bulk, spare_slots: Few, minutes_late: Few, orders: [Order; 4] }
 
-fn send_down(edit state: State, number: Int, player: Player, dawn: Moment) {
-  bags = [0, 1, 2, 3].map(at => {
-    adventurer = Hero.all[(player.first_hero + at) % 8]
-    Bag {
-      adventurer,
-      torches: adventurer.bag - 2 - 2 * player.spare_slots,
-      rations: 1,
-      lockpicks: 1,
-    }
+fn Player.bags(self) -> List<Bag> {
+  [0, 1, 2, 3].map(at => {
+    adventurer = Hero.all[(@first_hero + at) % 8]
+    Bag { adventurer, torches: adventurer.bag - 2 - 2 * @spare_slots, rations: 1, lockpicks: 1 }
   })
+}
 
-  name = "player {number}"
-  var tx = saved_state.fake_tx(name, dawn + 1m * player.minutes_late)
-
-  // Fakes that are made at the same moment give the same ids, which real changes never do.
-  for _ in 0..number { _ = tx.new_id() }
-  _ = expeditions.depart(edit state, edit tx, name, copy bags[..], copy player.orders[..], Pace {
-    turn_length: 10m,
-  })
+fn Player.set_out(self, edit state: State, number: Int, morning: Moment = dawn) {
+  send_down(edit state, "player {number}", @orders, @bags(), morning + 1m * @minutes_late)
 }
 
 // Plays turns until every party is back, and returns the kinds of thing that they did.
 fn play_day(edit state: State) -> ignorable Set<Action> {
-  var clock = Moment.epoch(), actions = Set<Action>(), left_in = Map<Text, List<RoomId>>()
+  var clock = dawn, actions = Set<Action>(), left_in = Map<Text, List<RoomId>>()
   while next_turn(state) is some((player, at)) {
     expect at >= clock
     clock = at
 
     before = copy state
     play_turn(edit state, player)
-    var tx = saved_state.fake_tx("", at)
-    saved_state.run_rules(before, state, edit tx)
-    expect tx.broken_rule is none
+    expect keeps_the_rules(before, state, at)
 
     was = (before.outings.get(player) else panic("it was out")).party
     intent = model.intent(was, before.dungeon, at)
@@ -172,15 +159,11 @@ test "whatever their orders, parties that share the dungeon keep every rule" (
   players: [Player; 3],
 ) {
   set_time_limit(120s)
-  var state = State {}
-  state.found(seed, Moment.epoch())
-  state.open_floor(2, Moment.epoch())
+  var state = new_state(seed, floors: 2)
   hoard = state.dungeon.treasures.all().to_list().map(((id, found)) => (id, found.gold))
 
   for day in 0..2 {
-    for at, player in players {
-      send_down(edit state, at, player, Moment.epoch() + 48h * day)
-    }
+    for at, player in players { player.set_out(edit state, at, dawn + 48h * day) }
 
     play_day(edit state)
   }
@@ -203,8 +186,7 @@ type Deed = opens_a_floor | sends_down(Player)
 // Returns the day's journals. If the server is behind, every deed is saved before any turn is
 // played.
 fn journals_after(seed: Seed, deeds: [(Minutes, Deed)], is_behind: Bool) -> List<Entry> {
-  var state = State {}, now = Moment.epoch()
-  state.found(seed, now)
+  var state = new_state(seed), now = dawn
   delving: [Order; 4] = [
     Order { action: :sneak },
     Order { action: :flee, health_below: 50 },
@@ -212,12 +194,8 @@ fn journals_after(seed: Seed, deeds: [(Minutes, Deed)], is_behind: Bool) -> List
     Order { action: :descend },
   ]
 
-  send_down(
-    edit state,
-    0,
-    Player { first_hero: 5, spare_slots: 0, minutes_late: 0, orders: delving },
-    now,
-  )
+  delver = Player { first_hero: 5, spare_slots: 0, minutes_late: 0, orders: delving }
+  delver.set_out(edit state, 0, now)
   for number, (pause, deed) in deeds {
     now += 1m * pause
     while not is_behind and next_turn(state) is some((player, at)) and at < now {
@@ -226,7 +204,7 @@ fn journals_after(seed: Seed, deeds: [(Minutes, Deed)], is_behind: Bool) -> List
 
     match deed {
       :opens_a_floor => state.open_floor(state.dungeon.open_floors() + 1, now)
-      :sends_down(player) => send_down(edit state, 1 + number, player, now)
+      :sends_down(player) => player.set_out(edit state, 1 + number, now)
     }
   }
 
@@ -253,22 +231,17 @@ test "a party finds open each floor that was as it set out, and a later one from
   is_mapped: Bool,
 ) {
   set_time_limit(120s)
-  var state = State {}
-  state.found(seed, Moment.epoch())
-  opened_at = clock_at_openings.map(minutes => Moment.epoch() + 1m * minutes)  // from floor 2
-  (open_at_first, left_at) = (1 + opened_first, Moment.epoch() + 1m * clock_at_departure)
+  var state = new_state(seed)
+  opened_at = clock_at_openings.map(minutes => dawn + 1m * minutes)  // from floor 2
+  (open_at_first, left_at) = (1 + opened_first, dawn + 1m * clock_at_departure)
   var later = copy state
   for floor in 2..=open_at_first + 2 { later.open_floor(floor, opened_at[floor - 2]) }
-  if is_mapped { state.charts.put("player 0", whole_map(later)) }
+  if is_mapped { state.charts.put("player 0", whole_map(later.dungeon)) }
 
   for floor in 2..=open_at_first { state.open_floor(floor, opened_at[floor - 2]) }
   orders = [Order { action: :descend }; 4]
-  send_down(
-    edit state,
-    0,
-    Player { first_hero: 4, spare_slots: 0, minutes_late: 0, orders },
-    left_at,
-  )
+  delver = Player { first_hero: 4, spare_slots: 0, minutes_late: 0, orders }
+  delver.set_out(edit state, 0, left_at)
   for floor in open_at_first + 1..=open_at_first + 2 {
     state.open_floor(floor, opened_at[floor - 2])
   }
@@ -333,14 +306,12 @@ test "parties with sensible orders carry out every kind" {
 
   var actions = Set<Action>()
   for seed in 0..4 {
-    var state = State {}
-    state.found(seed, Moment.epoch())
-    for floor in 2..=4 { state.open_floor(floor, Moment.epoch()) }
+    var state = new_state(seed, floors: 4)
     for day in 0..3 {
       for at, orders in rankings {
         first_hero = 1 + (2 * at + day) % 8
         player = Player { first_hero, spare_slots: 0, minutes_late: 0, orders }
-        send_down(edit state, at, player, Moment.epoch() + 24h * day)
+        player.set_out(edit state, at, dawn + 24h * day)
       }
 
       actions.add_all(play_day(edit state))
@@ -358,18 +329,16 @@ test "parties that know two floors hunt by the routes that they're given" (
   routes: [(Few, [Pick; 3]); 2],
 ) {
   set_time_limit(120s)
-  var state = State {}
-  state.found(seed, Moment.epoch())
-  state.open_floor(2, Moment.epoch())
+  var state = new_state(seed, floors: 2)
   hiding_places = state.dungeon.treasures.all().keys()
   for at, (spare_slots, picks) in routes {
-    state.charts.put("player {at}", whole_map(state))
+    state.charts.put("player {at}", whole_map(state.dungeon))
     hunts =
       picks.map(pick => Order { action: :hunt, room: hiding_places[pick % hiding_places.size] })
     other = Order { action: if at == 0 { :flee } else { :descend } }
     orders = [hunts[0], hunts[1], other, hunts[2]]
     player = Player { first_hero: 4, spare_slots, minutes_late: 0, orders }
-    send_down(edit state, at, player, Moment.epoch())
+    player.set_out(edit state, at)
   }
 
   play_day(edit state)
@@ -386,9 +355,7 @@ test "parties that know two floors leave torches as they're told, and take each 
   players: [(Few, [(Depot, Wanted); 3]); 3],
 ) {
   set_time_limit(120s)
-  var state = State {}
-  state.found(seed, Moment.epoch())
-  state.open_floor(2, Moment.epoch())
+  var state = new_state(seed, floors: 2)
   others: [Order; 3] = [
     Order { action: :descend },
     Order { action: :flee, health_below: 95 },
@@ -396,7 +363,7 @@ test "parties that know two floors leave torches as they're told, and take each 
   ]
 
   for at, (minutes_late, picks) in players {
-    state.charts.put("player {at}", whole_map(state))
+    state.charts.put("player {at}", whole_map(state.dungeon))
     leaves = picks.map(((depot, torches)) => Order {
       action: :leave_torches,
       room: depots[depot],
@@ -405,32 +372,20 @@ test "parties that know two floors leave torches as they're told, and take each 
 
     orders = [leaves[0], leaves[1], others[at], leaves[2]]
     player = Player { first_hero: 4, spare_slots: 2, minutes_late, orders }
-    send_down(edit state, at, player, Moment.epoch())
+    player.set_out(edit state, at)
   }
 
   play_day(edit state)
 }
 
-fn whole_map(state: State) -> Chart {
-  var chart = Chart()
-  for room in state.dungeon.rooms.all().keys() { chart.record(room, state.dungeon.sketch(room)) }
-  chart
-}
-
 test "a party that knows the way can reach the deepest floor and get home" {
-  var state = State {}
-  state.found(7, Moment.epoch())
-  for floor in 2..=deepest_floor { state.open_floor(floor, Moment.epoch()) }
+  var state = new_state(floors: deepest_floor)
   state.dungeon.monsters.clear()
-  state.charts.put("ann", whole_map(state))
+  state.charts.put("ann", whole_map(state.dungeon))
 
   porters: List<Hero> = [:tam, :gorm, :maud, :brakka]
   bags = porters.map(adventurer => Bag { adventurer, torches: adventurer.bag })
-  var tx = saved_state.fake_tx("ann", Moment.epoch())
-  id = expeditions.depart(edit state, edit tx, "ann", bags, [Order { action: :descend }], Pace {
-    turn_length: 10m,
-  })
-
+  id = send_down(edit state, "ann", [Order { action: :descend }], bags)
   play_day(edit state)
 
   rooms = state.journals.all().under(("ann", id)).values().map(entry => entry.room)

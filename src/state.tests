@@ -1,23 +1,16 @@
 // These tests break each rule in `State.rules` on purpose. The routes never do, so nothing else
 // would notice if a rule were weakened or removed.
 import error
-import json
 import ./expeditions { Pace }
-import ./heroes { Bag, Hero }
+import ./fixtures { dawn, new_state, send_down }
+import ./heroes { Bag }
 import ./loot { Pack }
 import ./monsters { Monster }
-import ./orders { Orders }
+import ./orders { Order }
 import ./restock { Restock }
 import ./treasure
 
-const dawn = Moment.epoch()
 const noon = dawn + 6h
-
-fn new_state() -> State {
-  var state = State {}
-  state.found(7, dawn)
-  state
-}
 
 // Returns whether the rules let this user make this edit. The user is "" for a party's turn.
 fn is_allowed(before: State, user: Str, role: Int = 0, make_edit: fn(edit State)) -> Bool {
@@ -33,20 +26,9 @@ test "only the warden opens a deeper floor, and it stays open" {
   expect not is_allowed(new_state(), "wanda", warden_role, state => state.dungeon = Dungeon {})
 }
 
-fn send_down(edit state: State, player: Str, orders: Str = "[]", at: Moment = dawn) -> Text {
-  var tx = saved_state.fake_tx(player, at)
-  four: List<Hero> = [:brakka, :osric, :gorm, :wren]
-  bags = four.map(adventurer => Bag { adventurer, torches: 10, rations: 1, lockpicks: 1 })
-  expeditions.depart(edit state, edit tx, player, bags, json.decode<Orders>(orders), Pace {
-    turn_length: 10m,
-  }) catch e {
-    panic("{e}")
-  }
-}
-
 test "only its player sends a party down" {
-  expect is_allowed(new_state(), "ann", state => { _ = send_down(edit state, "ann", at: noon) })
-  expect not is_allowed(new_state(), "bo", state => { _ = send_down(edit state, "ann", at: noon) })
+  expect is_allowed(new_state(), "ann", state => send_down(edit state, "ann", at: noon))
+  expect not is_allowed(new_state(), "bo", state => send_down(edit state, "ann", at: noon))
 }
 
 test "a party keeps the floors that were open as it set out" {
@@ -54,12 +36,12 @@ test "a party keeps the floors that were open as it set out" {
   before.open_floor(2, noon + 1h)
   for floors in 1..=3 {
     expect (floors == 2) == is_allowed(before, "ann", state => {
-      _ = send_down(edit state, "ann", at: noon)
+      send_down(edit state, "ann", at: noon)
       _ = state.outings.update("ann", outing => { outing.party.floors_at_start = floors })
     })
   }
 
-  _ = send_down(edit before, "ann")
+  send_down(edit before, "ann")
   before.open_floor(3, dawn)
   for floors in 1..=3 {
     expect (floors == 2) == is_allowed(before, "", state => {
@@ -71,23 +53,23 @@ test "a party keeps the floors that were open as it set out" {
 
 test "a party only acts when its turn is due, and all earlier turns are over" {
   var before = new_state()
-  _ = send_down(edit before, "bo")
-  _ = send_down(edit before, "ann", at: dawn + 1m)
+  send_down(edit before, "bo")
+  send_down(edit before, "ann", at: dawn + 1m)
   expect is_allowed(before, "", state => schedule.play_turn(edit state, "bo"))
   expect not is_allowed(before, "", state => schedule.play_turn(edit state, "ann"))
 
   before = new_state()
-  _ = send_down(edit before, "ann", at: noon)
+  send_down(edit before, "ann", at: noon)
   expect not is_allowed(before, "", state => schedule.play_turn(edit state, "ann"))
 }
 
 test "no party can jump the queue" {
   expect not is_allowed(new_state(), "ann", state => {
-    _ = send_down(edit state, "ann", at: noon - 1m)
+    send_down(edit state, "ann", at: noon - 1m)
   })
 
   var before = new_state()
-  _ = send_down(edit before, "ann")
+  send_down(edit before, "ann")
   (head_start, shortening) = each((1m, 0m), (0m, 1m), (1m, 1m))
   expect not is_allowed(before, "", state => {
     schedule.play_turn(edit state, "ann")
@@ -103,9 +85,9 @@ test "no party can jump the queue" {
 test "in a tie, the party that set out first goes first" {
   (first, second) = each(("ann", "bo"), ("bo", "ann"))
   var before = new_state()
-  _ = send_down(edit before, first)
+  send_down(edit before, first)
   schedule.play_turn(edit before, first)
-  _ = send_down(edit before, second, at: dawn + 10m)
+  send_down(edit before, second, at: dawn + 10m)
   expect before.outings.get(first)?.next_turn_at == before.outings.get(second)?.next_turn_at
   expect is_allowed(before, "", state => schedule.play_turn(edit state, first))
   expect not is_allowed(before, "", state => schedule.play_turn(edit state, second))
@@ -122,18 +104,18 @@ test "the next turn is cued, and a journal is only added to" {
 
 test "a map only gains a room that its party has come to" {
   var before = new_state()
-  _ = send_down(edit before, "ann")
+  send_down(edit before, "ann")
   while before.outings.has("ann") { schedule.play_turn(edit before, "ann") }
   secret = before.chart_of("ann")
-  expect is_allowed(before, "ann", state => { _ = send_down(edit state, "ann", at: noon) })
+  expect is_allowed(before, "ann", state => send_down(edit state, "ann", at: noon))
   expect not is_allowed(before, "bo", state => state.charts.put("bo", secret))
   expect not is_allowed(before, "bo", state => {
     state.charts.put("bo", secret)
-    _ = send_down(edit state, "bo", at: noon)
+    send_down(edit state, "bo", at: noon)
     state.charts.remove("bo")
   })
 
-  _ = send_down(edit before, "bo", at: dawn + 1h)
+  send_down(edit before, "bo", at: dawn + 1h)
   far = secret.rooms.keys()[2]
   expect not is_allowed(before, "", state => {
     schedule.play_turn(edit state, "bo")
@@ -143,18 +125,18 @@ test "a map only gains a room that its party has come to" {
 
 test "a map never loses a room" {
   var home = new_state()
-  _ = send_down(edit home, "ann")
+  send_down(edit home, "ann")
   while home.outings.has("ann") { schedule.play_turn(edit home, "ann") }
   expect not is_allowed(home, "ann", state => state.charts.remove("ann"))
   expect not is_allowed(home, "ann", state => state.charts.put("ann", Chart()))
   expect not is_allowed(home, "ann", state => {
     state.charts.remove("ann")
-    _ = send_down(edit state, "ann", at: noon)
+    send_down(edit state, "ann", at: noon)
     state.charts.put("ann", home.chart_of("ann"))
   })
 
   var out = new_state()
-  _ = send_down(edit out, "ann")
+  send_down(edit out, "ann")
   schedule.play_turn(edit out, "ann")
   at_first = out.outings.get("ann") else panic("it's out")
   schedule.play_turn(edit out, "ann")
@@ -297,7 +279,7 @@ test "a restock that's due is made in full, and never cancelled" {
 test "a restock goes before a turn that isn't earlier, and after one that is" {
   lead = each(-1ms, 0ms, 1ms)
   var before = awaiting_restock(dawn + 10m - lead)
-  _ = send_down(edit before, "ann")
+  send_down(edit before, "ann")
   expect is_allowed(before, "", state => schedule.play_turn(edit state, "ann")) == (lead < 0ms)
   expect (lead >= 0ms) == is_allowed(before, "", state => {
     (id, found) = restock.next_treasure(state, 126)
@@ -349,7 +331,7 @@ test "a party takes the treasure that it reaches, and no other" {
 
 // Ann's party is on its way home, and is about to step into the first room, where a rat has come to
 // sit on a treasure and a pack. Returns the treasure's id, and the expedition's.
-fn approach_lair(edit state: State, orders: Str) -> (Int, Text) {
+fn approach_lair(edit state: State, orders: [Order]) -> (Int, Text) {
   state.dungeon.monsters.clear()
   expedition = send_down(edit state, "ann", orders)
   for _ in 0..2 { schedule.play_turn(edit state, "ann") }
@@ -364,7 +346,7 @@ fn approach_lair(edit state: State, orders: Str) -> (Int, Text) {
 
 test "a party that sneaks past a monster takes its treasure, and one that runs past doesn't" {
   var before = new_state(), sneaks = 0
-  (id, expedition) = approach_lair(edit before, `[{"do":"sneak"},{"do":"flee"}]`)
+  (id, expedition) = approach_lair(edit before, [Order { action: :sneak }, Order { action: :flee }])
   lair = layout.landing(1)
   for _ in 0..12 {
     before.turns_played += 1  // for other dice
@@ -394,7 +376,8 @@ test "a party that sneaks past a monster takes its treasure, and one that runs p
 
 test "a party that's bruised by forcing a door can still sneak past, and take what's there" {
   var before = new_state(), sneaks = 0
-  expedition = send_down(edit before, "ann", `[{"do":"force_lock"},{"do":"sneak"}]`)
+  expedition =
+    send_down(edit before, "ann", [Order { action: :force_lock }, Order { action: :sneak }])
   (id, hall) = (before.dungeon.treasures.all().keys()[0], layout.landing(1))
   lair = before.dungeon.room(hall).exits[0]
   before.dungeon.locks.put((min(hall, lair), max(hall, lair)), :locked)
@@ -427,7 +410,7 @@ test "a pack stays until a party that's there picks it up" {
   var before = new_state()
   pack = Pack { player_name: "bo", torches: 1, rations: 0, lockpicks: 0 }
   for room in [layout.landing(1), 100] { before.dungeon.packs.insert(room, pack) }
-  _ = send_down(edit before, "ann")
+  send_down(edit before, "ann")
   expect is_allowed(before, "", state => schedule.play_turn(edit state, "ann"))
   expect not is_allowed(before, "", state => {
     schedule.play_turn(edit state, "ann")
@@ -435,11 +418,11 @@ test "a pack stays until a party that's there picks it up" {
   })
 }
 
-const leave_five = `[{"do":"leave_torches","room":122,"torches":5}]`
+const leave_five = Order { action: :leave_torches, room: 122, torches: 5 }
 
 test "a pack gains just the torches that a party leaves" {
   var before = new_state()
-  _ = send_down(edit before, "ann", leave_five)
+  send_down(edit before, "ann", [leave_five])
   schedule.play_turn(edit before, "ann")
   for torches in 4..=6 {
     expect (torches == 5) == is_allowed(before, "", state => {
@@ -466,7 +449,7 @@ fn lesser_packs(pack: Pack) -> [Pack; 3] {
 test "a party takes nothing from a pack that it left torches in, and can't forget where that is" {
   var before = new_state()
   before.dungeon.monsters.clear()
-  _ = send_down(edit before, "ann", leave_five)
+  send_down(edit before, "ann", [leave_five])
   schedule.play_turn(edit before, "ann")
   for _ in 0..2 {
     expect not is_allowed(before, "", state => {
@@ -500,11 +483,8 @@ test "a party takes nothing from a pack, from the step on which it turns back" {
   before.dungeon.monsters.clear()
   for room in 122..=124 { chart.record(room, before.dungeon.sketch(room)) }
   before.charts.put("ann", chart)
-  _ = send_down(
-    edit before,
-    "ann",
-    `[{"do":"leave_torches","room":124,"torches":1},{"do":"go_home"}]`,
-  )
+  leave_one = Order { action: :leave_torches, room: 124, torches: 1 }
+  send_down(edit before, "ann", [leave_one, Order { action: :go_home }])
   for _ in 0..4 { schedule.play_turn(edit before, "ann") }
 
   // It turns back as it steps into room 123, and 122 is next.
@@ -554,7 +534,7 @@ test "loot is divided once, by its player, among those who came home with it" {
 
 test "an expedition's record only changes as its party comes back" {
   var before = new_state()
-  key = ("ann", send_down(edit before, "ann", `[{"do":"go_home"}]`))
+  key = ("ann", send_down(edit before, "ann", [Order { action: :go_home }]))
   schedule.play_turn(edit before, "ann")
   record = before.expeditions.get(key) else panic("it was just added")
   ended = Expedition { ..record, status: :home }
@@ -578,7 +558,7 @@ test "a player has at most 2,000 expeditions" {
   for number in 2..2_000 { state.expeditions.insert(("ann", "{number}"), record) }
 
   state.outings.clear()
-  _ = send_down(edit state, "ann", at: noon)
+  send_down(edit state, "ann", at: noon)
   state.outings.clear()
   expect expeditions.depart(edit state, edit tx, "ann", record.bags, [], Pace {
     turn_length: 10m,

@@ -1,6 +1,7 @@
 import json
 import random
 import ./chart { Chart }
+import ./fixtures { dawn, whole_map }
 import ./heroes { Bag, Hero }
 import ./layout { Room }
 import ./loot { Pack }
@@ -8,8 +9,6 @@ import ./model
 import ./monsters { Monster }
 import ./orders { Order, Orders, Torches }
 import ./treasure { Treasure }
-
-const dawn = Moment.epoch()
 
 // A hall, with a locked door to a vault.
 const hall = 122
@@ -167,9 +166,7 @@ fn open_dungeon(seed: Int) -> Dungeon {
 
 // A party that knows every room, has walked to `start` and is under an order to go home.
 fn party_at(dungeon: Dungeon, start: Spot, spare_torches: Spare) -> Party {
-  var chart = Chart()
-  for room in dungeon.rooms.all().keys() { chart.record(room, dungeon.sketch(room)) }
-
+  chart = whole_map(dungeon)
   way_in = chart.shortest_route(camp, room_in(start)) else panic("every room can be reached")
   var party = party_of("ann", dungeon, `[{"do":"go_home"}]`)
   party.trek = Trek.set_out(chart, dungeon.sketch(camp), 2 * (way_in.size - 1) + spare_torches)
