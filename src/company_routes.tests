@@ -1,6 +1,7 @@
 // These tests run the real server, and read back what a player's map shows.
 import server/scenarios
-import ./first_trip { after_first_trip, hiding_places, join }
+import ./first_trip { after_first_trip }
+import ./scenes { hiding_places, join }
 
 with scenarios
 

@@ -1,12 +1,13 @@
 // These tests run the real server, and send parties to hunt and to leave torches.
 import tasks
 import server/scenarios { kill, start, TestClient, wait }
-import ./first_trip {
-  after_first_trip, hiding_places, join, journal_of, let_restocks_pass, rooms_with, loot_ids,
-  make_trip, rooms_walked, schedule_floor, set_out, time_at, treasures_left,
-}
+import ./first_trip { after_first_trip }
 import ./layout
 import ./main
+import ./scenes {
+  divide_loot, get_expedition, get_journal, hiding_places, join, let_restocks_pass, loot_ids,
+  make_trip, rooms_walked, rooms_with, schedule_floor, set_out, time_at, trail, treasures_left,
+}
 
 with scenarios
 
@@ -31,18 +32,18 @@ fn hunt_after(restocks: Int) -> Text {
   var loot = ""
   after_first_trip((ann, warden) => {
     let_restocks_pass(warden, restocks)
-    trip = make_trip(ann, 18, `{"do":"hunt","room":126},{"do":"hunt"},{"do":"go_home"}`)
-    expect rooms_walked(ann, trip)
+    id = make_trip(ann, 18, `{"do":"hunt","room":126},{"do":"hunt"},{"do":"go_home"}`)
+    expect rooms_walked(ann, id)
       == [122, 123, 124, 125, 126, 125, 115, 114, 113, 103, 113, 114, 124, 123, 122, 0]
-    expect loot_ids(ann, trip) == [10_103, 10_115, 10_126]
-    home = ann.get(trip)
+    expect loot_ids(ann, id) == [10_103, 10_115, 10_126]
+    home = get_expedition(ann, id)
     expect [0, 1].all(at => 25 <= home.int_at("loot.{at}.gold") <= 45)
     expect 5 <= home.int_at("loot.2.gold") <= 25
     loot = home.json_at("loot")
 
     for at in 0..2 {
-      id = ann.get("/expeditions").text_at("expeditions.{at}.id")
-      expect ann.post("/expeditions/{id}/division", `{"shares":[]}`).status() == 200
+      expect divide_loot(ann, ann.get("/expeditions").text_at("expeditions.{at}.id")).status()
+        == 200
     }
 
     company = ann.get("/adventurers")
@@ -63,8 +64,8 @@ test "a party hunts in the first room of its route that it could get home from" 
   )
   after_first_trip((ann, warden) => {
     let_restocks_pass(warden)
-    trip = make_trip(ann, torches, `{"do":"hunt","room":103},{"do":"hunt","room":126}`)
-    expect rooms_walked(ann, trip) == rooms and loot_ids(ann, trip) == [prize]
+    id = make_trip(ann, torches, `{"do":"hunt","room":103},{"do":"hunt","room":126}`)
+    expect rooms_walked(ann, id) == rooms and loot_ids(ann, id) == [prize]
   })
 }
 
@@ -73,14 +74,14 @@ test "a map from before there were hiding places gains them as a party looks aga
     start(["OLDER_MAPS=yes"])
     expect ann.get("/map").int_at("rooms.size") == 12 and hiding_places(ann).is_empty()
     id = ann.get("/expeditions").text_at("expeditions.0.id")
-    expect ann.post("/expeditions/{id}/division", `{"shares":[]}`).int_at("loot.size") == 3
+    expect divide_loot(ann, id).int_at("loot.size") == 3
     let_restocks_pass(warden)
     expect treasures_left(ann) == 20 and hiding_places(ann).is_empty()
 
     // Her first parties explore elsewhere, and then one passes through room 103 again.
     var walked = List<Int>()
     while not walked.has(103) {
-      walked += rooms_walked(ann, make_trip(ann, 16, ""))
+      walked += rooms_walked(ann, make_trip(ann, 16))
       seen = layout.lay_out(7, 1).treasures.keys().filter(room => walked.has(room))
       expect hiding_places(ann) == seen.map(room => Int(room))
     }
@@ -98,8 +99,8 @@ fn leave(torches: Int, room: Int) -> Text {
   "\{\"do\":\"leave_torches\",\"room\":{room},\"torches\":{torches}}"
 }
 
-fn entry_text(player: TestClient, trip: Str, at: Int) -> Text {
-  player.get("{trip}/journal").text_at("entries.{at}.text")
+fn entry_text(player: TestClient, id: Str, at: Int) -> Text {
+  get_journal(player, id).text_at("entries.{at}.text")
 }
 
 fn leave_eight_in_125(ann: TestClient) -> ignorable Text {
@@ -108,11 +109,11 @@ fn leave_eight_in_125(ann: TestClient) -> ignorable Text {
 
 test "a party spends a turn leaving torches, and the map shows the pack" {
   after_first_trip((ann, _) => {
-    trip = leave_eight_in_125(ann)
-    expect journal_of(ann, trip)
+    id = leave_eight_in_125(ann)
+    expect trail(ann, id)
       == "122 (19), 123 (18), 124 (17), 125 (16), 125 (7), 124 (6), 123 (5), 122 (4), 0 (3)"
-    expect entry_text(ann, trip, 4) == "We leave 8 torches here for a later party (order 1)."
-    expect ann.get(trip).json_at("orders.0") == leave(8, 125)
+    expect entry_text(ann, id, 4) == "We leave 8 torches here for a later party (order 1)."
+    expect get_expedition(ann, id).json_at("orders.0") == leave(8, 125)
     expect rooms_with(ann, "has_loot") == [125]
     expect ann.get("/map/1").body.lines()[6][20..23] == "[$]"
   })
@@ -130,9 +131,9 @@ test "the map shows a pack as soon as it's left" {
 
 test "the drawing shows a stock at the stairs, until it's taken" {
   after_first_trip((ann, _) => {
-    _ = make_trip(ann, 20, "{leave(8, 124)},{leave(2, 122)},{go_home}")
+    make_trip(ann, 20, "{leave(8, 124)},{leave(2, 122)},{go_home}")
     expect ann.get("/map/1").body.lines()[6] == "        $<$-[ ]-$>$-[ ]-[*]"
-    _ = make_trip(ann, 10, salvage)
+    make_trip(ann, 10, salvage)
     expect ann.get("/map/1").body.lines()[6] == "        [<]-[ ]-[>]-[ ]-[*]"
   })
 }
@@ -140,7 +141,7 @@ test "the drawing shows a stock at the stairs, until it's taken" {
 test "a later party can be sent for the torches" {
   after_first_trip((ann, _) => {
     leave_eight_in_125(ann)
-    expect journal_of(ann, make_trip(ann, 10, salvage))
+    expect trail(ann, make_trip(ann, 10, salvage))
       == "122 (9), 123 (8), 124 (7), 125 (14), 124 (13), 123 (12), 122 (11), 0 (10)"
     expect rooms_with(ann, "has_loot").is_empty()
   })
@@ -150,10 +151,10 @@ test "another player's party can take the torches, and the map doesn't give that
   after_first_trip((ann, _) => {
     leave_eight_in_125(ann)
     bob = join("bob")
-    trip = "/expeditions/{set_out(bob, 20, "").text_at("id")}"
+    id = set_out(bob, 20).text_at("id")
     wait(30s)
-    expect journal_of(bob, trip).starts_with("122 (19), 123 (18), 124 (17), 125 (24), ")
-    expect entry_text(bob, trip, 3).contains("8 torches from a pack that ann's party")
+    expect trail(bob, id).starts_with("122 (19), 123 (18), 124 (17), 125 (24), ")
+    expect entry_text(bob, id, 3).contains("8 torches from a pack that ann's party")
     expect rooms_with(ann, "has_loot") == [125]
   })
 }
@@ -161,9 +162,9 @@ test "another player's party can take the torches, and the map doesn't give that
 test "a party picks up what's there before it leaves its own torches" {
   after_first_trip((ann, _) => {
     leave_eight_in_125(ann)
-    expect journal_of(ann, make_trip(ann, 20, "{leave(16, 125)},{go_home}"))
+    expect trail(ann, make_trip(ann, 20, "{leave(16, 125)},{go_home}"))
       == "122 (19), 123 (18), 124 (17), 125 (24), 125 (7), 124 (6), 123 (5), 122 (4), 0 (3)"
-    expect journal_of(ann, make_trip(ann, 10, salvage)).contains("124 (7), 125 (22)")
+    expect trail(ann, make_trip(ann, 10, salvage)).contains("124 (7), 125 (22)")
   })
 }
 
@@ -174,7 +175,7 @@ test "a party leaves no more than it can spare, and doesn't go if that's none" {
     (5, "122 (4), 0 (3)"),
   )
   after_first_trip((ann, _) => {
-    expect journal_of(ann, make_trip(ann, torches, "{leave(72, 123)},{go_home}")) == journal
+    expect trail(ann, make_trip(ann, torches, "{leave(72, 123)},{go_home}")) == journal
   })
 }
 
@@ -182,16 +183,16 @@ const hunt_126 = `{"do":"hunt","room":126}`
 
 test "a party walks back past the torches that it left, even if the server is killed between" {
   after_first_trip((ann, _) => {
-    trip = "/expeditions/{set_out(ann, 20, "{leave(5, 123)},{hunt_126},{go_home}").text_at("id")}"
+    id = set_out(ann, 20, "{leave(5, 123)},{hunt_126},{go_home}").text_at("id")
     wait(4.5s)
-    expect rooms_walked(ann, trip).size == 4
+    expect rooms_walked(ann, id).size == 4
     if each(false, true) {
       kill()
       start([])
     }
 
     wait(20s)
-    expect journal_of(ann, trip)
+    expect trail(ann, id)
       == "122 (19), 123 (18), 123 (12), 124 (11), 125 (10), 126 (9), 125 (8), 124 (7), 123 (6), 122 (5), 0 (4)"
     expect rooms_with(ann, "has_loot") == [123]
   })
@@ -199,24 +200,24 @@ test "a party walks back past the torches that it left, even if the server is ki
 
 test "a party that stocks a deeper room leaves an earlier stock alone on its way home" {
   after_first_trip((ann, _) => {
-    _ = make_trip(ann, 54, "{leave(40, 124)},{go_home}")
-    expect journal_of(ann, make_trip(ann, 54, "{leave(40, 126)},{go_home}"))
+    make_trip(ann, 54, "{leave(40, 124)},{go_home}")
+    expect trail(ann, make_trip(ann, 54, "{leave(40, 126)},{go_home}"))
       == "122 (53), 123 (52), 124 (54), 125 (53), 126 (52), 126 (11), 125 (10), 124 (9), 123 (8), 122 (7), 0 (6)"
     expect rooms_with(ann, "has_loot") == [124, 126]
-    expect journal_of(ann, make_trip(ann, 10, salvage)).starts_with("122 (9), 123 (8), 124 (44), ")
+    expect trail(ann, make_trip(ann, 10, salvage)).starts_with("122 (9), 123 (8), 124 (44), ")
   })
 }
 
 test "on the step that it turns back, a party takes a room's treasure but not its pack" {
   after_first_trip((ann, warden) => {
-    _ = make_trip(ann, 26, "{leave(8, 103)},{go_home}")
+    make_trip(ann, 26, "{leave(8, 103)},{go_home}")
     sent = set_out(ann, 54, "{leave(1, 104)},{go_home}")
-    trip = "/expeditions/{sent.text_at("id")}"
+    id = sent.text_at("id")
     expect schedule_floor(warden, 1, time_at(sent, "left_at") + 7.5s, 3_600).status() == 200
     wait(20s)
-    expect journal_of(ann, trip)
+    expect trail(ann, id)
       == "122 (53), 123 (52), 124 (51), 114 (50), 113 (49), 103 (54), 104 (53), 104 (51), 103 (50), 113 (49), 114 (48), 124 (47), 123 (46), 122 (45), 0 (44)"
-    expect loot_ids(ann, trip) == [10_103] and rooms_with(ann, "has_loot") == [103, 104]
+    expect loot_ids(ann, id) == [10_103] and rooms_with(ann, "has_loot") == [103, 104]
   })
 }
 
@@ -227,16 +228,16 @@ fn stock_106(torches: Int) -> Text {
   var journal = ""
   scenarios.run(main.main, settings: ["SEED=22", "TURN=1s"], () => {
     (ann, flee) = (join("ann"), `{"do":"flee"}`)
-    _ = make_trip(ann, 54, flee)
-    _ = make_trip(ann, 54, `{"do":"sneak"},` + flee)
-    trip = make_trip(ann, torches, "{flee},{leave(72, 106)},{go_home}")
-    expect entry_text(ann, trip, 2).contains("We back out")
-    entries = ann.get("{trip}/journal")
+    make_trip(ann, 54, flee)
+    make_trip(ann, 54, `{"do":"sneak"},` + flee)
+    id = make_trip(ann, torches, "{flee},{leave(72, 106)},{go_home}")
+    expect entry_text(ann, id, 2).contains("We back out")
+    entries = get_journal(ann, id)
     for at in 0..entries.int_at("entries.size") {
       expect entries.int_at("entries.{at}.health_percent") == 100
     }
 
-    journal = journal_of(ann, trip)
+    journal = trail(ann, id)
   })
 
   journal
@@ -255,17 +256,17 @@ test "a party passes over an order to leave torches if the way around a monster 
 
 test "two orders for one room are each carried out once, and make one pack" {
   after_first_trip((ann, _) => {
-    trip = make_trip(ann, 26, "{hunt_126},{leave(3, 123)},{leave(4, 123)},{go_home}")
-    expect journal_of(ann, trip)
+    id = make_trip(ann, 26, "{hunt_126},{leave(3, 123)},{leave(4, 123)},{go_home}")
+    expect trail(ann, id)
       == "122 (25), 123 (24), 124 (23), 125 (22), 126 (21), 125 (20), 124 (19), 123 (18), 123 (14), 123 (9), 122 (8), 0 (7)"
-    expect journal_of(ann, make_trip(ann, 4, salvage)) == "122 (3), 123 (9), 122 (8), 0 (7)"
+    expect trail(ann, make_trip(ann, 4, salvage)) == "122 (3), 123 (9), 122 (8), 0 (7)"
   })
 }
 
 test "when two parties leave torches in one room at once, the pack has both lots" {
   after_first_trip((ann, _) => {
     bo = join("bo")
-    _ = make_trip(bo, 20, "")
+    make_trip(bo, 20)
     players = [ann, bo]
     replies = simulate(only: [], () => tasks.map_index(2, at => {
       set_out(players[at], 20, "{leave(3 + at, 123)},{hunt_126},{go_home}")
@@ -273,10 +274,10 @@ test "when two parties leave torches in one room at once, the pack has both lots
 
     wait(20s)
     for at, reply in replies {
-      expect journal_of(players[at], "/expeditions/{reply.text_at("id")}").ends_with("0 ({6 - at})")
+      expect trail(players[at], reply.text_at("id")).ends_with("0 ({6 - at})")
     }
 
-    expect journal_of(ann, make_trip(ann, 4, salvage)) == "122 (3), 123 (9), 122 (8), 0 (7)"
+    expect trail(ann, make_trip(ann, 4, salvage)) == "122 (3), 123 (9), 122 (8), 0 (7)"
   })
 }
 
@@ -288,11 +289,10 @@ test "whatever fails, torches are left once, and aren't taken back" {
     wait(1m + 30s)
     simulate(() => wait(1m))
     wait(8m)
-    expect journal_of(ann, "/expeditions/{sent.text_at("id")}")
-      == "122 (19), 122 (13), 123 (12), 123 (9), 122 (8), 0 (7)"
+    expect trail(ann, sent.text_at("id")) == "122 (19), 122 (13), 123 (12), 123 (9), 122 (8), 0 (7)"
 
     start(["TURN=1s"])
-    expect journal_of(ann, make_trip(ann, 4, salvage)) == "122 (8), 123 (9), 122 (8), 0 (7)"
+    expect trail(ann, make_trip(ann, 4, salvage)) == "122 (8), 123 (9), 122 (8), 0 (7)"
   })
 }
 
@@ -300,8 +300,8 @@ test "whatever fails, torches are left once, and aren't taken back" {
 test "an order to leave torches is accepted whatever the map holds, but only follows the map" {
   after_first_trip((ann, _) => {
     if_rich = `{"do":"leave_torches","room":123,"torches":2,"loot_at_least":1}`
-    trip = make_trip(ann, 20, "{leave(2, 105)},{leave(2, 224)},{if_rich},{go_home}")
-    expect journal_of(ann, trip) == "122 (19), 0 (18)"
+    id = make_trip(ann, 20, "{leave(2, 105)},{leave(2, 224)},{if_rich},{go_home}")
+    expect trail(ann, id) == "122 (19), 0 (18)"
   })
 }
 

@@ -1,8 +1,10 @@
 // These tests run the real server, and have the warden open floors and schedule restocks.
 import tasks
 import server/scenarios { TestClient, kill, move_clock, power_loss, set_disk_fault, start, wait }
-import ./first_trip {
-  after_first_trip, loot_ids, schedule_floor, set_out, time_at, time_now, treasures_left,
+import ./first_trip { after_first_trip }
+import ./scenes {
+  get_expedition, get_journal, join, let_restocks_pass, log_in, loot_ids, make_trip, rooms_walked,
+  schedule_floor, set_out, time_at, time_now, trail, treasures_left,
 }
 
 with scenarios
@@ -17,14 +19,14 @@ test "a floor that's listed as open is open to a new party, though the clock has
     if is_restarted { kill() }
     move_clock(-setback)
     if is_restarted { start([]) } else { wait(3s) }
-    ann = first_trip.log_in("ann")  // Her token is from the future.
+    ann = log_in("ann")  // Her token is from the future.
     expect ann.get("/floors").int_at("floors.size") == 2
 
-    for player in [ann, first_trip.join("bo")] {
-      trip = "/expeditions/{set_out(player, 20, `{"do":"descend"}`).text_at("id")}"
+    for player in [ann, join("bo")] {
+      id = set_out(player, 20, `{"do":"descend"}`).text_at("id")
       wait(4.5s)
-      expect first_trip.journal_of(player, trip) == "122 (19), 123 (18), 124 (17), 224 (16)"
-      expect not player.get("{trip}/journal").contains("seal")
+      expect trail(player, id) == "122 (19), 123 (18), 124 (17), 224 (16)"
+      expect not get_journal(player, id).contains("seal")
     }
   })
 }
@@ -44,7 +46,7 @@ test "a schedule fills a floor up once, outlasts a restart, and can be ended" {
     start(["WARDEN_NAME={each("wanda", "walt")}"])
     expect ann.get("/floors").int_at("floors.0.restock.every_seconds") == 1
     start(["WARDEN_NAME=wanda"])
-    warden_again = first_trip.log_in("wanda")
+    warden_again = log_in("wanda")
     for _ in 0..2 {
       ended = warden_again.delete(path)
       expect ended.status() == 200 and not ended.body.contains("restock")
@@ -128,7 +130,7 @@ test "a restock comes at its own time among a party's turns, even if the server 
   is_killed = each(false, true)
   after_first_trip((ann, warden) => {
     sent = set_out(ann, 10, `{"do":"hunt","room":126}`)
-    trip = "/expeditions/{sent.text_at("id")}"
+    id = sent.text_at("id")
     from = time_at(sent, "left_at") + delay
     expect schedule_floor(warden, 1, from, 3_600).status() == 200
     if is_killed {
@@ -140,12 +142,12 @@ test "a restock comes at its own time among a party's turns, even if the server 
       wait(100ms)
       for turn in 1..=10 {
         wait(1s)
-        expect ann.get("{trip}/journal").int_at("entries.size") == turn
+        expect get_journal(ann, id).int_at("entries.size") == turn
       }
     }
 
-    expect ann.get(trip).text_at("status") == "home"
-    expect loot_ids(ann, trip).size == brought and treasures_left(ann) == left
+    expect get_expedition(ann, id).text_at("status") == "home"
+    expect loot_ids(ann, id).size == brought and treasures_left(ann) == left
   })
 }
 
@@ -157,13 +159,14 @@ test "a year of restocks with nothing to add doesn't hold up the turns" {
     }
 
     start(["TURN=24h"])
-    trip = "/expeditions/{set_out(ann, 10, `{"do":"hunt","room":126}`).text_at("id")}"
+    id = set_out(ann, 10, `{"do":"hunt","room":126}`).text_at("id")
     power_loss()
     wait(year)
     start([])
     wait(100ms)
-    ann_again = first_trip.log_in("ann")
-    expect ann_again.get(trip).text_at("status") == "home" and loot_ids(ann_again, trip) == [10_126]
+    ann_again = log_in("ann")
+    expect get_expedition(ann_again, id).text_at("status") == "home"
+      and loot_ids(ann_again, id) == [10_126]
     expect treasures_left(ann_again) == 20
     expect time_at(ann_again.get("/floors"), "floors.9.restock.next_at") > time_now() - 100ms
   })
@@ -171,9 +174,9 @@ test "a year of restocks with nothing to add doesn't hold up the turns" {
 
 test "when two parties race for a new treasure while the warden reschedules, one of them gets it" {
   after_first_trip((ann, warden) => {
-    bo = first_trip.join("bo")
-    _ = first_trip.make_trip(bo, 20, "")
-    first_trip.let_restocks_pass(warden)
+    bo = join("bo")
+    make_trip(bo, 20)
+    let_restocks_pass(warden)
     orders = `{"do":"hunt","room":126}`
     replies = simulate(only: [], () => tasks.map_index(4, at => match at {
       0 => set_out(ann, 10, orders)
@@ -185,9 +188,9 @@ test "when two parties race for a new treasure while the warden reschedules, one
     expect replies.map(reply => reply.status()) == [201, 201, 200, 200]
     wait(2m)
     (anns, bos) = (replies[0].text_at("id"), replies[1].text_at("id"))
-    expect first_trip.rooms_walked(bo, "/expeditions/{bos}").get(4) == 126
-    expect loot_ids(ann, "/expeditions/{anns}").has(10_126) == (anns < bos)
-    expect loot_ids(bo, "/expeditions/{bos}").has(10_126) == (bos < anns)
+    expect rooms_walked(bo, bos).get(4) == 126
+    expect loot_ids(ann, anns).has(10_126) == (anns < bos)
+    expect loot_ids(bo, bos).has(10_126) == (bos < anns)
     expect treasures_left(ann) == 20
   })
 }
@@ -197,11 +200,11 @@ test "whatever fails, a restock is made once, and in its place among the turns" 
   after_first_trip((ann, warden) => {
     start(["TURN=1m"])
     sent = set_out(ann, 10, `{"do":"hunt","room":126}`)
-    trip = "/expeditions/{sent.text_at("id")}"
+    id = sent.text_at("id")
     expect schedule_floor(warden, 1, time_at(sent, "left_at") + 5m, 3_600).status() == 200
     wait(4m + 30s)
     simulate(() => wait(1m))
     wait(8m)
-    expect loot_ids(ann, trip) == [10_126] and treasures_left(ann) == 19
+    expect loot_ids(ann, id) == [10_126] and treasures_left(ann) == 19
   })
 }

@@ -4,6 +4,7 @@ import server/members
 import server/saved_state
 import server/scenarios { Reply, TestClient, anonymous, as_user, checkpoint, start, wait }
 import ./main
+import ./scenes { get_expedition, get_journal, set_out }
 import ./state { database, warden_role }
 
 with scenarios
@@ -56,19 +57,17 @@ test "a new password ends the warden's old one, and all her tokens" {
   })
 }
 
-const scouts = `{"bags":[{"adventurer":"tam","torches":4},{"adventurer":"gorm"},{"adventurer":"pike"},{"adventurer":"wren"}],"orders":[]}`
-
 test "a warden who's replaced plays on, and can be named again" {
   with_wanda_and_ann((wanda, _) => {
-    trip = "/expeditions/{wanda.post("/expeditions", scouts).text_at("id")}"
+    id = set_out(wanda, 4).text_at("id")
     wait(11m)
     restart("walt", second_password)
     walt = log_in("walt", second_password)
     expect open(wanda, 2) == 403 and open(walt, 2) == 200
-    expect wanda.get(trip).text_at("status") == "exploring"
+    expect get_expedition(wanda, id).text_at("status") == "exploring"
     wait(1h)
-    expect wanda.get("{trip}/journal").text_at("status") == "home"
-    expect walt.get("{trip}/journal").status() == 404
+    expect get_journal(wanda, id).text_at("status") == "home"
+    expect get_journal(walt, id).status() == 404
     map = wanda.get("/map")
     expect map.int_at("rooms.size") > 1
 
@@ -76,7 +75,7 @@ test "a warden who's replaced plays on, and can be named again" {
     expect open(wanda, 3) == 401
     returned = log_in("wanda", first_password)
     expect open(returned, 3) == 200
-    expect returned.get(trip).status() == 200 and returned.get("/map").body == map.body
+    expect get_expedition(returned, id).status() == 200 and returned.get("/map").body == map.body
     expect open(walt, 4) == 403
   })
 }
