@@ -1,9 +1,55 @@
-// These tests run the real server, and read back what a player's map shows.
-import server/scenarios
+// These scenes read back a player's adventurers and map.
+import server/scenarios { start, wait }
 import ./first_trip { after_first_trip }
-import ./scenes { hiding_places, join }
+import ./layout
+import ./scenes {
+  divide_loot, get_journal, hiding_places, ints_in, join, let_restocks_pass, log_in, make_trip,
+  mapped_rooms, rooms_walked, send_for_the_day, send_party, treasures_left, with_server,
+}
 
 with scenarios
+
+test "a new player has eight adventurers to pick from" {
+  with_server(() => {
+    company = join("ann").get("/adventurers")
+    expect company.int_at("adventurers.size") == 8
+    expect company.text_at("adventurers.4.adventurer") == "wren"
+    expect company.text_at("adventurers.4.knack") == "locks"
+  })
+}
+
+test "a player's map has only what their own parties have seen" {
+  with_server(() => {
+    (ann, bo) = (join("ann"), join("bo"))
+    _ = send_for_the_day(ann)
+    wait(11m)
+    expect ann.get("/map").int_at("rooms.size") == 2 and ann.get("/map/1").body.count("[<]") == 2
+    wait(12h)
+    expect ann.get("/map").int_at("rooms.size") > 10
+    expect bo.get("/map").int_at("rooms.size") == 0 and bo.get("/map/1").body.count("[<]") == 1
+  })
+}
+
+test "a beaten party keeps its map, and the next one sets out with it" {
+  with_server(() => {
+    (ann, warden) = (join("ann"), log_in("wanda"))
+    for floor in 2..=3 { _ = warden.put("/floors/{floor}", "") }
+    porters = `[{"adventurer":"tam","torches":24},{"adventurer":"maud","torches":16},{"adventurer":"wren","torches":14},{"adventurer":"pike","torches":14}]`
+    sent = send_party(ann, porters, `{"do":"descend"}`)
+    wait(3h)
+    read = get_journal(ann, sent.text_at("id"))
+    expect read.text_at("status") == "beaten" and read.int_at("entries.size") == 12
+    walked = ints_in(read, "entries", "room")
+    expect walked.last() == 361
+
+    rooms = mapped_rooms(ann)
+    expect rooms.size == 13 and rooms == [0] + walked.sorted()
+    start([])
+    expect mapped_rooms(ann) == rooms
+    expect send_for_the_day(ann).status() == 201
+    expect mapped_rooms(ann) == rooms
+  })
+}
 
 test "a map shows the hiding places that its player's parties have looked into" {
   after_first_trip((ann, _) => {
@@ -26,5 +72,26 @@ test "a map shows the hiding places that its player's parties have looked into" 
     bo = join("bo")
     expect hiding_places(bo).is_empty()
     expect not bo.get("/map/1").body.lines()[2..16].any(line => line.contains("*"))
+  })
+}
+
+test "a map from before there were hiding places gains them as a party looks again" {
+  after_first_trip((ann, warden) => {
+    start(["OLDER_MAPS=yes"])
+    expect ann.get("/map").int_at("rooms.size") == 12 and hiding_places(ann).is_empty()
+    id = ann.get("/expeditions").text_at("expeditions.0.id")
+    expect divide_loot(ann, id).int_at("loot.size") == 3
+    let_restocks_pass(warden)
+    expect treasures_left(ann) == 20 and hiding_places(ann).is_empty()
+
+    // Her first parties explore elsewhere, and then one passes through room 103 again.
+    var walked = List<Int>()
+    while not walked.has(103) {
+      walked += rooms_walked(ann, make_trip(ann, 16))
+      seen = layout.lay_out(7, 1).treasures.keys().filter(room => walked.has(room))
+      expect hiding_places(ann) == seen.map(room => Int(room))
+    }
+
+    expect not hiding_places(ann).has(126)
   })
 }

@@ -1,325 +1,101 @@
-// These tests run the real server, and send parties to hunt and to leave torches.
+// These scenes send parties down, read about their expeditions and divide their loot.
 import tasks
-import server/scenarios { kill, start, TestClient, wait }
-import ./first_trip { after_first_trip }
-import ./layout
-import ./main
+import server/scenarios { wait }
 import ./scenes {
-  divide_loot, get_expedition, get_journal, hiding_places, join, let_restocks_pass, loot_ids,
-  make_trip, rooms_walked, rooms_with, schedule_floor, set_out, time_at, trail, treasures_left,
+  day_bags, divide_loot, get_expedition, ints_in, join, send_for_the_day, send_party, with_server,
 }
 
 with scenarios
 
-test "a room that doesn't exist, or that goes with another action, is refused" {
-  after_first_trip((ann, _) => {
-    expect set_out(ann, 20, `{"do":"hunt","room":199}`).status() == 400
-    expect set_out(ann, 20, `{"do":"explore","room":103}`).status() == 400
-    expect set_out(ann, 20, `{"do":"hunt","room":1066}`).int_at("orders.0.room") == 1066
-  })
-}
+test "a party sets out from the camp with what was packed" {
+  with_server(() => {
+    (ann, bo) = (join("ann"), join("bo"))
+    sent = send_for_the_day(ann)
+    expect sent.status() == 201 and sent.text_at("status") == "exploring"
+    expect sent.int_at("party.room") == 0 and sent.int_at("party.torches") == 46
+    expect sent.int_at("party.rations") == 6 and sent.int_at("party.lockpicks") == 4
 
-// Room 105 is a hiding place that isn't on Ann's map, and 104 is on her map but isn't one.
-test "a hunt is accepted whatever the map holds, but only follows the map" {
-  after_first_trip((ann, _) => {
-    orders = `{"do":"hunt","room":105},{"do":"hunt","room":104},{"do":"go_home"}`
-    expect rooms_walked(ann, make_trip(ann, 20, orders)) == [122, 0]
-  })
-}
-
-// Returns the loot, as JSON.
-fn hunt_after(restocks: Int) -> Text {
-  var loot = ""
-  after_first_trip((ann, warden) => {
-    let_restocks_pass(warden, restocks)
-    id = make_trip(ann, 18, `{"do":"hunt","room":126},{"do":"hunt"},{"do":"go_home"}`)
-    expect rooms_walked(ann, id)
-      == [122, 123, 124, 125, 126, 125, 115, 114, 113, 103, 113, 114, 124, 123, 122, 0]
-    expect loot_ids(ann, id) == [10_103, 10_115, 10_126]
-    home = get_expedition(ann, id)
-    expect [0, 1].all(at => 25 <= home.int_at("loot.{at}.gold") <= 45)
-    expect 5 <= home.int_at("loot.2.gold") <= 25
-    loot = home.json_at("loot")
-
-    for at in 0..2 {
-      expect divide_loot(ann, ann.get("/expeditions").text_at("expeditions.{at}.id")).status()
-        == 200
-    }
-
-    company = ann.get("/adventurers")
-    expect List.filled_by(8, at => company.int_at("adventurers.{at}.treasures.size")).sum() == 6
-  })
-
-  loot
-}
-
-test "a hunt brings home new treasure, which is the same however many restocks went by" {
-  expect hunt_after(restocks: 1) == hunt_after(restocks: 3)
-}
-
-test "a party hunts in the first room of its route that it could get home from" {
-  (torches, rooms, prize): (Int, List<Int>, Int) = each(
-    (11, [122, 123, 124, 125, 126, 125, 124, 123, 122, 0], 10_126),
-    (12, [122, 123, 124, 114, 113, 103, 113, 114, 124, 123, 122, 0], 10_103),
-  )
-  after_first_trip((ann, warden) => {
-    let_restocks_pass(warden)
-    id = make_trip(ann, torches, `{"do":"hunt","room":103},{"do":"hunt","room":126}`)
-    expect rooms_walked(ann, id) == rooms and loot_ids(ann, id) == [prize]
-  })
-}
-
-test "a map from before there were hiding places gains them as a party looks again" {
-  after_first_trip((ann, warden) => {
-    start(["OLDER_MAPS=yes"])
-    expect ann.get("/map").int_at("rooms.size") == 12 and hiding_places(ann).is_empty()
-    id = ann.get("/expeditions").text_at("expeditions.0.id")
-    expect divide_loot(ann, id).int_at("loot.size") == 3
-    let_restocks_pass(warden)
-    expect treasures_left(ann) == 20 and hiding_places(ann).is_empty()
-
-    // Her first parties explore elsewhere, and then one passes through room 103 again.
-    var walked = List<Int>()
-    while not walked.has(103) {
-      walked += rooms_walked(ann, make_trip(ann, 16))
-      seen = layout.lay_out(7, 1).treasures.keys().filter(room => walked.has(room))
-      expect hiding_places(ann) == seen.map(room => Int(room))
-    }
-
-    expect not hiding_places(ann).has(126)
-  })
-}
-
-// ## Leaving torches
-
-const go_home = `{"do":"go_home"}`
-const salvage = `{"do":"salvage"},{"do":"go_home"}`
-
-fn leave(torches: Int, room: Int) -> Text {
-  "\{\"do\":\"leave_torches\",\"room\":{room},\"torches\":{torches}}"
-}
-
-fn entry_text(player: TestClient, id: Str, at: Int) -> Text {
-  get_journal(player, id).text_at("entries.{at}.text")
-}
-
-fn leave_eight_in_125(ann: TestClient) -> ignorable Text {
-  make_trip(ann, 20, "{leave(8, 125)},{go_home}")
-}
-
-test "a party spends a turn leaving torches, and the map shows the pack" {
-  after_first_trip((ann, _) => {
-    id = leave_eight_in_125(ann)
-    expect trail(ann, id)
-      == "122 (19), 123 (18), 124 (17), 125 (16), 125 (7), 124 (6), 123 (5), 122 (4), 0 (3)"
-    expect entry_text(ann, id, 4) == "We leave 8 torches here for a later party (order 1)."
-    expect get_expedition(ann, id).json_at("orders.0") == leave(8, 125)
-    expect rooms_with(ann, "has_loot") == [125]
-    expect ann.get("/map/1").body.lines()[6][20..23] == "[$]"
-  })
-}
-
-test "the map shows a pack as soon as it's left" {
-  after_first_trip((ann, _) => {
-    _ = set_out(ann, 20, leave(8, 125))
-    wait(4.5s)
-    expect rooms_with(ann, "has_loot").is_empty()
-    wait(1s)
-    expect rooms_with(ann, "has_loot") == [125]
-  })
-}
-
-test "the drawing shows a stock at the stairs, until it's taken" {
-  after_first_trip((ann, _) => {
-    make_trip(ann, 20, "{leave(8, 124)},{leave(2, 122)},{go_home}")
-    expect ann.get("/map/1").body.lines()[6] == "        $<$-[ ]-$>$-[ ]-[*]"
-    make_trip(ann, 10, salvage)
-    expect ann.get("/map/1").body.lines()[6] == "        [<]-[ ]-[>]-[ ]-[*]"
-  })
-}
-
-test "a later party can be sent for the torches" {
-  after_first_trip((ann, _) => {
-    leave_eight_in_125(ann)
-    expect trail(ann, make_trip(ann, 10, salvage))
-      == "122 (9), 123 (8), 124 (7), 125 (14), 124 (13), 123 (12), 122 (11), 0 (10)"
-    expect rooms_with(ann, "has_loot").is_empty()
-  })
-}
-
-test "another player's party can take the torches, and the map doesn't give that away" {
-  after_first_trip((ann, _) => {
-    leave_eight_in_125(ann)
-    bob = join("bob")
-    id = set_out(bob, 20).text_at("id")
-    wait(30s)
-    expect trail(bob, id).starts_with("122 (19), 123 (18), 124 (17), 125 (24), ")
-    expect entry_text(bob, id, 3).contains("8 torches from a pack that ann's party")
-    expect rooms_with(ann, "has_loot") == [125]
-  })
-}
-
-test "a party picks up what's there before it leaves its own torches" {
-  after_first_trip((ann, _) => {
-    leave_eight_in_125(ann)
-    expect trail(ann, make_trip(ann, 20, "{leave(16, 125)},{go_home}"))
-      == "122 (19), 123 (18), 124 (17), 125 (24), 125 (7), 124 (6), 123 (5), 122 (4), 0 (3)"
-    expect trail(ann, make_trip(ann, 10, salvage)).contains("124 (7), 125 (22)")
-  })
-}
-
-test "a party leaves no more than it can spare, and doesn't go if that's none" {
-  (torches, journal): (Int, Str) = each(
-    (7, "122 (6), 123 (5), 123 (2), 122 (1), 0 (0)"),
-    (6, "122 (5), 123 (4), 123 (2), 122 (1), 0 (0)"),
-    (5, "122 (4), 0 (3)"),
-  )
-  after_first_trip((ann, _) => {
-    expect trail(ann, make_trip(ann, torches, "{leave(72, 123)},{go_home}")) == journal
-  })
-}
-
-const hunt_126 = `{"do":"hunt","room":126}`
-
-test "a party walks back past the torches that it left, even if the server is killed between" {
-  after_first_trip((ann, _) => {
-    id = set_out(ann, 20, "{leave(5, 123)},{hunt_126},{go_home}").text_at("id")
-    wait(4.5s)
-    expect rooms_walked(ann, id).size == 4
-    if each(false, true) {
-      kill()
-      start([])
-    }
-
-    wait(20s)
-    expect trail(ann, id)
-      == "122 (19), 123 (18), 123 (12), 124 (11), 125 (10), 126 (9), 125 (8), 124 (7), 123 (6), 122 (5), 0 (4)"
-    expect rooms_with(ann, "has_loot") == [123]
-  })
-}
-
-test "a party that stocks a deeper room leaves an earlier stock alone on its way home" {
-  after_first_trip((ann, _) => {
-    make_trip(ann, 54, "{leave(40, 124)},{go_home}")
-    expect trail(ann, make_trip(ann, 54, "{leave(40, 126)},{go_home}"))
-      == "122 (53), 123 (52), 124 (54), 125 (53), 126 (52), 126 (11), 125 (10), 124 (9), 123 (8), 122 (7), 0 (6)"
-    expect rooms_with(ann, "has_loot") == [124, 126]
-    expect trail(ann, make_trip(ann, 10, salvage)).starts_with("122 (9), 123 (8), 124 (44), ")
-  })
-}
-
-test "on the step that it turns back, a party takes a room's treasure but not its pack" {
-  after_first_trip((ann, warden) => {
-    make_trip(ann, 26, "{leave(8, 103)},{go_home}")
-    sent = set_out(ann, 54, "{leave(1, 104)},{go_home}")
     id = sent.text_at("id")
-    expect schedule_floor(warden, 1, time_at(sent, "left_at") + 7.5s, 3_600).status() == 200
-    wait(20s)
-    expect trail(ann, id)
-      == "122 (53), 123 (52), 124 (51), 114 (50), 113 (49), 103 (54), 104 (53), 104 (51), 103 (50), 113 (49), 114 (48), 124 (47), 123 (46), 122 (45), 0 (44)"
-    expect loot_ids(ann, id) == [10_103] and rooms_with(ann, "has_loot") == [103, 104]
+    expect get_expedition(ann, id).body == sent.body
+    expect ann.get("/expeditions").text_at("expeditions.0.id") == id
+    expect get_expedition(bo, id).status() == 404
+    expect bo.get("/expeditions").int_at("expeditions.size") == 0
   })
 }
 
-// In this dungeon, the short way to room 106 is past monsters in 124 and 126. Ann's map also has a
-// way around them. Returns the journal of a party that's to flee, and to leave all that it can
-// there.
-fn stock_106(torches: Int) -> Text {
-  var journal = ""
-  scenarios.run(main.main, settings: ["SEED=22", "TURN=1s"], () => {
-    (ann, flee) = (join("ann"), `{"do":"flee"}`)
-    make_trip(ann, 54, flee)
-    make_trip(ann, 54, `{"do":"sneak"},` + flee)
-    id = make_trip(ann, torches, "{flee},{leave(72, 106)},{go_home}")
-    expect entry_text(ann, id, 2).contains("We back out")
-    entries = get_journal(ann, id)
-    for at in 0..entries.int_at("entries.size") {
-      expect entries.int_at("entries.{at}.health_percent") == 100
+test "bad bags and bad orders are refused" {
+  with_server(() => {
+    ann = join("ann")
+    for (from, to) in [
+      ("osric", "wren"),
+      ("osric", "zed"),
+      ("12", "13"),
+      ("12", "-1"),
+      ("12", "9223372036854775807"),
+    ] {
+      expect send_party(ann, day_bags.replace(from, to)).status() == 400
     }
 
-    journal = trail(ann, id)
-  })
-
-  journal
-}
-
-test "a party that leaves torches keeps enough to go home around the monster that it fled from" {
-  way_around = "106 (11), 116 (10), 115 (9), 114 (8), 113 (7), 103 (6), 102 (5), 101 (4), 111 (3), 121 (2), 122 (1), 0 (0)"
-  expect stock_106(torches: 40).ends_with("106 (26), {way_around}")
-  expect stock_106(torches: 27).ends_with("106 (13), {way_around}")
-}
-
-test "a party passes over an order to leave torches if the way around a monster needs them all" {
-  expect stock_106(torches: 26) == "122 (25), 123 (24), 123 (23), 122 (22), 0 (21)"
-  expect stock_106(torches: 25) == "122 (24), 123 (23), 123 (22), 122 (21), 0 (20)"
-}
-
-test "two orders for one room are each carried out once, and make one pack" {
-  after_first_trip((ann, _) => {
-    id = make_trip(ann, 26, "{hunt_126},{leave(3, 123)},{leave(4, 123)},{go_home}")
-    expect trail(ann, id)
-      == "122 (25), 123 (24), 124 (23), 125 (22), 126 (21), 125 (20), 124 (19), 123 (18), 123 (14), 123 (9), 122 (8), 0 (7)"
-    expect trail(ann, make_trip(ann, 4, salvage)) == "122 (3), 123 (9), 122 (8), 0 (7)"
-  })
-}
-
-test "when two parties leave torches in one room at once, the pack has both lots" {
-  after_first_trip((ann, _) => {
-    bo = join("bo")
-    make_trip(bo, 20)
-    players = [ann, bo]
-    replies = simulate(only: [], () => tasks.map_index(2, at => {
-      set_out(players[at], 20, "{leave(3 + at, 123)},{hunt_126},{go_home}")
-    }))
-
-    wait(20s)
-    for at, reply in replies {
-      expect trail(players[at], reply.text_at("id")).ends_with("0 ({6 - at})")
+    for order in [
+      `{"do":"dance"}`,
+      `{"do":"rest","health_below":101}`,
+      `{"do":"rest","helth_below":50}`,
+    ] {
+      expect send_for_the_day(ann, order).status() == 400
     }
 
-    expect trail(ann, make_trip(ann, 4, salvage)) == "122 (3), 123 (9), 122 (8), 0 (7)"
+    expect ann.get("/expeditions").int_at("expeditions.size") == 0
   })
 }
 
-test "whatever fails, torches are left once, and aren't taken back" {
-  set_time_limit(5m)
-  after_first_trip((ann, _) => {
-    start(["TURN=1m"])
-    sent = set_out(ann, 20, "{leave(5, 122)},{leave(2, 123)},{go_home}")
-    wait(1m + 30s)
-    simulate(() => wait(1m))
-    wait(8m)
-    expect trail(ann, sent.text_at("id")) == "122 (19), 122 (13), 123 (12), 123 (9), 122 (8), 0 (7)"
-
-    start(["TURN=1s"])
-    expect trail(ann, make_trip(ann, 4, salvage)) == "122 (8), 123 (9), 122 (8), 0 (7)"
+test "when a player sends two parties at once, only one goes" {
+  with_server(() => {
+    ann = join("ann")
+    statuses = simulate(only: [], () => tasks.map_index(2, _ => send_for_the_day(ann).status()))
+    expect statuses.sorted() == [201, 409]
   })
 }
 
-// Neither 105 nor 224 is on Ann's map.
-test "an order to leave torches is accepted whatever the map holds, but only follows the map" {
-  after_first_trip((ann, _) => {
-    if_rich = `{"do":"leave_torches","room":123,"torches":2,"loot_at_least":1}`
-    id = make_trip(ann, 20, "{leave(2, 105)},{leave(2, 224)},{if_rich},{go_home}")
-    expect trail(ann, id) == "122 (19), 0 (18)"
+test "a player divides the loot once the party is home, and the shares raise its levels" {
+  with_server(() => {
+    ann = join("ann")
+    id = send_for_the_day(ann).text_at("id")
+    expect divide_loot(ann, id).contains("still_out")
+
+    wait(12h)
+    home = get_expedition(ann, id)
+    (loot, gold) = (ints_in(home, "loot", "id"), ints_in(home, "loot", "gold").sum())
+    expect divide_loot(join("bo"), id).status() == 404
+    expect divide_loot(ann, id, [(loot[0], "tam")]).contains("did_not_go")
+    expect divide_loot(ann, id, [(loot[0], "wren"), (loot[0], "maud")]).contains("given_twice")
+    expect divide_loot(ann, id, [(loot[0], "wren"), (0, "maud")]).contains("not_in_loot")
+
+    expect divide_loot(ann, id, loot.map(each => (each, "brakka"))).text_at("loot.0.kept_by")
+      == "brakka"
+    expect divide_loot(ann, id).contains("no_loot")
+    company = ann.get("/adventurers")
+    expect company.int_at("adventurers.0.gold") == gold
+      and company.int_at("adventurers.1.gold") == 0
+    expect company.int_at("adventurers.0.level") > 1
+    expect send_for_the_day(ann).int_at("party.members.0.health")
+      == company.int_at("adventurers.0.health")
   })
 }
 
-test "an order to leave torches needs a room and 1 to 72 torches, and no other takes torches" {
-  after_first_trip((ann, _) => {
-    orders: List<Text> = [
-      `{"do":"leave_torches","torches":8}`,
-      `{"do":"leave_torches","room":125}`,
-      `{"do":"leave_torches","room":125,"torches":null}`,
-      `{"do":"leave_torches","room":125,"torches":8,"outmatched":true}`,
-      leave(8, 199),
-      leave(8, 0),
-      leave(0, 125),
-      leave(73, 125),
-      `{"do":"hunt","torches":3}`,
-    ]
+test "when the same loot is divided twice at once, only one division counts" {
+  with_server(() => {
+    ann = join("ann")
+    id = send_for_the_day(ann, `{"do":"go_home","loot_at_least":1},{"do":"flee"}`).text_at("id")
+    wait(12h)
+    prize = get_expedition(ann, id).int_at("loot.0.id")
+    heirs: List<Text> = ["wren", "maud"]
+    statuses = simulate(
+      only: [],
+      () => tasks.map_index(2, at => divide_loot(ann, id, [(prize, heirs[at])]).status()),
+    )
 
-    for order in orders { expect set_out(ann, 20, order).status() == 400 }
-    expect set_out(ann, 20, "{leave(1, 100)},{leave(72, 1066)}").status() == 201
+    expect statuses.sorted() == [200, 409]
+    expect get_expedition(ann, id).text_at("loot.0.kept_by")
+      == heirs[if statuses[0] == 200 { 0 } else { 1 }]
   })
 }

@@ -1,16 +1,46 @@
-// These tests run the real server, and have the warden open floors and schedule restocks.
+// These scenes have the warden open floors and schedule restocks.
 import tasks
-import server/scenarios { TestClient, kill, move_clock, power_loss, set_disk_fault, start, wait }
+import server/scenarios { kill, move_clock, power_loss, set_disk_fault, start, wait }
 import ./first_trip { after_first_trip }
 import ./scenes {
   get_expedition, get_journal, join, let_restocks_pass, log_in, loot_ids, make_trip, rooms_walked,
-  schedule_floor, set_out, time_at, time_now, trail, treasures_left,
+  schedule_floor, send_for_the_day, set_out, time_at, time_now, trail, treasures_left, with_server,
 }
 
 with scenarios
 
-const path = "/floors/1/restock"
 const year = 24h * 365
+
+test "only the warden opens floors, and in order" {
+  with_server(() => {
+    (ann, warden) = (join("ann"), log_in("wanda"))
+    expect ann.put("/floors/2", "").status() == 403
+    expect warden.put("/floors/3", "").status() == 409
+    for _ in 0..2 {
+      expect warden.put("/floors/2", "").int_at("floors.size") == 2
+    }
+
+    for floor in 3..=10 { expect warden.put("/floors/{floor}", "").status() == 200 }
+    expect warden.put("/floors/11", "").status() == 404
+    expect ann.get("/floors").int_at("floors.size") == 10
+  })
+}
+
+test "a floor that's opened in the evening was still sealed for the morning's missed turns" {
+  with_server(() => {
+    (ann, warden) = (join("ann"), log_in("wanda"))
+    id = send_for_the_day(ann, `{"do":"descend"}`).text_at("id")
+    set_disk_fault(:full)
+    wait(9h + 10s)
+    set_disk_fault(:ok)
+    expect warden.put("/floors/2", "").status() == 200
+
+    wait(5m)
+    expect get_journal(ann, id).text_at("status") != "exploring"
+    expect not get_journal(ann, id).contains("on floor 2")
+    expect get_journal(ann, id).contains("the warden's seal")
+  })
+}
 
 test "a floor that's listed as open is open to a new party, though the clock has gone back" {
   (setback, is_restarted) = each((year, true), (1h, false))
@@ -30,6 +60,10 @@ test "a floor that's listed as open is open to a new party, though the clock has
     }
   })
 }
+
+// ## Restocks
+
+const path = "/floors/1/restock"
 
 test "a schedule fills a floor up once, outlasts a restart, and can be ended" {
   after_first_trip((ann, warden) => {

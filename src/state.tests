@@ -1,7 +1,5 @@
 // These tests break each rule in `State.rules` on purpose. The routes never do, so nothing else
 // would notice if a rule were weakened or removed.
-import error
-import ./expeditions { Pace }
 import ./fixtures { dawn, new_state, send_down }
 import ./heroes { Bag }
 import ./loot { Pack }
@@ -549,18 +547,4 @@ test "an expedition's record only changes as its party comes back" {
       state.expeditions.put(key, wrong)
     })
   }
-}
-
-test "a player has at most 2,000 expeditions" {
-  var state = new_state(), tx = saved_state.fake_tx("ann", dawn)
-  id = send_down(edit state, "ann")
-  record = state.expeditions.get(("ann", id)) else panic("it was just added")
-  for number in 2..2_000 { state.expeditions.insert(("ann", "{number}"), record) }
-
-  state.outings.clear()
-  send_down(edit state, "ann", at: noon)
-  state.outings.clear()
-  expect expeditions.depart(edit state, edit tx, "ann", record.bags, [], Pace {
-    turn_length: 10m,
-  }) fails error.Error { status: 409, .. }
 }
