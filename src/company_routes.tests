@@ -3,8 +3,9 @@ import server/scenarios { start, wait }
 import ./first_trip { after_first_trip }
 import ./layout
 import ./scenes {
-  divide_loot, get_journal, hiding_places, ints_in, join, let_restocks_pass, log_in, make_trip,
-  mapped_rooms, rooms_walked, send_for_the_day, send_party, treasures_left, with_server,
+  divide_loot, get_expedition, get_journal, hiding_places, ints_in, join, let_restocks_pass, log_in,
+  make_trip, mapped_rooms, rooms_walked, send_for_the_day, send_to_be_beaten, set_out,
+  treasures_left, with_server,
 }
 
 with scenarios
@@ -15,6 +16,26 @@ test "a new player has eight adventurers to pick from" {
     expect company.int_at("adventurers.size") == 8
     expect company.text_at("adventurers.4.adventurer") == "wren"
     expect company.text_at("adventurers.4.knack") == "locks"
+  })
+}
+
+test "a share raises an adventurer's level at once, but not in a party that's already out" {
+  after_first_trip((ann, _) => {
+    first = ann.get("/expeditions").text_at("expeditions.0.id")
+    out = set_out(ann, 6).text_at("id")
+    shares: List<(Int, Str)> = [(103, "brakka"), (115, "brakka"), (126, "brakka")]
+    expect divide_loot(ann, first, shares).status() == 200
+
+    company = ann.get("/adventurers")
+    expect company.text_at("adventurers.0.adventurer") == "brakka"
+    expect company.int_at("adventurers.0.gold") == 96
+    expect company.int_at("adventurers.0.level") == 2
+    expect company.int_at("adventurers.0.health") == 25
+
+    wait(1.5s)
+    expect get_expedition(ann, out).int_at("party.members.0.full_health") == 22
+    wait(6s)
+    expect set_out(ann, 6).int_at("party.members.0.full_health") == 25
   })
 }
 
@@ -34,8 +55,7 @@ test "a beaten party keeps its map, and the next one sets out with it" {
   with_server(() => {
     (ann, warden) = (join("ann"), log_in("wanda"))
     for floor in 2..=3 { _ = warden.put("/floors/{floor}", "") }
-    porters = `[{"adventurer":"tam","torches":24},{"adventurer":"maud","torches":16},{"adventurer":"wren","torches":14},{"adventurer":"pike","torches":14}]`
-    sent = send_party(ann, porters, `{"do":"descend"}`)
+    sent = send_to_be_beaten(ann)
     wait(3h)
     read = get_journal(ann, sent.text_at("id"))
     expect read.text_at("status") == "beaten" and read.int_at("entries.size") == 12

@@ -1,8 +1,9 @@
 // These scenes send parties down, read about their expeditions and divide their loot.
 import tasks
-import server/scenarios { wait }
+import server/scenarios { start, wait }
 import ./scenes {
-  day_bags, divide_loot, get_expedition, ints_in, join, send_for_the_day, send_party, with_server,
+  day_bags, divide_loot, get_expedition, get_journal, ints_in, join, log_in, loot_ids, make_trip,
+  send_for_the_day, send_party, send_to_be_beaten, set_out, trail, with_server,
 }
 
 with scenarios
@@ -48,11 +49,40 @@ test "bad bags and bad orders are refused" {
   })
 }
 
+test "a party has at most 30 orders" {
+  with_server(() => {
+    (ann, go_home) = (join("ann"), `{"do":"go_home"}`)
+    expect set_out(ann, 2, List.filled(31, go_home).join(",")).status() == 400
+    expect set_out(ann, 2, List.filled(30, go_home).join(",")).status() == 201
+  })
+}
+
 test "when a player sends two parties at once, only one goes" {
   with_server(() => {
     ann = join("ann")
     statuses = simulate(only: [], () => tasks.map_index(2, _ => send_for_the_day(ann).status()))
     expect statuses.sorted() == [201, 409]
+  })
+}
+
+fn ids_on(page: scenarios.Reply) -> List<Text> {
+  List.filled_by(page.int_at("expeditions.size"), at => page.text_at("expeditions.{at}.id"))
+}
+
+test "expeditions are listed newest first, and a new one doesn't shift the next page" {
+  with_server(() => {
+    start(["TURN=1s"])
+    ann = join("ann")
+    ids = List.filled_by(3, _ => make_trip(ann, 2))
+    first_page = ann.get("/expeditions?limit=2")
+    expect ids_on(first_page) == [ids[2], ids[1]]
+
+    make_trip(ann, 2)
+    last_page = ann.get("/expeditions?limit=2&from={first_page.text_at("next")}")
+    expect ids_on(last_page) == [ids[0]] and last_page.json_at("next") == "null"
+
+    expect ids_on(ann.get("/expeditions?limit=200")).size == 4
+    for limit in [0, 201] { expect ann.get("/expeditions?limit={limit}").status() == 400 }
   })
 }
 
@@ -97,5 +127,21 @@ test "when the same loot is divided twice at once, only one division counts" {
     expect statuses.sorted() == [200, 409]
     expect get_expedition(ann, id).text_at("loot.0.kept_by")
       == heirs[if statuses[0] == 200 { 0 } else { 1 }]
+  })
+}
+
+test "a beaten party ends with no torches, no health and no loot to divide" {
+  with_server(() => {
+    (ann, warden) = (join("ann"), log_in("wanda"))
+    for floor in 2..=3 { expect warden.put("/floors/{floor}", "").status() == 200 }
+    id = send_to_be_beaten(ann).text_at("id")
+    wait(3h)
+
+    journal = get_journal(ann, id)
+    expect journal.text_at("status") == "beaten" and trail(ann, id).ends_with("361 (0)")
+    expect ints_in(journal, "entries", "health_percent").last() == 0
+    expect loot_ids(ann, id).is_empty()
+    refusal = divide_loot(ann, id)
+    expect refusal.status() == 409 and refusal.text_at("error") == "no_loot"
   })
 }

@@ -1,8 +1,9 @@
 // These scenes are about the server as a whole: how it starts, and who may see and send what.
 import server/access_test { Customer }
 import server/request_search
-import server/scenarios { anonymous, kill, start, wait }
+import server/scenarios { anonymous, checkpoint, kill, start, wait }
 import server/two_worlds
+import ./first_trip { after_first_trip }
 import ./scenes {
   divide_loot, get_expedition, join, log_in, send_for_the_day, send_party, set_out, with_server,
 }
@@ -22,6 +23,33 @@ test "the first floor is opened once, when the server first starts" {
     start([])
     expect ann.get("/floors").body == floors.body
     expect anonymous().get("/floors").status() == 401
+  })
+}
+
+// The start has to fail, and name the setting.
+fn expect_refusal(setting: Str, value: Str) {
+  if scenarios.program_is_running() { scenarios.send_sigterm() }
+  since = checkpoint()
+  start(["{setting}={value}"])
+  expect since.exit_codes() == [2] and since.was_logged(setting)
+}
+
+test "a start with another seed is refused, and one with none keeps the dungeon" {
+  after_first_trip((ann, _) => {
+    map = ann.get("/map").body
+    expect_refusal("SEED", "8")
+    start(["SEED="])  // An empty setting isn't set.
+    expect ann.get("/map").body == map
+  })
+}
+
+test "a turn takes from 1ms to 24h" {
+  with_server(() => {
+    for length in ["0ms", "25h"] { expect_refusal("TURN", length) }
+    for length in ["1ms", "24h"] {
+      start(["TURN={length}"])
+      expect anonymous().get("/healthz").status() == 200
+    }
   })
 }
 

@@ -65,6 +65,12 @@ pub fn send_for_the_day(player: TestClient, orders: Str = careful_orders) -> Rep
   send_party(player, day_bags, orders)
 }
 
+// With `SEED=7` and floors 2 and 3 open, this party is beaten on its twelfth turn, in room 361.
+pub fn send_to_be_beaten(player: TestClient) -> Reply {
+  porters = `[{"adventurer":"tam","torches":24},{"adventurer":"maud","torches":16},{"adventurer":"wren","torches":14},{"adventurer":"pike","torches":14}]`
+  send_party(player, porters, `{"do":"descend"}`)
+}
+
 // ## An expedition
 
 pub fn get_expedition(player: TestClient, id: Str) -> Reply { player.get("/expeditions/{id}") }

@@ -1,7 +1,9 @@
 // These scenes test when turns are played: on time and in order, whatever happens to the server.
 import tasks
-import server/scenarios { TestClient, kill, power_loss, set_disk_fault, start, wait }
-import ./scenes { get_expedition, get_journal, join, send_for_the_day, with_server }
+import server/scenarios { Reply, TestClient, kill, power_loss, set_disk_fault, start, wait }
+import ./scenes {
+  get_expedition, get_journal, join, rooms_walked, send_for_the_day, set_out, time_at, with_server,
+}
 
 with scenarios
 
@@ -23,6 +25,29 @@ test "a party takes a turn every ten minutes, and is home by the evening" {
     wait(8h)
     expect not get_journal(ann, id).contains("follow the map")
     expect get_journal(ann, next_id).contains("follow the map")
+  })
+}
+
+// Returns the time from each of a journal's entries to the next.
+fn gaps_in(journal: Reply) -> List<Duration> {
+  times = List.filled_by(journal.int_at("entries.size"), at => time_at(journal, "entries.{at}.at"))
+  List.filled_by(times.size - 1, at => times[at + 1] - times[at])
+}
+
+test "a party keeps the turn length that it set out with" {
+  with_server(() => {
+    start(["TURN=1s"])
+    ann = join("ann")
+    first = set_out(ann, 6).text_at("id")
+    wait(1.5s)
+    expect rooms_walked(ann, first).size == 1
+    start(["TURN=2s"])
+    wait(6s)
+    expect gaps_in(get_journal(ann, first)) == List.filled(5, 1s)
+
+    second = set_out(ann, 6).text_at("id")
+    wait(13s)
+    expect gaps_in(get_journal(ann, second)) == List.filled(5, 2s)
   })
 }
 
