@@ -13,7 +13,7 @@ pub const dawn = Moment.epoch()
 pub fn new_state(seed: Int = 7, floors: Int = 1) -> State {
   var state = State {}
   state.found(seed, dawn)
-  for floor in 2..=floors { state.open_floor(floor, dawn) }
+  for floor in 2..=floors { state.dungeon.open_floor(floor, dawn) }
   state
 }
 

@@ -43,7 +43,7 @@ fn open(warden: Staff<Text>, request: Request, floor: Floor) -> Response {
       fail error.conflict("the floor above is still sealed", code: "too_deep")
     }
 
-    if floor == next { state.open_floor(floor, tx.now) }
+    if floor == next { state.dungeon.open_floor(floor, tx.now) }
     http.json_of(200, floor_list(state))
   })
 }

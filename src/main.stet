@@ -35,11 +35,14 @@ fn sign_in(request: http.SignInRequest) -> auth.SignIn<Text> {
   members.identify_caller(request, database.members())
 }
 
-// Makes the dungeon, if this is the server's first start.
-fn found_dungeon(seed: Int?) {
+// Makes the dungeon if this is the server's first start, and sets the cue at every start.
+fn prepare_game(seed: Int?) {
   saved_seed = database.change(rules.no_caller(), (state, tx) => {
     if state.dungeon.open_floors() == 0 { state.found(seed else Random.below(1 << 53), tx.now) }
-    schedule.cue_next(edit state)  // The first release saved its cue under a player's id.
+
+    // `State.rules` refuses any change that leaves the cue wrong, and is only proved to keep a
+    // right one right. So the first change has to set it, whatever an earlier release saved.
+    schedule.cue_next(edit state)
     state.dungeon.seed
   })
 
@@ -71,7 +74,7 @@ fn main() {
   // Check the settings first, since opening the data may upgrade it, and that can't be undone.
   http_config.validate(host)
   with saved_state.Store = database.open(), settings.Given = settings.give(pace) {
-    found_dungeon(seed)
+    prepare_game(seed)
     if appointment is some(given) { warden.appoint(given) }
     cores.each(config.core_count(port), _ => {
       http.serve(

@@ -70,20 +70,20 @@ pub fn next_turn(state: State) -> (Text, Moment)? {
     }
   }
 
-  (player, outing) = try state.outings.all_by(it => it.queue).limit(1).to_list().first()
+  (player, outing) = try first_in_queue(state.outings)
   (player, outing.next_turn_at)
+}
+
+fn first_in_queue(outings: Outings) -> (Text, Outing)? {
+  outings.all_by(it => it.queue).limit(1).to_list().first()
 }
 
 // Returns the row that the cue should have.
 fn next_cue(outings: Outings, restocks: Restocks) -> (Text, Moment)? {
-  for_turn = turn_cue(outings)
+  for_turn =
+    first_in_queue(outings).map(((_, outing)) => (outing.party.expedition_id, outing.next_turn_at))
   at = restock.first_time(restocks) else return for_turn
   if for_turn is some((_, turn_at)) and turn_at < at { for_turn } else { (restock_key, at) }
-}
-
-fn turn_cue(outings: Outings) -> (Text, Moment)? {
-  outing = try outings.all_by(it => it.queue).limit(1).values().first()
-  (outing.party.expedition_id, outing.next_turn_at)
 }
 
 pub fn is_cued(state: State) -> Bool {

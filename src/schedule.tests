@@ -203,7 +203,7 @@ fn journals_after(seed: Seed, deeds: [(Minutes, Deed)], is_behind: Bool) -> List
     }
 
     match deed {
-      :opens_a_floor => state.open_floor(state.dungeon.open_floors() + 1, now)
+      :opens_a_floor => state.dungeon.open_floor(state.dungeon.open_floors() + 1, now)
       :sends_down(player) => player.set_out(edit state, 1 + number, now)
     }
   }
@@ -235,15 +235,15 @@ test "a party finds open each floor that was as it set out, and a later one from
   opened_at = clock_at_openings.map(minutes => dawn + 1m * minutes)  // from floor 2
   (open_at_first, left_at) = (1 + opened_first, dawn + 1m * clock_at_departure)
   var later = copy state
-  for floor in 2..=open_at_first + 2 { later.open_floor(floor, opened_at[floor - 2]) }
+  for floor in 2..=open_at_first + 2 { later.dungeon.open_floor(floor, opened_at[floor - 2]) }
   if is_mapped { state.charts.put("player 0", whole_map(later.dungeon)) }
 
-  for floor in 2..=open_at_first { state.open_floor(floor, opened_at[floor - 2]) }
+  for floor in 2..=open_at_first { state.dungeon.open_floor(floor, opened_at[floor - 2]) }
   orders = [Order { action: :descend }; 4]
   delver = Player { first_hero: 4, spare_slots: 0, minutes_late: 0, orders }
   delver.set_out(edit state, 0, left_at)
   for floor in open_at_first + 1..=open_at_first + 2 {
-    state.open_floor(floor, opened_at[floor - 2])
+    state.dungeon.open_floor(floor, opened_at[floor - 2])
   }
 
   state.dungeon.monsters.clear()

@@ -36,10 +36,8 @@ pub const database = saved_state.Database<State>.new()
 // Makes a new dungeon, whose first floor is open.
 pub fn State.found(edit self, seed: Int, now: Moment) {
   @dungeon.pitch_camp(seed)
-  @open_floor(1, now)
+  @dungeon.open_floor(1, now)
 }
-
-pub fn State.open_floor(edit self, floor: Floor, now: Moment) { @dungeon.open_floor(floor, now) }
 
 // All that the player's parties have mapped, including one that's out now.
 pub fn State.chart_of(self, player: Str) -> Chart {
@@ -168,7 +166,8 @@ pub State is saved_state.Stored {
     )
     proved require kept_set_by_warden
 
-    // A proof starts from any rows, so it shows that a right cue stays right. Each start sets it.
+    // A proof starts from any rows, so it shows that a right cue stays right. `main.prepare_game`
+    // sets it at each start.
     is_cued = schedule.is_cued(after)
     tx.guard_rule("the next turn is cued", is_cued)
     kept_stays_cued =

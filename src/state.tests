@@ -19,8 +19,8 @@ fn is_allowed(before: State, user: Str, role: Int = 0, make_edit: fn(edit State)
 }
 
 test "only the warden opens a deeper floor, and it stays open" {
-  expect is_allowed(new_state(), "wanda", warden_role, state => state.open_floor(2, dawn))
-  expect not is_allowed(new_state(), "ann", state => state.open_floor(2, dawn))
+  expect is_allowed(new_state(), "wanda", warden_role, state => state.dungeon.open_floor(2, dawn))
+  expect not is_allowed(new_state(), "ann", state => state.dungeon.open_floor(2, dawn))
   expect not is_allowed(new_state(), "wanda", warden_role, state => state.dungeon = Dungeon {})
 }
 
@@ -31,7 +31,7 @@ test "only its player sends a party down" {
 
 test "a party keeps the floors that were open as it set out" {
   var before = new_state()
-  before.open_floor(2, noon + 1h)
+  before.dungeon.open_floor(2, noon + 1h)
   for floors in 1..=3 {
     expect (floors == 2) == is_allowed(before, "ann", state => {
       send_down(edit state, "ann", at: noon)
@@ -40,7 +40,7 @@ test "a party keeps the floors that were open as it set out" {
   }
 
   send_down(edit before, "ann")
-  before.open_floor(3, dawn)
+  before.dungeon.open_floor(3, dawn)
   for floors in 1..=3 {
     expect (floors == 2) == is_allowed(before, "", state => {
       schedule.play_turn(edit state, "ann")
@@ -166,7 +166,7 @@ test "an open floor gains no lock, and the seed stays as it is" {
   stairs = (camp, layout.landing(1))
   expect not is_allowed(new_state(), "", state => state.dungeon.locks.insert(stairs, :locked))
   expect not is_allowed(new_state(), "wanda", warden_role, state => {
-    state.open_floor(2, dawn)
+    state.dungeon.open_floor(2, dawn)
     state.dungeon.locks.insert(stairs, :locked)
   })
 
@@ -215,7 +215,7 @@ test "opening a floor adds only the treasures that the seed puts there" {
   original = new_state().dungeon.treasures.all().values()[0]
   floor: Floor = each(1, 2)
   expect not is_allowed(new_state(), "wanda", warden_role, state => {
-    state.open_floor(2, dawn)
+    state.dungeon.open_floor(2, dawn)
     new_id = unused_id(state, floor)
     state.dungeon.treasures.insert(new_id, Treasure { ..original, place: :lying_in(new_id) })
   })
