@@ -1,9 +1,7 @@
-import json
 import random
-import ./chart { Chart, Sketch }
-import ./fixtures { dawn }
+import ./chart { Sketch }
+import ./fixtures { dawn, new_party }
 import ./heroes { Bag, Hero }
-import ./orders { Orders }
 
 const rat = Monster { kind: :rat, floor: 1 }
 const giant = Monster { kind: :ogre, floor: 10 }
@@ -11,8 +9,7 @@ const giant = Monster { kind: :ogre, floor: 10 }
 fn party_with(orders: Str) -> Party {
   heroes: List<Hero> = [:brakka, :osric, :pike, :maud]
   bags = heroes.map(adventurer => Bag { adventurer, torches: 5 })
-  camp = Sketch { name: "camp", open: [] }
-  Party("e1", "ann", bags, json.decode<Orders>(orders), Chart(), camp, 1, _ => 1)
+  new_party("ann", bags, orders, Sketch { name: "camp", open: [] })
 }
 
 fn outcome(take party: Party, take monster: Monster, seed: Int) -> Outcome {

@@ -6,7 +6,7 @@ import ./division
 import ./grid { camp }
 import ./heroes { Bag }
 import ./orders { Orders }
-import ./party { Party }
+import ./party { Outset, Party }
 import ./schedule
 import ./state { State }
 
@@ -54,18 +54,14 @@ pub fn depart(
     fail error.conflict("you've sent as many parties as one player may", code: "too_many")
   }
 
-  chart = state.chart_of(player)
   id = tx.new_id()
-  party = Party(
-    id,
-    player_name,
-    bags,
-    orders,
-    chart,
-    state.dungeon.sketch(camp),
-    state.dungeon.open_floors(),
-    bag => division.level_of(state, player, bag.adventurer),
-  )
+  party = Party(id, player_name, bags, orders, Outset {
+    levels: Map.of(bags, bag => (bag.adventurer, division.level_of(state, player, bag.adventurer))),
+    chart: state.chart_of(player),
+    camp_sketch: state.dungeon.sketch(camp),
+    open_floors: state.dungeon.open_floors(),
+  })
+
   state.expeditions.insert((player, id), Expedition { bags, orders, left_at: tx.now })
   turn_length = pace.turn_length
   state.outings.insert(player, Outing { party, turn_length, next_turn_at: tx.now + turn_length })

@@ -1,10 +1,12 @@
 // Helpers for tests that call the game's functions directly, with no server.
+import json
 import server/saved_state
-import ./chart { Chart }
+import ./chart { Chart, Sketch }
 import ./dungeon { Dungeon }
 import ./expeditions { Pace }
 import ./heroes { Bag, Hero }
-import ./orders { Order }
+import ./orders { Order, Orders }
+import ./party { Outset, Party }
 import ./state { State }
 
 pub const dawn = Moment.epoch()
@@ -22,6 +24,19 @@ pub fn whole_map(dungeon: Dungeon) -> Chart {
   var chart = Chart()
   for room in dungeon.rooms.all().keys() { chart.record(room, dungeon.sketch(room)) }
   chart
+}
+
+// A party of level 1 adventurers in the camp, with one floor open. Its orders are in JSON.
+pub fn new_party(
+  player: Str,
+  bags: [Bag],
+  orders: Str,
+  camp_sketch: Sketch,
+  chart: Chart = Chart(),
+) -> Party {
+  levels = Map.of(bags, bag => (bag.adventurer, 1))
+  outset = Outset { levels, chart, camp_sketch, open_floors: 1 }
+  Party("{player}-1", player, bags, json.decode<Orders>(orders), outset)
 }
 
 const usual_bags: List<Bag> = [Hero.brakka, :osric, :gorm, :wren].map(adventurer => Bag {

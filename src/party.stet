@@ -18,29 +18,37 @@ pub data Party {
   is_homeward: Bool = false,  // Once it has turned back, it stays so, and leaves packs alone.
   spent_orders: List<Size> = [],  // the positions of those that it has left torches by
   depots: List<RoomId> = [],  // It has left torches in these, and takes nothing from their packs.
-  floors_at_start: Size = 1,  // how many were open as it set out
+
+  // How many were open as it set out. The default is only for older data, whose parties didn't
+  // record that.
+  floors_at_start: Size = 1,
 }
 
-// `level_of` gives the level of a bag's owner.
+// How things stand as a party sets out, apart from what its player chose.
+pub data Outset {
+  levels: Map<Hero, Int>,  // of those who go
+  chart: Chart,
+  camp_sketch: Sketch,
+  open_floors: Size,
+}
+
 pub fn Party.new(
   expedition_id: Str,
   player_name: Str,
   bags: [Bag],
   orders: Orders,
-  chart: Chart,
-  camp_sketch: Sketch,
-  floors_at_start: Size,
-  level_of: fn(Bag) -> Int,
+  take outset: Outset,
 ) -> Party {
+  Outset { levels, chart, camp_sketch, open_floors } = take outset
   Party {
     expedition_id,
     player_name,
-    members: bags.map(bag => Member(bag.adventurer, level_of(bag))),
+    members: bags.map(bag => Member(bag.adventurer, levels[bag.adventurer])),
     orders,
     trek: Trek.set_out(chart, camp_sketch, bags.sum(bag => bag.torches)),
     rations: bags.sum(bag => bag.rations),
     lockpicks: bags.sum(bag => bag.lockpicks),
-    floors_at_start,
+    floors_at_start: open_floors,
   }
 }
 

@@ -1,7 +1,6 @@
-import json
 import ./chart { Chart, Sketch }
+import ./fixtures { new_party }
 import ./heroes { Bag }
-import ./orders { Orders }
 
 // The camp leads to 100, and then to 101 and 102. Nobody has been beyond those.
 //
@@ -22,8 +21,7 @@ fn party_with(orders: Str, torches: Int = 20) -> Party {
   var chart = Chart()
   for room in 100..=102 { chart.record(room, sketch_of(room)) }
   bags = [Bag { adventurer: :tam, torches: torches + 1, rations: 1, lockpicks: 1 }]
-  var party =
-    Party("e1", "ann", bags, json.decode<Orders>(orders), chart, sketch_of(camp), 1, _ => 1)
+  var party = new_party("ann", bags, orders, sketch_of(camp), chart)
   party.trek.walk(100, sketch_of(100))
   party.visited.push(100)
   party

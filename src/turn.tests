@@ -1,13 +1,11 @@
-import json
 import random
-import ./chart { Chart }
-import ./fixtures { dawn, whole_map }
+import ./fixtures { dawn, new_party, whole_map }
 import ./heroes { Bag, Hero }
 import ./layout { Room }
 import ./loot { Pack }
 import ./model
 import ./monsters { Monster }
-import ./orders { Order, Orders, Torches }
+import ./orders { Order, Torches }
 import ./treasure { Treasure }
 
 // A hall, with a locked door to a vault.
@@ -27,16 +25,7 @@ fn small_dungeon() -> Dungeon {
 fn party_of(name: Str, dungeon: Dungeon, orders: Str) -> Party {
   heroes: List<Hero> = [:brakka, :gorm, :wren, :maud]
   bags = heroes.map(adventurer => Bag { adventurer, torches: 5, rations: 1, lockpicks: 1 })
-  Party(
-    "{name}-1",
-    name,
-    bags,
-    json.decode<Orders>(orders),
-    Chart(),
-    dungeon.sketch(camp),
-    1,
-    _ => 1,
-  )
+  new_party(name, bags, orders, dungeon.sketch(camp))
 }
 
 // Plays one turn, and returns its story.
