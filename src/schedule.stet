@@ -70,18 +70,21 @@ pub fn next_turn(state: State) -> (Text, Moment)? {
     }
   }
 
-  (player, outing) = try first_in_queue(state.outings)
-  (player, outing.next_turn_at)
+  first = try first_in_queue(state.outings)
+  (first.player, first.at)
 }
 
-fn first_in_queue(outings: Outings) -> (Text, Outing)? {
-  outings.all_by(it => it.queue).limit(1).to_list().first()
+// This isn't the whole outing, which has a map and is slow to copy.
+data QueuedTurn { player: Text, expedition_id: Text, at: Moment }
+
+fn first_in_queue(outings: Outings) -> QueuedTurn? {
+  (player, outing) = try outings.all_by(it => it.queue).limit(1).to_list().first()
+  QueuedTurn { player, expedition_id: outing.party.expedition_id, at: outing.next_turn_at }
 }
 
 // Returns the row that the cue should have.
 fn next_cue(outings: Outings, restocks: Restocks) -> (Text, Moment)? {
-  for_turn =
-    first_in_queue(outings).map(((_, outing)) => (outing.party.expedition_id, outing.next_turn_at))
+  for_turn = first_in_queue(outings).map(first => (first.expedition_id, first.at))
   at = restock.first_time(restocks) else return for_turn
   if for_turn is some((_, turn_at)) and turn_at < at { for_turn } else { (restock_key, at) }
 }
