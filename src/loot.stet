@@ -120,12 +120,12 @@ pub fn leave_torches(edit party: Party, edit dungeon: Dungeon, edit scene: Scene
 }
 
 // A party that runs from a fight drops half of what it can spare, and its cheapest treasure.
-pub fn drop_in_flight(edit party: Party, edit dungeon: Dungeon, edit scene: Scene, lair: RoomId) {
+pub fn drop_in_flight(edit party: Party, edit dungeon: Dungeon, edit scene: Scene, room: RoomId) {
   claim only_moves(
     old dungeon.treasures,
     dungeon.treasures,
     :carried_by(party.expedition_id),
-    :lying_in(lair),
+    :lying_in(room),
   )
   claim packs_only_grow(old dungeon, dungeon)
 
@@ -138,12 +138,12 @@ pub fn drop_in_flight(edit party: Party, edit dungeon: Dungeon, edit scene: Scen
 
   party.rations -= pack.rations
   party.lockpicks -= pack.lockpicks
-  leave_pack(edit dungeon, lair, pack)
+  leave_pack(edit dungeon, room, pack)
   if pack.size() > 0 { scene.tell("We drop a pack, with {contents(pack)}.") }
 
   carried = treasure.carried_by(dungeon.treasures, party.expedition_id)
   if carried.min_by(((_, found)) => found.gold) is some((id, cheapest)) {
-    treasure.move(edit dungeon.treasures, id, :lying_in(lair))
+    treasure.move(edit dungeon.treasures, id, :lying_in(room))
     scene.tell("We lose {cheapest.name} in the scramble.")
   }
 }

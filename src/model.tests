@@ -90,10 +90,10 @@ pub fn first_round(party: Party, dungeon: Dungeon, monster: Monster) -> Action {
 fn steps_home(party: Party, known: Map<RoomId, Known>) -> List<RoomId> {
   here = party.trek.here
   var avoided = List<RoomId>()
-  for lair in party.shunned.filter(lair => lair != here) {
-    if distances(known, camp, avoided + [lair]).get(here) is some(steps)
+  for room in party.shunned.filter(room => room != here) {
+    if distances(known, camp, avoided + [room]).get(here) is some(steps)
         and steps <= party.trek.torches {
-      avoided.push(lair)
+      avoided.push(room)
     }
   }
 

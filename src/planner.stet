@@ -28,7 +28,7 @@ pub fn plan(party: Party, outlook: Outlook) -> Plan {
   claim if party.trek.torches < (party.trek.way_home.size - 1) + 2 { result.goal is :go_home(_) }
   claim if result.goal is :go_home(_) { party.trek.gets_home_by(result.route) }
   claim if result.goal is :go_home(_) {
-    result.route == party.trek.way_home or party.shunned.any(lair => party.trek.way_home.has(lair))
+    result.route == party.trek.way_home or party.shunned.any(room => party.trek.way_home.has(room))
   }
 
   claim (result.goal is :go_home(:already_homeward)) == party.is_homeward

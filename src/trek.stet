@@ -46,44 +46,46 @@ pub spec fn Trek.is_next_on_a_way_home(self, room: RoomId) -> Bool {
 }
 
 // Whether this is a known way home that stays out of all these rooms.
-pub spec fn Trek.is_way_around(self, route: [RoomId], lairs: [RoomId]) -> Bool {
-  @chart.is_route(route, @here, camp) and keeps_out(route, lairs)
+pub spec fn Trek.is_way_around(self, route: [RoomId], shunned: [RoomId]) -> Bool {
+  @chart.is_route(route, @here, camp) and keeps_out(route, shunned)
 }
 
-pub spec fn Trek.knows_a_way_around(self, lairs: [RoomId]) -> Bool {
-  any route: List<RoomId> { @is_way_around(route, lairs) }
+pub spec fn Trek.knows_a_way_around(self, shunned: [RoomId]) -> Bool {
+  any route: List<RoomId> { @is_way_around(route, shunned) }
 }
 
-pub spec fn Trek.can_go_around(self, lairs: [RoomId]) -> Bool {
-  any route: List<RoomId> { @is_way_around(route, lairs) and route.size - 1 <= @torches }
+pub spec fn Trek.can_go_around(self, shunned: [RoomId]) -> Bool {
+  any route: List<RoomId> {
+    @is_way_around(route, shunned) and route.size - 1 <= @torches
+  }
 }
 
 // It needs every torch, either for its way home or for the shortest way around these rooms.
-pub spec fn Trek.has_none_to_leave(self, lairs: [RoomId]) -> Bool {
+pub spec fn Trek.has_none_to_leave(self, shunned: [RoomId]) -> Bool {
   @torches <= @way_home.size - 1
-    or (@knows_a_way_around(lairs) and @needs_all_to_go_around(lairs, @torches))
+    or (@knows_a_way_around(shunned) and @needs_all_to_go_around(shunned, @torches))
 }
 
-pub spec fn Trek.needs_all_to_go_around(self, lairs: [RoomId], torches: Int) -> Bool {
+pub spec fn Trek.needs_all_to_go_around(self, shunned: [RoomId], torches: Int) -> Bool {
   every route: List<RoomId> {
-    if @is_way_around(route, lairs) { torches <= route.size - 1 }
+    if @is_way_around(route, shunned) { torches <= route.size - 1 }
   }
 }
 
 // A party that stays where it is and forgets nothing still knows each way around.
-pub proof fn ways_around_are_kept(earlier: Trek, later: Trek, lairs: [RoomId]) {
+pub proof fn ways_around_are_kept(earlier: Trek, later: Trek, shunned: [RoomId]) {
   require later.here == earlier.here and later.chart.extends(earlier.chart)
-  claim if earlier.knows_a_way_around(lairs) { later.knows_a_way_around(lairs) }
-  claim if earlier.can_go_around(lairs) and later.torches == earlier.torches {
-    later.can_go_around(lairs)
+  claim if earlier.knows_a_way_around(shunned) { later.knows_a_way_around(shunned) }
+  claim if earlier.can_go_around(shunned) and later.torches == earlier.torches {
+    later.can_go_around(shunned)
   }
 
-  claim if later.needs_all_to_go_around(lairs, later.torches) {
-    earlier.needs_all_to_go_around(lairs, later.torches)
+  claim if later.needs_all_to_go_around(shunned, later.torches) {
+    earlier.needs_all_to_go_around(shunned, later.torches)
   }
 
   prove every route: List<RoomId> {
-    if earlier.is_way_around(route, lairs) { later.is_way_around(route, lairs) }
+    if earlier.is_way_around(route, shunned) { later.is_way_around(route, shunned) }
   } by {
     route_is_kept(earlier.chart, later.chart, route, earlier.here, camp)
   }
@@ -91,14 +93,14 @@ pub proof fn ways_around_are_kept(earlier: Trek, later: Trek, lairs: [RoomId]) {
 
 // Returns the shortest way home that keeps out of these rooms, as far as the torches allow. If it
 // has to choose between two, it keeps out of the earlier.
-pub fn Trek.way_home_around(self, lairs: [RoomId]) -> Route {
+pub fn Trek.way_home_around(self, shunned: [RoomId]) -> Route {
   claim @gets_home_by(result)
-  claim if not lairs.any(lair => @way_home.has(lair)) { result == @way_home }
+  claim if not shunned.any(room => @way_home.has(room)) { result == @way_home }
 
   var route = copy @way_home, avoided = List<RoomId>()
-  for lair in lairs {
-    avoided.push(lair)
-    if not route.has(lair) { continue }
+  for room in shunned {
+    avoided.push(room)
+    if not route.has(room) { continue }
     if @chart.routes_from(@here, avoided).get(camp) is some(detour)
         and detour.size - 1 <= @torches {
       route = detour
@@ -166,13 +168,13 @@ pub fn Trek.shed_torches(edit self) -> Size {
 // Gives up this many torches, or as many as it can without touching those that the shortest way
 // home around these rooms needs. If it knows no such way, it only keeps those for `way_home`.
 // Returns how many it gave up.
-pub fn Trek.put_down_torches(edit self, wanted: Size, lairs: [RoomId]) -> Size {
+pub fn Trek.put_down_torches(edit self, wanted: Size, shunned: [RoomId]) -> Size {
   claim @torches + result == old @torches
-  claim result == wanted or (result < wanted and @has_none_to_leave(lairs))
-  claim if @knows_a_way_around(lairs) { @can_go_around(lairs) }
+  claim result == wanted or (result < wanted and @has_none_to_leave(shunned))
+  claim if @knows_a_way_around(shunned) { @can_go_around(shunned) }
 
   var spare = @spare_torches()
-  if @chart.shortest_route(@here, camp, lairs) is some(detour) {
+  if @chart.shortest_route(@here, camp, shunned) is some(detour) {
     spare = min(spare, @torches - (detour.size - 1))
   }
 

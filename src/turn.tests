@@ -166,17 +166,17 @@ fn party_at(dungeon: Dungeon, start: Spot, spare_torches: Spare) -> Party {
 test "a party only goes back into a room that it fled from if it has to" (
   seed: Int,
   start: Spot,
-  lairs: [Spot; 6],
+  shunned: [Spot; 6],
   spare_torches: Spare,
 ) {
   var dungeon = open_dungeon(seed), party = party_at(dungeon, start, spare_torches)
-  party.shunned = lairs.filter(lair => lair != start).map(lair => room_in(lair))
+  party.shunned = shunned.filter(spot => spot != start).map(spot => room_in(spot))
   torches = party.trek.torches
 
   _ = play_out(edit party, edit dungeon)
-  kept_out_of = party.shunned.filter(lair => not party.visited.has(lair))
-  for lair in party.shunned.filter(lair => party.visited.has(lair)) {
-    expect not can_get_home(dungeon, room_in(start), torches, kept_out_of + [lair])
+  kept_out_of = party.shunned.filter(room => not party.visited.has(room))
+  for room in party.shunned.filter(room => party.visited.has(room)) {
+    expect not can_get_home(dungeon, room_in(start), torches, kept_out_of + [room])
   }
 
   // Nor does it go further out of its way than it has to.
@@ -187,7 +187,7 @@ test "a party only goes back into a room that it fled from if it has to" (
 test "leaving torches never costs a party its way around the rooms that it fled from" (
   seed: Int,
   start: Spot,
-  lairs: [Spot; 2],
+  shunned: [Spot; 2],
   spare_torches: Spare,
   stocks: [(Spot, Torches); 2],
 ) {
@@ -195,8 +195,8 @@ test "leaving torches never costs a party its way around the rooms that it fled 
 
   // It has fled from a room on its shortest way home, and from one anywhere.
   (here, way_home) = (room_in(start), copy party.trek.way_home)
-  fled = [way_home[lairs[0] % way_home.size], room_in(lairs[1])]
-  party.shunned = fled.filter(lair => lair != here and lair != camp)
+  rooms = [way_home[shunned[0] % way_home.size], room_in(shunned[1])]
+  party.shunned = rooms.filter(room => room != here and room != camp)
   could_go_around = can_get_home(dungeon, here, party.trek.torches, party.shunned)
 
   // It leaves torches where it stands or next door, and then goes home.
