@@ -39,8 +39,11 @@ pub fn meet(edit party: Party, edit monster: Monster, edit scene: Scene, loot: I
 
     possible: List<Action> = if rounds == 0 { [:fight, :flee, :sneak] } else { [:fight, :flee] }
     now = Situation { ..party.situation(loot), is_outmatched: is_outmatched(party, monster) }
-    order = first_to_follow(party.orders, now, possible)
-    action: Action = if order is some(at) { party.orders[at].action } else { :fight }
+    followed = first_to_follow(party.orders, now, [], wanted => {
+      possible.first_where(each => each == wanted.action)
+    })
+
+    (order, action): (Size?, Action) = (followed?.0, followed?.1 else :fight)
 
     if action is :flee and not party.is_homeward {
       scene.tell("We {if rounds == 0 { "back out" } else { "break and run" }}{by_order(order)}.")

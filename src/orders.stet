@@ -1,7 +1,7 @@
 // A player's standing orders. Whenever a party has a choice, it follows the highest-ranked order
 // whose conditions all hold and that it can carry out.
 import json { Json }
-import ./grid { Floor, is_room_on_a_floor, RoomId }
+import ./grid { Floor, is_room_on_a_floor }
 
 pub type Action =
   | rest
@@ -59,39 +59,27 @@ pub fn Order.applies(self, now: Situation) -> Bool {
     and (@outmatched is not some(wanted) or now.is_outmatched == wanted)
 }
 
-// Something that a party could do in one room.
-pub data Errand { action: Action, room: RoomId }
-
-fn Order.can_be_done(self, possible: [Action], errands: [Errand]) -> Bool {
-  possible.has(@action)
-    and (@room is not some(room)
-      or errands.any(errand => errand.action == @action and errand.room == room))
-}
-
-// Returns the position of the order to follow. One that names a room has to match one of `errands`,
-// and those whose positions are in `spent` are passed over.
-pub fn first_to_follow(
+// Returns the position of the order to follow, and the way to carry it out. `way_for` returns none
+// if there's no way, and the orders whose positions are in `spent` are passed over.
+pub fn first_to_follow<Way: Equal>(
   orders: [Order],
   now: Situation,
-  possible: [Action],
-  errands: [Errand] = [],
-  spent: [Size] = [],
-) -> Size? {
-  claim if result is some(at) {
+  spent: [Size],
+  way_for: fn(Order) -> Way?,
+) -> (Size, Way)? {
+  claim if result is some((at, way)) {
     at < orders.size
       and not spent.has(at)
-      and orders[at].can_be_done(possible, errands)
       and orders[at].applies(now)
+      and way_for(orders[at]) == some(way)
   }
 
-  claim every at in 0..(result else orders.size) {
-    spent.has(at) or not (orders[at].can_be_done(possible, errands) and orders[at].applies(now))
+  claim every at in 0..(result?.0 else orders.size) {
+    spent.has(at) or not orders[at].applies(now) or way_for(orders[at]) is none
   }
 
   for at, order in orders {
-    if not spent.has(at) and order.can_be_done(possible, errands) and order.applies(now) {
-      return at
-    }
+    if not spent.has(at) and order.applies(now) and way_for(order) is some(way) { return (at, way) }
   }
 
   none

@@ -15,12 +15,16 @@ test "all of an order's conditions have to hold" {
   expect not Order { action: :go_home, health_below: 60, loot_at_least: 500 }.applies(today)
 }
 
+fn choose(orders: [Order], possible: [Action]) -> (Size, Action)? {
+  first_to_follow(orders, today, [], order => possible.first_where(each => each == order.action))
+}
+
 test "an order that doesn't apply, or can't be carried out, is passed over" {
   orders =
     json.decode<Orders>(`[{"do":"go_home","health_below":20},{"do":"rest"},{"do":"explore"}]`)
-  expect first_to_follow(orders, today, [:explore, :rest, :go_home]) == 1
-  expect first_to_follow(orders, today, [:explore, :go_home]) == 2
-  expect first_to_follow(orders, today, [:go_home]) is none
+  expect choose(orders, [:explore, :rest, :go_home]) == (1, :rest)
+  expect choose(orders, [:explore, :go_home]) == (2, :explore)
+  expect choose(orders, [:go_home]) is none
 }
 
 expect json.try_decode<Order>(`{"do":"rest","outmatched":true}`) is none

@@ -1,7 +1,7 @@
 // Decides where a party goes next. It's given the party and its chart, and never the dungeon.
 import ./chart { Route }
 import ./grid { camp, floor_of, RoomId }
-import ./orders { Action, Errand, first_to_follow, Order }
+import ./orders { Action, first_to_follow, Order }
 import ./party { Party }
 
 // What the party will do at the end of its route. The rooms here lie beyond a door or stairs.
@@ -68,14 +68,15 @@ pub fn plan(party: Party, outlook: Outlook) -> Plan {
 
   routes = party.trek.chart.routes_from(party.trek.here, party.shunned)
   options = find_options(party, routes, outlook)
-  possible = options.filter_map(option => option.action)
-  errands = options.filter_map(option => Errand { action: try option.action, room: option.room })
   now = party.situation(outlook.loot)
-  order = first_to_follow(party.orders, now, possible, errands, party.spent_orders)
+  followed = first_to_follow(party.orders, now, party.spent_orders, wanted => {
+    options.first_where(option => option.fulfills(wanted))
+  })
 
   // With no order to follow, it looks for new rooms, and then for what's new in old ones.
-  wanted = if order is some(at) { party.orders[at] } else { Order { action: :explore } }
-  chosen = options.first_where(option => option.fulfills(wanted))
+  order = followed?.0
+  chosen = followed?.1
+    else options.first_where(option => option.action == :explore)
     else options.first_where(option => option.goal is :search)
     else return home_plan(party, :nothing_in_reach)
 
