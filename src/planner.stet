@@ -150,15 +150,6 @@ fn find_options(party: Party, routes: Map<RoomId, Route>, outlook: Outlook) -> L
 
   from_camp = trek.chart.routes_from(camp, [])
   deepest = party.deepest_floor()
-  named = party.orders.filter(order => order.action is :leave_torches).map(order => order.room)
-
-  // Only an order to leave torches has to allow for going around the rooms that it fled from.
-  detours = if named.is_empty() or party.shunned.is_empty() {
-    Map<RoomId, Route>()
-  } else {
-    trek.chart.routes_from(camp, party.shunned)
-  }
-
   for room, route in routes {
     spare_torches = trek.torches - (route.size - 1) - (from_camp[room].size - 1)
     if spare_torches < 0 or floor_of(room) > deepest { continue }
@@ -169,20 +160,57 @@ fn find_options(party: Party, routes: Map<RoomId, Route>, outlook: Outlook) -> L
       if sketch.is_hiding_place { options.push(Option { action: :hunt, room, goal: :search }) }
     }
 
-    // Leaving torches burns one, and there has to be another to put down.
-    if named.any(wanted => wanted == room) {
-      way_back = detours.get(room) else from_camp[room]
-      if trek.torches - (route.size - 1) - (way_back.size - 1) >= 2 {
-        options.push(Option { action: :leave_torches, room, goal: :leave_torches })
-      }
-    }
-
     // Going through a door takes a torch, and so does coming back.
     if spare_torches >= 2 { options += ways_on(party, room, deepest, outlook) }
   }
 
+  options += places_to_leave_torches(party, routes, from_camp)
+
   // The routes came nearest first, and that order is kept within each floor.
   options.sort_by(option => -floor_of(option.room))
+  options
+}
+
+// Returns an option for each room that an order names, if the party could get there with a torch to
+// leave beyond those that `Trek.put_down_torches` will keep.
+//
+// That function searches from one room to the camp, as its proof needs. This one searches from the
+// camp, so that one search serves any number of orders. They agree because a chart's passages go
+// both ways, which schedule.tests checks. If this one kept fewer, the turn there could panic.
+fn places_to_leave_torches(
+  party: Party,
+  routes: Map<RoomId, Route>,
+  from_camp: Map<RoomId, Route>,
+) -> List<Option> {
+  claim every option in result {
+    option.action == :leave_torches
+      and option.goal is :leave_torches
+      and floor_of(option.room) <= party.deepest_floor()
+  }
+
+  var options = List<Option>()
+  named =
+    party.orders.filter(order => order.action is :leave_torches).filter_map(order => order.room)
+  if named.is_empty() { return options }
+
+  detours = if party.shunned.is_empty() {
+    Map<RoomId, Route>()
+  } else {
+    party.trek.chart.routes_from(camp, party.shunned)
+  }
+
+  deepest = party.deepest_floor()
+  for room in named {
+    route = routes.get(room) else continue
+    way_back = detours.get(room) else from_camp[room]
+
+    // Leaving torches burns one, and there has to be another to put down.
+    spare_torches = party.trek.torches - (route.size - 1) - (way_back.size - 1)
+    if spare_torches >= 2 and floor_of(room) <= deepest {
+      options.push(Option { action: :leave_torches, room, goal: :leave_torches })
+    }
+  }
+
   options
 }
 

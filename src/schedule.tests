@@ -48,6 +48,7 @@ fn play_day(edit state: State) -> ignorable Set<Action> {
       check_step(state, was, outing.party)
       actions.extend(check_obedience(before, state, was, outing.party, intent, entry))
       check_way_home(state, outing.party)
+      check_ways_reverse(outing.party)
       expect torches_below(state) == torches_below(before) - 1
     } else if state.expeditions.get((player, was.expedition_id))?.status == :home {
       expect state.dungeon.room(was.trek.here).exits.has(camp) and was.trek.torches >= 1
@@ -147,6 +148,17 @@ fn check_way_home(state: State, party: Party) {
   }
 
   expect party.trek.torches >= steps and party.trek.way_home.size - 1 == steps
+}
+
+// The planner counts the torches to keep by a way from the camp, and the turn by a way to it. Those
+// are as long as each other if passages go both ways, and the party isn't in a room that it shuns.
+fn check_ways_reverse(party: Party) {
+  known = party.trek.chart.rooms
+  for room, sketch in known {
+    expect sketch.open.all(exit => known.get(exit) is not some(beyond) or beyond.open.has(room))
+  }
+
+  expect party.is_homeward or not party.shunned.has(party.trek.here)
 }
 
 fn torches_below(state: State) -> Int {

@@ -167,7 +167,8 @@ pub fn Trek.shed_torches(edit self) -> Size {
 
 // Gives up this many torches, or as many as it can without touching those that the shortest way
 // home around these rooms needs. If it knows no such way, it only keeps those for `way_home`.
-// Returns how many it gave up.
+// Returns how many it gave up. `planner.places_to_leave_torches` only sends a party where that will
+// be one or more, so change the two together.
 pub fn Trek.put_down_torches(edit self, wanted: Size, shunned: [RoomId]) -> Size {
   claim @torches + result == old @torches
   claim result == wanted or (result < wanted and @has_none_to_leave(shunned))
