@@ -7,6 +7,7 @@ import server/jobs
 import server/saved_state { Tx }
 import server/store
 import ./expeditions { Outing }
+import ./fair_play
 import ./grid { camp, deepest_floor }
 import ./loot
 import ./restock { Restocks }
@@ -125,9 +126,9 @@ pub fn play_turn(edit state: State, player: Str) {
 
   // It loses just the torches that it leaves, and never takes them back.
   claim (old state).outings.row(player) is some(earlier)
-    and turn.spares_its_depots(earlier.party, old state.dungeon, state.dungeon)
+    and fair_play.spares_its_depots(earlier.party, old state.dungeon, state.dungeon)
     and (state.outings.row(player) is not some(later)
-      or turn.leaves_fairly(earlier.party, later.party, old state.dungeon, state.dungeon))
+      or fair_play.leaves_fairly(earlier.party, later.party, old state.dungeon, state.dungeon))
 
   // Once it has turned back, it takes nothing from any pack.
   claim loot.packs_only_grow(old state.dungeon, state.dungeon)
@@ -136,14 +137,14 @@ pub fn play_turn(edit state: State, player: Str) {
 
   // It takes just what it reaches. The two claims after this say so in the rules' own terms.
   claim (old state).outings.row(player) is some(earlier) and match state.outings.row(player) {
-    some(later) => turn.loots_fairly(
+    some(later) => fair_play.loots_fairly(
       earlier.party,
       later.party,
       old state.dungeon,
       state.dungeon,
       earlier.next_turn_at,
     )
-    none => turn.takes_nothing(
+    none => fair_play.takes_nothing(
       earlier.party.expedition_id,
       earlier.party.trek.here,
       old state.dungeon,
@@ -153,7 +154,7 @@ pub fn play_turn(edit state: State, player: Str) {
 
   claim if (old state).outings.row(player) is some(earlier)
       and state.outings.row(player) is some(later)
-      and turn.has_reached(earlier.party, later.party, state.dungeon, earlier.next_turn_at) {
+      and fair_play.has_reached(earlier.party, later.party, state.dungeon, earlier.next_turn_at) {
     treasure.none_at(state.dungeon.treasures, :lying_in(later.party.trek.here))
   }
 
@@ -169,7 +170,7 @@ pub fn play_turn(edit state: State, player: Str) {
   // It alters no treasure and locks no door. Without these, the rules' proofs have to look inside a
   // whole turn, which swamps the rest of them.
   claim treasure.none_is_altered(old state.dungeon.treasures, state.dungeon.treasures)
-  claim turn.only_unlocks(old state.dungeon, state.dungeon)
+  claim fair_play.only_unlocks(old state.dungeon, state.dungeon)
 
   var outing = state.outings.get(player) else panic("a party that's cued is out")
   (id, now) = (copy outing.party.expedition_id, outing.next_turn_at)

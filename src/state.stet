@@ -4,13 +4,13 @@ import server/store
 import ./chart { Chart }
 import ./dungeon { Dungeon }
 import ./expeditions { Expedition, Outing }
+import ./fair_play { has_reached, learns_only_next_door, leaves_fairly }
 import ./grid { camp, Floor, floor_of, RoomId }
 import ./layout
 import ./loot
 import ./restock { Restocks }
 import ./schedule { CueIndexes, Entry, Outings }
 import ./treasure { Place, Treasure }
-import ./turn { has_reached }
 import ./warden { Wardens }
 
 pub const warden_role = 1
@@ -185,7 +185,7 @@ pub State is saved_state.Stored {
     torches_add_up = outings.all_changes(before.outings, (_, was, now) => {
       was is not some(earlier)
         or now is not some(later)
-        or turn.leaves_fairly(earlier.party, later.party, before.dungeon, dungeon)
+        or leaves_fairly(earlier.party, later.party, before.dungeon, dungeon)
     })
 
     kept_torches_add_up =
@@ -321,7 +321,7 @@ fn is_earned(before: State, player: Str, chart: Chart) -> Bool {
 
 pub spec fn has_only_earned_rooms(before: State, player: Str, chart: Chart) -> Bool {
   if before.outings.row(player) is some(outing) {
-    turn.learns_only_next_door(outing.party.trek, chart, before.dungeon)
+    learns_only_next_door(outing.party.trek, chart, before.dungeon)
   } else {
     every room, _ in chart.rooms {
       room == camp or (before.charts.row(player) is some(earlier) and earlier.knows(room))

@@ -158,7 +158,7 @@ fn party_at(dungeon: Dungeon, start: Spot, spare_torches: Spare) -> Party {
   chart = whole_map(dungeon)
   way_in = chart.shortest_route(camp, room_in(start)) else panic("every room can be reached")
   var party = party_of("ann", dungeon, `[{"do":"go_home"}]`)
-  party.trek = Trek.set_out(chart, dungeon.sketch(camp), 2 * (way_in.size - 1) + spare_torches)
+  party.trek = trek.Trek.set_out(chart, dungeon.sketch(camp), 2 * (way_in.size - 1) + spare_torches)
   for room in way_in[1..] { party.trek.walk(room, dungeon.sketch(room)) }
   party
 }
