@@ -7,9 +7,12 @@ import server/jobs
 import server/saved_state { Tx }
 import server/store
 import ./expeditions { Outing }
-import ./fair_play
+import ./fair_play {
+  has_reached, leaves_fairly, loots_fairly, only_unlocks, spares_its_depots, takes_nothing,
+}
 import ./grid { camp, deepest_floor }
-import ./loot
+import ./loot { packs_only_grow }
+import ./party { Party }
 import ./restock { Restocks }
 import ./scene { Scene }
 import ./state { database, has_only_earned_rooms, is_moved_in_turn, State }
@@ -104,73 +107,21 @@ pub fn cue_next(edit state: State) {
 }
 
 pub fn play_turn(edit state: State, player: Str) {
-  // The proofs of `State.rules` rest on these. First, it only adds to its own party's map.
+  // The proofs of `State.rules` rest on these. A rule whose proof has to look inside a whole turn
+  // swamps the proofs of those after it, so claim here all that a new rule needs.
   claim state.outings.differs_only_at(old state.outings, player)
   claim state.charts.differs_only_at(old state.charts, player)
-  claim match state.outings.row(player) {
-    some(later) => has_only_earned_rooms(old state, player, later.party.trek.chart)
-      and identical(state.charts, old state.charts)
-    none =>
-      state.charts.row(player) is some(chart) and has_only_earned_rooms(old state, player, chart)
-  }
-
-  claim (old state).outings.row(player) is some(earlier) and match state.outings.row(player) {
-    some(later) => later.party.trek.chart.has_rooms_of(earlier.party.trek.chart)
-    none => state.charts.row(player) is some(chart) and chart.has_rooms_of(earlier.party.trek.chart)
-  }
-
-  // It keeps its count of the floors that were open as it set out.
-  claim (old state).outings.row(player) is some(earlier)
-    and (state.outings.row(player) is not some(later)
-      or later.party.floors_at_start == earlier.party.floors_at_start)
-
-  // It loses just the torches that it leaves, and never takes them back.
-  claim (old state).outings.row(player) is some(earlier)
-    and fair_play.spares_its_depots(earlier.party, old state.dungeon, state.dungeon)
-    and (state.outings.row(player) is not some(later)
-      or fair_play.leaves_fairly(earlier.party, later.party, old state.dungeon, state.dungeon))
-
-  // Once it has turned back, it takes nothing from any pack.
-  claim loot.packs_only_grow(old state.dungeon, state.dungeon)
-    or ((old state).outings.row(player)?.party.is_homeward == false
-      and state.outings.row(player)?.party.is_homeward == false)
-
-  // It takes just what it reaches. The two claims after this say so in the rules' own terms.
-  claim (old state).outings.row(player) is some(earlier) and match state.outings.row(player) {
-    some(later) => fair_play.loots_fairly(
-      earlier.party,
-      later.party,
-      old state.dungeon,
-      state.dungeon,
-      earlier.next_turn_at,
-    )
-    none => fair_play.takes_nothing(
-      earlier.party.expedition_id,
-      earlier.party.trek.here,
-      old state.dungeon,
-      state.dungeon,
-    )
-  }
-
-  claim if (old state).outings.row(player) is some(earlier)
-      and state.outings.row(player) is some(later)
-      and fair_play.has_reached(earlier.party, later.party, state.dungeon, earlier.next_turn_at) {
-    treasure.none_at(state.dungeon.treasures, :lying_in(later.party.trek.here))
-  }
-
-  claim if next_turn(old state) is some((next, _)) and next == player {
-    every id: Int {
-      if (old state).dungeon.treasures.row(id) is some(earlier)
-          and state.dungeon.treasures.row(id) is some(later) {
-        earlier == later or is_moved_in_turn(old state, state, earlier.place, later.place)
-      }
-    }
-  }
-
-  // It alters no treasure and locks no door. Without these, the rules' proofs have to look inside a
-  // whole turn, which swamps the rest of them.
   claim treasure.none_is_altered(old state.dungeon.treasures, state.dungeon.treasures)
-  claim fair_play.only_unlocks(old state.dungeon, state.dungeon)
+  claim only_unlocks(old state.dungeon, state.dungeon)
+  claim (old state).outings.row(player) is some(earlier) and match state.outings.row(player) {
+    some(later) => goes_on_fairly(old state, state, player, earlier, later.party)
+    none => ends_fairly(old state, state, player, earlier.party)
+  }
+
+  // This follows from the last, but is in the rules' own terms.
+  claim if next_turn(old state) is some((next, _)) and next == player {
+    moves_treasure_in_turn(old state, state)
+  }
 
   var outing = state.outings.get(player) else panic("a party that's cued is out")
   (id, now) = (copy outing.party.expedition_id, outing.next_turn_at)
@@ -203,4 +154,53 @@ pub fn play_turn(edit state: State, player: Str) {
   }
 
   cue_next(edit state)
+}
+
+// ## What `play_turn` claims
+
+// What holds of a turn that leaves this player's party out, as `party`.
+spec fn goes_on_fairly(
+  before: State,
+  after: State,
+  player: Str,
+  earlier: Outing,
+  party: Party,
+) -> Bool {
+  (was, at) = (earlier.party, earlier.next_turn_at)
+
+  keeps_its_map = has_only_earned_rooms(before, player, party.trek.chart)
+    and party.trek.chart.has_rooms_of(was.trek.chart)
+    and identical(after.charts, before.charts)
+
+  takes_what_it_reaches = loots_fairly(was, party, before.dungeon, after.dungeon, at)
+    and (not has_reached(was, party, after.dungeon, at)
+      or treasure.none_at(after.dungeon.treasures, :lying_in(party.trek.here)))
+
+  treats_packs_fairly = leaves_fairly(was, party, before.dungeon, after.dungeon)
+    and spares_its_depots(was, before.dungeon, after.dungeon)
+    and (packs_only_grow(before.dungeon, after.dungeon)
+      or not (was.is_homeward or party.is_homeward))
+
+  keeps_its_map
+    and takes_what_it_reaches
+    and treats_packs_fairly
+    and party.floors_at_start == was.floors_at_start
+}
+
+// What holds of a party's last turn. Its player keeps its map, and it picks nothing up.
+spec fn ends_fairly(before: State, after: State, player: Str, was: Party) -> Bool {
+  after.charts.row(player) is some(chart)
+    and has_only_earned_rooms(before, player, chart)
+    and chart.has_rooms_of(was.trek.chart)
+    and takes_nothing(was.expedition_id, was.trek.here, before.dungeon, after.dungeon)
+    and spares_its_depots(was, before.dungeon, after.dungeon)
+}
+
+spec fn moves_treasure_in_turn(before: State, after: State) -> Bool {
+  every id: Int {
+    if before.dungeon.treasures.row(id) is some(earlier)
+        and after.dungeon.treasures.row(id) is some(later) {
+      earlier == later or is_moved_in_turn(before, after, earlier.place, later.place)
+    }
+  }
 }

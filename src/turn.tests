@@ -7,6 +7,7 @@ import ./model
 import ./monsters { Monster }
 import ./orders { Order, Torches }
 import ./treasure { Treasure }
+import ./trek { Trek }
 
 // A hall, with a locked door to a vault.
 const hall = 122
@@ -158,7 +159,7 @@ fn party_at(dungeon: Dungeon, start: Spot, spare_torches: Spare) -> Party {
   chart = whole_map(dungeon)
   way_in = chart.shortest_route(camp, room_in(start)) else panic("every room can be reached")
   var party = party_of("ann", dungeon, `[{"do":"go_home"}]`)
-  party.trek = trek.Trek.set_out(chart, dungeon.sketch(camp), 2 * (way_in.size - 1) + spare_torches)
+  party.trek = Trek.set_out(chart, dungeon.sketch(camp), 2 * (way_in.size - 1) + spare_torches)
   for room in way_in[1..] { party.trek.walk(room, dungeon.sketch(room)) }
   party
 }
