@@ -66,6 +66,12 @@ pub State is saved_state.Stored {
       restocks,
     } = after
 
+    // ## Floors and doors
+
+    seed_stays = dungeon.seed == before.dungeon.seed or before.dungeon.open_floors() == 0
+    kept_seed_stays = tx.keeps_rule("the seed never changes", seed_stays)
+    proved require kept_seed_stays
+
     opened_by_warden = dungeon.floors.all_changes(before.dungeon.floors, (floor, was, _) => {
       was is none and (floor == 1 or tx.role >= warden_role)
     })
@@ -73,6 +79,29 @@ pub State is saved_state.Stored {
     kept_opened_by_warden =
       tx.keeps_rule("only the warden opens a deeper floor, and it stays open", opened_by_warden)
     proved require kept_opened_by_warden
+
+    floors_are_counted = outings.all_changes(before.outings, (_, was, now) => {
+      now is not some(later)
+        or later.party.floors_at_start == (was?.party.floors_at_start else dungeon.open_floors())
+    })
+
+    kept_floors_are_counted =
+      tx.keeps_rule("a party keeps the floors that were open as it set out", floors_are_counted)
+    proved require kept_floors_are_counted
+
+    doors_stay_open = dungeon.locks.all_old_rows(before.dungeon.locks, lock => lock is :locked)
+    kept_doors_stay_open = tx.keeps_rule("a door that's been opened stays open", doors_stay_open)
+    proved require kept_doors_stay_open
+
+    no_new_locks = dungeon.locks.all_changes(before.dungeon.locks, ((_, room), was, _) => {
+      was is not none
+        or (RoomId.of(room) is some(id) and not before.dungeon.floors.has(floor_of(id)))
+    })
+
+    kept_no_new_locks = tx.keeps_rule("an open floor gains no lock", no_new_locks)
+    proved require kept_no_new_locks
+
+    // ## Expeditions and journals
 
     sent_by_player = outings.all_changes(
       before.outings,
@@ -85,41 +114,32 @@ pub State is saved_state.Stored {
     kept_sent_by_player = tx.keeps_rule("only its player sends a party down", sent_by_player)
     proved require kept_sent_by_player
 
-    floors_are_counted = outings.all_changes(before.outings, (_, was, now) => {
-      now is not some(later)
-        or later.party.floors_at_start == (was?.party.floors_at_start else dungeon.open_floors())
+    records_are_true = expeditions.all_changes(before.expeditions, ((player, id), was, now) => {
+      match (was, now) {
+        (none, some(added)) => added.status is :exploring and after.is_out(player, id)
+        (some(earlier), some(later)) =>
+          later.bags == earlier.bags and before.is_out(player, id) and not outings.has(player)
+        (_, none) => false
+      }
     })
 
-    kept_floors_are_counted =
-      tx.keeps_rule("a party keeps the floors that were open as it set out", floors_are_counted)
-    proved require kept_floors_are_counted
+    records_are_closed = outings.all_changes(before.outings, (player, was, now) => {
+      was is not some(earlier)
+        or now is not none
+        or expeditions.get((player, earlier.party.expedition_id))?.status is not some(:exploring)
+    })
+
+    kept_records = tx.keeps_rule(
+      "an expedition's record only changes as its party comes back",
+      records_are_true and records_are_closed,
+    )
+    proved require kept_records
 
     journals_stand = journals.all_old_rows(before.journals, _ => false)
     kept_journals_stand = tx.keeps_rule("a journal is only added to", journals_stand)
     proved require kept_journals_stand
 
-    doors_stay_open = dungeon.locks.all_old_rows(before.dungeon.locks, lock => lock is :locked)
-    kept_doors_stay_open = tx.keeps_rule("a door that's been opened stays open", doors_stay_open)
-    proved require kept_doors_stay_open
-
-    none_is_lost = dungeon.treasures.all_changes(before.dungeon.treasures, (_, was, now) => {
-      was is not some(earlier)
-        or (now is some(later) and later.name == earlier.name and later.gold == earlier.gold)
-    })
-
-    kept_none_is_lost = tx.keeps_rule("no treasure is lost or altered", none_is_lost)
-    proved require kept_none_is_lost
-
-    none_is_copied = dungeon.treasures.all_changes(before.dungeon.treasures, (id, was, now) => {
-      was is not none
-        or now is not some(added)
-        or is_newly_laid_out(before.dungeon, dungeon, id, added)
-        or restock.is_refill(before, restock.horizon(before, tx.now), id, added)
-    })
-
-    kept_none_is_copied =
-      tx.keeps_rule("a treasure only appears as its floor is opened or restocked", none_is_copied)
-    proved require kept_none_is_copied
+    // ## The order of turns
 
     due = schedule.next_turn(before)
     in_turn = outings.all_changes(before.outings, (player, was, _) => {
@@ -131,6 +151,26 @@ pub State is saved_state.Stored {
       in_turn,
     )
     proved require kept_in_turn
+
+    at_pace = outings.all_changes(before.outings, (_, was, now) => match (was, now) {
+      (none, some(first)) => first.next_turn_at == tx.now + first.turn_length
+      (some(earlier), some(later)) => later.turn_length == earlier.turn_length
+        and later.next_turn_at == earlier.next_turn_at + earlier.turn_length
+      (_, none) => true
+    })
+
+    kept_at_pace = tx.keeps_rule("a party's turns are a full turn apart", at_pace)
+    proved require kept_at_pace
+
+    // A proof starts from any rows, so it shows that a right cue stays right. `main.prepare_game`
+    // sets it at each start.
+    is_cued = schedule.is_cued(after)
+    tx.guard_rule("the next turn is cued", is_cued)
+    kept_stays_cued =
+      tx.keeps_rule("the next turn stays cued", is_cued or not schedule.is_cued(before))
+    proved require kept_stays_cued
+
+    // ## Restocks
 
     restocks_go_first = outings.all_changes(before.outings, (_, was, _) => {
       was is not some(earlier) or not restock.any_is_due(before.restocks, earlier.next_turn_at)
@@ -166,13 +206,52 @@ pub State is saved_state.Stored {
     )
     proved require kept_set_by_warden
 
-    // A proof starts from any rows, so it shows that a right cue stays right. `main.prepare_game`
-    // sets it at each start.
-    is_cued = schedule.is_cued(after)
-    tx.guard_rule("the next turn is cued", is_cued)
-    kept_stays_cued =
-      tx.keeps_rule("the next turn stays cued", is_cued or not schedule.is_cued(before))
-    proved require kept_stays_cued
+    // ## Treasure
+
+    none_is_lost = dungeon.treasures.all_changes(before.dungeon.treasures, (_, was, now) => {
+      was is not some(earlier)
+        or (now is some(later) and later.name == earlier.name and later.gold == earlier.gold)
+    })
+
+    kept_none_is_lost = tx.keeps_rule("no treasure is lost or altered", none_is_lost)
+    proved require kept_none_is_lost
+
+    none_is_copied = dungeon.treasures.all_changes(before.dungeon.treasures, (id, was, now) => {
+      was is not none
+        or now is not some(added)
+        or is_newly_laid_out(before.dungeon, dungeon, id, added)
+        or restock.is_refill(before, restock.horizon(before, tx.now), id, added)
+    })
+
+    kept_none_is_copied =
+      tx.keeps_rule("a treasure only appears as its floor is opened or restocked", none_is_copied)
+    proved require kept_none_is_copied
+
+    moves_fairly = dungeon.treasures.all_changes(before.dungeon.treasures, (_, was, now) => {
+      was is not some(earlier)
+        or now is not some(later)
+        or is_moved_in_turn(before, after, earlier.place, later.place)
+        or is_given_out(before, tx.user_id, earlier.place, later.place)
+    })
+
+    kept_moves_fairly = tx.keeps_rule(
+      "a treasure is only moved by a party that's there, or its player at home",
+      moves_fairly,
+    )
+    proved require kept_moves_fairly
+
+    none_is_missed = outings.all_changes(before.outings, (_, was, now) => {
+      was is not some(earlier)
+        or now is not some(later)
+        or not has_reached(earlier.party, later.party, dungeon, earlier.next_turn_at)
+        or treasure.lying_in(dungeon.treasures, later.party.trek.here).is_empty()
+    })
+
+    kept_none_is_missed =
+      tx.keeps_rule("a party takes the treasure that it reaches", none_is_missed)
+    proved require kept_none_is_missed
+
+    // ## Packs
 
     packs_stay = dungeon.packs.all_changes(before.dungeon.packs, (room, was, now) => {
       (now?.size() else 0) > (was?.size() else 0) or visitor(before, after, room) is not none
@@ -210,29 +289,7 @@ pub State is saved_state.Stored {
       tx.keeps_rule("a party that has turned back takes nothing from a pack", none_is_taken_home)
     proved require kept_none_is_taken_home
 
-    moves_fairly = dungeon.treasures.all_changes(before.dungeon.treasures, (_, was, now) => {
-      was is not some(earlier)
-        or now is not some(later)
-        or is_moved_in_turn(before, after, earlier.place, later.place)
-        or is_given_out(before, tx.user_id, earlier.place, later.place)
-    })
-
-    kept_moves_fairly = tx.keeps_rule(
-      "a treasure is only moved by a party that's there, or its player at home",
-      moves_fairly,
-    )
-    proved require kept_moves_fairly
-
-    none_is_missed = outings.all_changes(before.outings, (_, was, now) => {
-      was is not some(earlier)
-        or now is not some(later)
-        or not has_reached(earlier.party, later.party, dungeon, earlier.next_turn_at)
-        or treasure.lying_in(dungeon.treasures, later.party.trek.here).is_empty()
-    })
-
-    kept_none_is_missed =
-      tx.keeps_rule("a party takes the treasure that it reaches", none_is_missed)
-    proved require kept_none_is_missed
+    // ## Maps
 
     maps_are_earned = outings.all_changes(before.outings, (player, _, now) => {
       now is not some(outing) or is_earned(before, player, outing.party.trek.chart)
@@ -246,49 +303,6 @@ pub State is saved_state.Stored {
       tx.keeps_rule("a map only gains a room that its party has come to", maps_are_earned)
     proved require kept_maps_are_earned
 
-    at_pace = outings.all_changes(before.outings, (_, was, now) => match (was, now) {
-      (none, some(first)) => first.next_turn_at == tx.now + first.turn_length
-      (some(earlier), some(later)) => later.turn_length == earlier.turn_length
-        and later.next_turn_at == earlier.next_turn_at + earlier.turn_length
-      (_, none) => true
-    })
-
-    kept_at_pace = tx.keeps_rule("a party's turns are a full turn apart", at_pace)
-    proved require kept_at_pace
-
-    records_are_true = expeditions.all_changes(before.expeditions, ((player, id), was, now) => {
-      match (was, now) {
-        (none, some(added)) => added.status is :exploring and after.is_out(player, id)
-        (some(earlier), some(later)) =>
-          later.bags == earlier.bags and before.is_out(player, id) and not outings.has(player)
-        (_, none) => false
-      }
-    })
-
-    records_are_closed = outings.all_changes(before.outings, (player, was, now) => {
-      was is not some(earlier)
-        or now is not none
-        or expeditions.get((player, earlier.party.expedition_id))?.status is not some(:exploring)
-    })
-
-    kept_records = tx.keeps_rule(
-      "an expedition's record only changes as its party comes back",
-      records_are_true and records_are_closed,
-    )
-    proved require kept_records
-
-    no_new_locks = dungeon.locks.all_changes(before.dungeon.locks, ((_, room), was, _) => {
-      was is not none
-        or (RoomId.of(room) is some(id) and not before.dungeon.floors.has(floor_of(id)))
-    })
-
-    kept_no_new_locks = tx.keeps_rule("an open floor gains no lock", no_new_locks)
-    proved require kept_no_new_locks
-
-    seed_stays = dungeon.seed == before.dungeon.seed or before.dungeon.open_floors() == 0
-    kept_seed_stays = tx.keeps_rule("the seed never changes", seed_stays)
-    proved require kept_seed_stays
-
     maps_stay = outings.all_changes(
       before.outings,
       (player, _, _) => keeps_map(before, after, player),
@@ -298,36 +312,7 @@ pub State is saved_state.Stored {
   }
 }
 
-// The map is in one table while the player's party is out, and in another once it's back.
-fn keeps_map(before: State, after: State, player: Str) -> Bool {
-  later = after.chart_of(player)
-  before.chart_of(player).rooms.all((room, _) => later.rooms.has(room))
-}
-
-// Whether each room on this chart is the camp, on the player's map already, or next to their party.
-fn is_earned(before: State, player: Str, chart: Chart) -> Bool {
-  claim if has_only_earned_rooms(before, player, chart) { result }
-
-  if before.outings.get(player) is some(outing) {
-    trek = outing.party.trek
-    return chart.rooms.all(
-      (room, _) => trek.chart.knows(room) or before.dungeon.adjoins(trek.here, room)
-    )
-  }
-
-  earlier = before.charts.get(player) else Chart()
-  chart.rooms.all((room, _) => room == camp or earlier.knows(room))
-}
-
-pub spec fn has_only_earned_rooms(before: State, player: Str, chart: Chart) -> Bool {
-  if before.outings.row(player) is some(outing) {
-    learns_only_next_door(outing.party.trek, chart, before.dungeon)
-  } else {
-    every room, _ in chart.rooms {
-      room == camp or (before.charts.row(player) is some(earlier) and earlier.knows(room))
-    }
-  }
-}
+// ## Treasure
 
 // Whether this change opens a floor on which the seed puts just this treasure, under this id.
 fn is_newly_laid_out(before: Dungeon, after: Dungeon, id: Int, added: Treasure) -> Bool {
@@ -363,6 +348,14 @@ pub fn is_moved_in_turn(before: State, after: State, from: Place, to: Place) -> 
   }
 }
 
+// ## The party whose turn it is
+
+// The outing whose turn is next, and its player.
+fn mover(state: State) -> (Text, Outing)? {
+  (player, _) = try schedule.next_turn(state)
+  (player, try state.outings.get(player))
+}
+
 // The id of the expedition that has this change's turn, if it reaches what's in this room.
 fn visitor(before: State, after: State, room: Int) -> Text? {
   (player, earlier) = try mover(before)
@@ -383,8 +376,35 @@ fn is_mover_outward_bound(before: State, after: State) -> Bool {
     and not later.party.is_homeward
 }
 
-// The outing whose turn is next, and its player.
-fn mover(state: State) -> (Text, Outing)? {
-  (player, _) = try schedule.next_turn(state)
-  (player, try state.outings.get(player))
+// ## Maps
+
+// Whether each room on this chart is the camp, on the player's map already, or next to their party.
+fn is_earned(before: State, player: Str, chart: Chart) -> Bool {
+  claim if has_only_earned_rooms(before, player, chart) { result }
+
+  if before.outings.get(player) is some(outing) {
+    trek = outing.party.trek
+    return chart.rooms.all(
+      (room, _) => trek.chart.knows(room) or before.dungeon.adjoins(trek.here, room)
+    )
+  }
+
+  earlier = before.charts.get(player) else Chart()
+  chart.rooms.all((room, _) => room == camp or earlier.knows(room))
+}
+
+pub spec fn has_only_earned_rooms(before: State, player: Str, chart: Chart) -> Bool {
+  if before.outings.row(player) is some(outing) {
+    learns_only_next_door(outing.party.trek, chart, before.dungeon)
+  } else {
+    every room, _ in chart.rooms {
+      room == camp or (before.charts.row(player) is some(earlier) and earlier.knows(room))
+    }
+  }
+}
+
+// The map is in one table while the player's party is out, and in another once it's back.
+fn keeps_map(before: State, after: State, player: Str) -> Bool {
+  later = after.chart_of(player)
+  before.chart_of(player).rooms.all((room, _) => later.rooms.has(room))
 }

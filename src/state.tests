@@ -1,5 +1,5 @@
 // These tests break each rule in `State.rules` on purpose. The routes never do, so nothing else
-// would notice if a rule were weakened or removed.
+// would notice if a rule were weakened or removed. They have the same headings as the rules.
 import ./fixtures { dawn, new_state, send_down }
 import ./heroes { Bag }
 import ./loot { Pack }
@@ -18,15 +18,12 @@ fn is_allowed(before: State, user: Str, role: Int = 0, make_edit: fn(edit State)
   tx.broken_rule is none
 }
 
+// ## Floors and doors
+
 test "only the warden opens a deeper floor, and it stays open" {
   expect is_allowed(new_state(), "wanda", warden_role, state => state.dungeon.open_floor(2, dawn))
   expect not is_allowed(new_state(), "ann", state => state.dungeon.open_floor(2, dawn))
   expect not is_allowed(new_state(), "wanda", warden_role, state => state.dungeon = Dungeon {})
-}
-
-test "only its player sends a party down" {
-  expect is_allowed(new_state(), "ann", state => send_down(edit state, "ann", at: noon))
-  expect not is_allowed(new_state(), "bo", state => send_down(edit state, "ann", at: noon))
 }
 
 test "a party keeps the floors that were open as it set out" {
@@ -48,6 +45,62 @@ test "a party keeps the floors that were open as it set out" {
     })
   }
 }
+
+test "a door that's been opened stays open" {
+  var before = new_state()
+  door = before.dungeon.locks.all().keys()[0]
+  expect is_allowed(before, "", state => state.dungeon.locks.put(door, :opened_by("ann")))
+  before.dungeon.locks.put(door, :opened_by("ann"))
+  expect not is_allowed(before, "", state => state.dungeon.locks.put(door, :locked))
+}
+
+test "an open floor gains no lock, and the seed stays as it is" {
+  stairs = (camp, layout.landing(1))
+  expect not is_allowed(new_state(), "", state => state.dungeon.locks.insert(stairs, :locked))
+  expect not is_allowed(new_state(), "wanda", warden_role, state => {
+    state.dungeon.open_floor(2, dawn)
+    state.dungeon.locks.insert(stairs, :locked)
+  })
+
+  expect not is_allowed(new_state(), "", state => { state.dungeon.seed += 1 })
+}
+
+// ## Expeditions and journals
+
+test "only its player sends a party down" {
+  expect is_allowed(new_state(), "ann", state => send_down(edit state, "ann", at: noon))
+  expect not is_allowed(new_state(), "bo", state => send_down(edit state, "ann", at: noon))
+}
+
+test "an expedition's record only changes as its party comes back" {
+  var before = new_state()
+  key = ("ann", send_down(edit before, "ann", [Order { action: :go_home }]))
+  schedule.play_turn(edit before, "ann")
+  record = before.expeditions.get(key) else panic("it was just added")
+  ended = Expedition { ..record, status: :home }
+  expect not is_allowed(before, "ann", state => state.expeditions.put(key, ended))
+  expect not is_allowed(before, "ann", state => state.expeditions.insert(("ann", "bo's"), ended))
+  expect not is_allowed(before, "ann", state => state.expeditions.remove(key))
+
+  expect is_allowed(before, "", state => schedule.play_turn(edit state, "ann"))
+  for wrong in [record, Expedition { ..ended, bags: [Bag { adventurer: :tam }] }] {
+    expect not is_allowed(before, "", state => {
+      schedule.play_turn(edit state, "ann")
+      state.expeditions.put(key, wrong)
+    })
+  }
+}
+
+test "the next turn is cued, and a journal is only added to" {
+  var before = new_state()
+  id = send_down(edit before, "ann")
+  schedule.play_turn(edit before, "ann")
+  expect not is_allowed(before, "", state => state.cue.remove(id))
+  expect not is_allowed(before, "", state => state.cue.insert("spare", noon))
+  expect not is_allowed(before, "", state => state.journals.remove(("ann", id, 1)))
+}
+
+// ## The order of turns
 
 test "a party only acts when its turn is due, and all earlier turns are over" {
   var before = new_state()
@@ -91,135 +144,7 @@ test "in a tie, the party that set out first goes first" {
   expect not is_allowed(before, "", state => schedule.play_turn(edit state, second))
 }
 
-test "the next turn is cued, and a journal is only added to" {
-  var before = new_state()
-  id = send_down(edit before, "ann")
-  schedule.play_turn(edit before, "ann")
-  expect not is_allowed(before, "", state => state.cue.remove(id))
-  expect not is_allowed(before, "", state => state.cue.insert("spare", noon))
-  expect not is_allowed(before, "", state => state.journals.remove(("ann", id, 1)))
-}
-
-test "a map only gains a room that its party has come to" {
-  var before = new_state()
-  send_down(edit before, "ann")
-  while before.outings.has("ann") { schedule.play_turn(edit before, "ann") }
-  secret = before.chart_of("ann")
-  expect is_allowed(before, "ann", state => send_down(edit state, "ann", at: noon))
-  expect not is_allowed(before, "bo", state => state.charts.put("bo", secret))
-  expect not is_allowed(before, "bo", state => {
-    state.charts.put("bo", secret)
-    send_down(edit state, "bo", at: noon)
-    state.charts.remove("bo")
-  })
-
-  send_down(edit before, "bo", at: dawn + 1h)
-  far = secret.rooms.keys()[2]
-  expect not is_allowed(before, "", state => {
-    schedule.play_turn(edit state, "bo")
-    _ = state.outings.update("bo", outing => outing.party.trek.look_at(far, secret.rooms[far]))
-  })
-}
-
-test "a map never loses a room" {
-  var home = new_state()
-  send_down(edit home, "ann")
-  while home.outings.has("ann") { schedule.play_turn(edit home, "ann") }
-  expect not is_allowed(home, "ann", state => state.charts.remove("ann"))
-  expect not is_allowed(home, "ann", state => state.charts.put("ann", Chart()))
-  expect not is_allowed(home, "ann", state => {
-    state.charts.remove("ann")
-    send_down(edit state, "ann", at: noon)
-    state.charts.put("ann", home.chart_of("ann"))
-  })
-
-  var out = new_state()
-  send_down(edit out, "ann")
-  schedule.play_turn(edit out, "ann")
-  at_first = out.outings.get("ann") else panic("it's out")
-  schedule.play_turn(edit out, "ann")
-  outing = out.outings.get("ann") else panic("it's still out")
-  expect not is_allowed(out, "", state => {
-    schedule.play_turn(edit state, "ann")
-    _ = state.outings.update("ann", later => { later.party.trek = at_first.party.trek })
-  })
-
-  status: expeditions.Status = each(:home, :beaten)
-  for chart in [outing.party.trek.chart, at_first.party.trek.chart, Chart()] {
-    expect (chart == outing.party.trek.chart) == is_allowed(out, "", state => {
-      expeditions.finish(edit state, "ann", outing, status, noon)
-      state.charts.put("ann", chart)
-      schedule.cue_next(edit state)
-    })
-  }
-}
-
-test "a door that's been opened stays open" {
-  var before = new_state()
-  door = before.dungeon.locks.all().keys()[0]
-  expect is_allowed(before, "", state => state.dungeon.locks.put(door, :opened_by("ann")))
-  before.dungeon.locks.put(door, :opened_by("ann"))
-  expect not is_allowed(before, "", state => state.dungeon.locks.put(door, :locked))
-}
-
-test "an open floor gains no lock, and the seed stays as it is" {
-  stairs = (camp, layout.landing(1))
-  expect not is_allowed(new_state(), "", state => state.dungeon.locks.insert(stairs, :locked))
-  expect not is_allowed(new_state(), "wanda", warden_role, state => {
-    state.dungeon.open_floor(2, dawn)
-    state.dungeon.locks.insert(stairs, :locked)
-  })
-
-  expect not is_allowed(new_state(), "", state => { state.dungeon.seed += 1 })
-}
-
-// Ann's party is about to step into the first room, where a treasure has been left. Returns the
-// treasure's id, and the expedition's.
-fn approach_treasure(edit state: State) -> (Int, Text) {
-  id = state.dungeon.treasures.all().keys()[0]
-  treasure.move(edit state.dungeon.treasures, id, :lying_in(layout.landing(1)))
-  (id, send_down(edit state, "ann"))
-}
-
-test "no treasure is lost or altered" {
-  var before = new_state()
-  (id, _) = approach_treasure(edit before)
-  expect not is_allowed(before, "", state => state.dungeon.treasures.remove(id))
-  expect not is_allowed(before, "", state => {
-    schedule.play_turn(edit state, "ann")
-    _ = state.dungeon.treasures.update(id, found => { found.gold += 1 })
-  })
-}
-
-// Returns a room on this floor whose number no treasure has as its id.
-fn unused_id(state: State, floor: Floor) -> RoomId {
-  state.dungeon.rooms.all()
-      .keys()
-      .first_where(room => floor_of(room) == floor and not state.dungeon.treasures.has(room))
-    else panic("some rooms are empty")
-}
-
-test "no treasure is copied" {
-  var before = new_state()
-  (id, expedition) = approach_treasure(edit before)
-  original = before.dungeon.treasures.get(id) else panic("it's there")
-  new_id = unused_id(before, 1)
-  place: Place =
-    each(:lying_in(new_id), :carried_by(expedition), :kept_by("ann", :wren, expedition))
-  expect not is_allowed(before, "ann", state => {
-    state.dungeon.treasures.insert(new_id, Treasure { ..original, place })
-  })
-}
-
-test "opening a floor adds only the treasures that the seed puts there" {
-  original = new_state().dungeon.treasures.all().values()[0]
-  floor: Floor = each(1, 2)
-  expect not is_allowed(new_state(), "wanda", warden_role, state => {
-    state.dungeon.open_floor(2, dawn)
-    new_id = unused_id(state, floor)
-    state.dungeon.treasures.insert(new_id, Treasure { ..original, place: :lying_in(new_id) })
-  })
-}
+// ## Restocks
 
 fn schedule_restock(edit state: State, floor: Floor, next_at: Moment) {
   state.restocks.put(floor, Restock { every_seconds: 60, next_at })
@@ -308,6 +233,56 @@ test "a restock only adds the seed's next treasure to an empty hiding place, onc
   ] {
     expect not is_allowed(before, "", state => state.dungeon.treasures.insert(wrong_id, wrong))
   }
+}
+
+// ## Treasure
+
+// Ann's party is about to step into the first room, where a treasure has been left. Returns the
+// treasure's id, and the expedition's.
+fn approach_treasure(edit state: State) -> (Int, Text) {
+  id = state.dungeon.treasures.all().keys()[0]
+  treasure.move(edit state.dungeon.treasures, id, :lying_in(layout.landing(1)))
+  (id, send_down(edit state, "ann"))
+}
+
+test "no treasure is lost or altered" {
+  var before = new_state()
+  (id, _) = approach_treasure(edit before)
+  expect not is_allowed(before, "", state => state.dungeon.treasures.remove(id))
+  expect not is_allowed(before, "", state => {
+    schedule.play_turn(edit state, "ann")
+    _ = state.dungeon.treasures.update(id, found => { found.gold += 1 })
+  })
+}
+
+// Returns a room on this floor whose number no treasure has as its id.
+fn unused_id(state: State, floor: Floor) -> RoomId {
+  state.dungeon.rooms.all()
+      .keys()
+      .first_where(room => floor_of(room) == floor and not state.dungeon.treasures.has(room))
+    else panic("some rooms are empty")
+}
+
+test "no treasure is copied" {
+  var before = new_state()
+  (id, expedition) = approach_treasure(edit before)
+  original = before.dungeon.treasures.get(id) else panic("it's there")
+  new_id = unused_id(before, 1)
+  place: Place =
+    each(:lying_in(new_id), :carried_by(expedition), :kept_by("ann", :wren, expedition))
+  expect not is_allowed(before, "ann", state => {
+    state.dungeon.treasures.insert(new_id, Treasure { ..original, place })
+  })
+}
+
+test "opening a floor adds only the treasures that the seed puts there" {
+  original = new_state().dungeon.treasures.all().values()[0]
+  floor: Floor = each(1, 2)
+  expect not is_allowed(new_state(), "wanda", warden_role, state => {
+    state.dungeon.open_floor(2, dawn)
+    new_id = unused_id(state, floor)
+    state.dungeon.treasures.insert(new_id, Treasure { ..original, place: :lying_in(new_id) })
+  })
 }
 
 test "a party takes the treasure that it reaches, and no other" {
@@ -403,6 +378,36 @@ test "a party that's bruised by forcing a door can still sneak past, and take wh
 
   expect sneaks > 0
 }
+
+test "loot is divided once, by its player, among those who came home with it" {
+  var before = new_state()
+  (id, expedition) = approach_treasure(edit before)
+  give = Place.kept_by("ann", :wren, expedition)
+  schedule.play_turn(edit before, "ann")
+  expect not is_allowed(
+    before,
+    "ann",
+    state => treasure.move(edit state.dungeon.treasures, id, give),
+  )
+
+  _ = before.expeditions.update(("ann", expedition), record => { record.status = :home })
+  expect is_allowed(before, "ann", state => treasure.move(edit state.dungeon.treasures, id, give))
+  expect not is_allowed(
+    before,
+    "bo",
+    state => treasure.move(edit state.dungeon.treasures, id, give),
+  )
+  expect not is_allowed(before, "ann", state => {
+    treasure.move(edit state.dungeon.treasures, id, :kept_by("ann", :tam, expedition))
+  })
+
+  treasure.move(edit before.dungeon.treasures, id, give)
+  expect not is_allowed(before, "ann", state => {
+    treasure.move(edit state.dungeon.treasures, id, :kept_by("ann", :gorm, expedition))
+  })
+}
+
+// ## Packs
 
 test "a pack stays until a party that's there picks it up" {
   var before = new_state()
@@ -502,49 +507,58 @@ test "a party takes nothing from a pack, from the step on which it turns back" {
   }
 }
 
-test "loot is divided once, by its player, among those who came home with it" {
-  var before = new_state()
-  (id, expedition) = approach_treasure(edit before)
-  give = Place.kept_by("ann", :wren, expedition)
-  schedule.play_turn(edit before, "ann")
-  expect not is_allowed(
-    before,
-    "ann",
-    state => treasure.move(edit state.dungeon.treasures, id, give),
-  )
+// ## Maps
 
-  _ = before.expeditions.update(("ann", expedition), record => { record.status = :home })
-  expect is_allowed(before, "ann", state => treasure.move(edit state.dungeon.treasures, id, give))
-  expect not is_allowed(
-    before,
-    "bo",
-    state => treasure.move(edit state.dungeon.treasures, id, give),
-  )
-  expect not is_allowed(before, "ann", state => {
-    treasure.move(edit state.dungeon.treasures, id, :kept_by("ann", :tam, expedition))
+test "a map only gains a room that its party has come to" {
+  var before = new_state()
+  send_down(edit before, "ann")
+  while before.outings.has("ann") { schedule.play_turn(edit before, "ann") }
+  secret = before.chart_of("ann")
+  expect is_allowed(before, "ann", state => send_down(edit state, "ann", at: noon))
+  expect not is_allowed(before, "bo", state => state.charts.put("bo", secret))
+  expect not is_allowed(before, "bo", state => {
+    state.charts.put("bo", secret)
+    send_down(edit state, "bo", at: noon)
+    state.charts.remove("bo")
   })
 
-  treasure.move(edit before.dungeon.treasures, id, give)
-  expect not is_allowed(before, "ann", state => {
-    treasure.move(edit state.dungeon.treasures, id, :kept_by("ann", :gorm, expedition))
+  send_down(edit before, "bo", at: dawn + 1h)
+  far = secret.rooms.keys()[2]
+  expect not is_allowed(before, "", state => {
+    schedule.play_turn(edit state, "bo")
+    _ = state.outings.update("bo", outing => outing.party.trek.look_at(far, secret.rooms[far]))
   })
 }
 
-test "an expedition's record only changes as its party comes back" {
-  var before = new_state()
-  key = ("ann", send_down(edit before, "ann", [Order { action: :go_home }]))
-  schedule.play_turn(edit before, "ann")
-  record = before.expeditions.get(key) else panic("it was just added")
-  ended = Expedition { ..record, status: :home }
-  expect not is_allowed(before, "ann", state => state.expeditions.put(key, ended))
-  expect not is_allowed(before, "ann", state => state.expeditions.insert(("ann", "bo's"), ended))
-  expect not is_allowed(before, "ann", state => state.expeditions.remove(key))
+test "a map never loses a room" {
+  var home = new_state()
+  send_down(edit home, "ann")
+  while home.outings.has("ann") { schedule.play_turn(edit home, "ann") }
+  expect not is_allowed(home, "ann", state => state.charts.remove("ann"))
+  expect not is_allowed(home, "ann", state => state.charts.put("ann", Chart()))
+  expect not is_allowed(home, "ann", state => {
+    state.charts.remove("ann")
+    send_down(edit state, "ann", at: noon)
+    state.charts.put("ann", home.chart_of("ann"))
+  })
 
-  expect is_allowed(before, "", state => schedule.play_turn(edit state, "ann"))
-  for wrong in [record, Expedition { ..ended, bags: [Bag { adventurer: :tam }] }] {
-    expect not is_allowed(before, "", state => {
-      schedule.play_turn(edit state, "ann")
-      state.expeditions.put(key, wrong)
+  var out = new_state()
+  send_down(edit out, "ann")
+  schedule.play_turn(edit out, "ann")
+  at_first = out.outings.get("ann") else panic("it's out")
+  schedule.play_turn(edit out, "ann")
+  outing = out.outings.get("ann") else panic("it's still out")
+  expect not is_allowed(out, "", state => {
+    schedule.play_turn(edit state, "ann")
+    _ = state.outings.update("ann", later => { later.party.trek = at_first.party.trek })
+  })
+
+  status: expeditions.Status = each(:home, :beaten)
+  for chart in [outing.party.trek.chart, at_first.party.trek.chart, Chart()] {
+    expect (chart == outing.party.trek.chart) == is_allowed(out, "", state => {
+      expeditions.finish(edit state, "ann", outing, status, noon)
+      state.charts.put("ann", chart)
+      schedule.cue_next(edit state)
     })
   }
 }
