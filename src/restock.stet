@@ -200,6 +200,8 @@ pub fn empty_hiding_places(state: State, floor: Floor) -> List<RoomId> {
     if floor_of(room) == floor and is_bare(state, room) { result.has(room) }
   }
 
+  // The first claim covers this, but the proof of the rule that a restock is made in full needs it,
+  // to have one room to look at if the list isn't empty.
   claim result.first() is not some(room) or (floor_of(room) == floor and is_bare(state, room))
 
   var rooms = List<RoomId>()

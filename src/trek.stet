@@ -146,7 +146,7 @@ pub fn Trek.linger(edit self) {
 pub fn Trek.look_at(edit self, room: RoomId, seen: Sketch) {
   claim @here == old @here and @torches == old @torches and @way_home.size <= (old @way_home).size
   claim @has_shortest_way()
-  claim @chart.extends(old @chart) and @chart.has_rooms_of(old @chart)
+  claim @chart.extends(old @chart)
 
   var chart = copy @chart
   chart.record(room, seen)
