@@ -118,7 +118,7 @@ Each turn burns one torch, and is a step to the next room, a try at a lock, a re
 | `descend` | It heads for stairs that it knows. It never goes below floor 1 without this order. |
 | `salvage` | It heads for a room where its map shows loot, and that it hasn't been in on this trip. |
 | `hunt` | It heads for a hiding place on its map that it hasn't been in on this trip. With `"room": 103`, only that room counts, so you can rank several hunts to give it a route. |
-| `leave_torches` | It heads for `room`, and spends a turn putting down `torches` (1 to 72) for a later party, or as many as it can spare. It does so once in a trip at most. |
+| `leave_torches` | It heads for `room`, and spends a turn putting down `torches` (1 to 72) for a later party, or as many as it can spare. Both fields are needed. It does so once in a trip at most. |
 | `pick_lock`, `force_lock` | It heads for a locked door to an unknown room. A failed pick snaps a lockpick, and forcing hurts. |
 | `rest` | It eats a ration to heal, if anyone's hurt and no monster is in the room. |
 | `go_home` | It turns back for good. |
@@ -141,7 +141,7 @@ A party that's to leave torches picks up what's in the room as it arrives. It ke
 
 **Opening floors.** The first floor is open from the start, and `PUT /floors/:floor` opens the next.
 
-**Restocking.** A floor only fills up again if it has a schedule. `PUT /floors/:floor/restock` sets or replaces one, as in the example, and `DELETE` ends it. Both answer with the list of floors. Restocks fall due at `from` and then every `every_seconds` (1 to 2,592,000), but only at the times after the request. Each puts one new treasure in every hiding place on the floor, unless a treasure lies there or a party is standing there. A dropped treasure counts, and a pack doesn't. Schedules outlast restarts and changes of warden. A sealed floor gets 409 with the code `sealed`. While a restock is due and not yet made, a change gets 409 with the code `restock_due`, so try again.
+**Restocking.** A floor only fills up again if it has a schedule. `PUT /floors/:floor/restock` sets or replaces one, and needs both of the example's fields. `DELETE` ends it. Each answers with the list of floors. Restocks fall due at `from` and then every `every_seconds` (1 to 2,592,000), but only at the times after the request. Each puts one new treasure in every hiding place on the floor, unless a treasure lies there or a party is standing there. A dropped treasure counts, and a pack doesn't. Schedules outlast restarts and changes of warden. A sealed floor gets 409 with the code `sealed`. While a restock is due and not yet made, a change gets 409 with the code `restock_due`, so try again.
 
 **Changing the warden.** No route changes a role or a password, so restart with another name or another password.
 - A free name is added. Names match as they do at login.
